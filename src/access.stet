@@ -1,0 +1,21 @@
+// Who may see what. Each member has a catalog of their own, and handlers look inside its rows only
+// through these functions.
+import server/private_rows { Reader }
+import server/saved_state { Tx }
+import ./state { EntryKey }
+
+// Who is asking. The field is private, so that handlers can't read a row themselves.
+pub check Viewer { reader: Reader }
+
+// Who a change is for, which a handler can't set. Use this inside a change, so that a proof of the
+// rules knows it too.
+pub fn writer_for(tx: Tx) -> Viewer {
+  claim result.reader.owner == tx.user_id
+
+  Viewer { reader: private_rows.read_as(tx.user_id) }
+}
+
+// The member whose catalog the viewer works with.
+pub fn Viewer.owner(self) -> Str { @reader.owner }
+
+pub fn Viewer.key(self, group: Str, id: Str) -> EntryKey { (@owner(), group, id) }

@@ -1,0 +1,59 @@
+// The routes for boot entries.
+import error
+import json { Json }
+import multipart
+import streams
+import server/attachments
+import server/http { Created, Reply, Response, SignedIn }
+import server/private_rows { Private }
+import server/rules
+import server/verbs { Verbs }
+import ./access
+import ./state { database, Entry, GroupName, max_file_bytes }
+
+pub fn add_routes(edit router: http.Router<Text>) { router.write("POST /entries", upload) }
+
+data Uploaded is Json { id: Text, group: Text }
+
+fn upload(caller: SignedIn<Text>, form: multipart.Form) -> Response {
+  group = group_in(form)
+  content = file_in(form)
+  var at: Size = 0
+  attachments.create(
+    rules.caller(caller),
+    caller.id,
+    database.upload_folder(),
+    max_file_bytes,
+    () => streams.next_from(content, edit at),
+    database,
+    (state, tx, file) => {
+      viewer = access.writer_for(tx)
+      id = tx.new_id()
+      entry = Entry { file, uploaded_at: tx.now }
+      state.entries.insert(viewer.key(group, id), Private(tx.user_id, entry))
+      Created(Uploaded { id, group }).respond()
+    },
+  )
+}
+
+fn group_in(form: multipart.Form) -> GroupName {
+  name = error.check_field("group", form.fields.get("group"), "is needed")
+  error.check_field(
+    "group",
+    GroupName.of(name),
+    "must be 1 to 100 letters, digits, dots, dashes or underscores, and can't start with a dot",
+  )
+}
+
+fn file_in(form: multipart.Form) -> [u8] {
+  if form.files.size > 1 {
+    fail error.bad_request("Send one file at a time.", code: "many_files")
+  }
+
+  file = error.check_field("file", form.file("file"), "is needed, and must be sent as a file")
+  if file.content.size > max_file_bytes {
+    fail error.new(413, "An entry file has at most {max_file_bytes} bytes.", code: "too_large")
+  }
+
+  file.content
+}

@@ -1,0 +1,88 @@
+// These tests run the real server on a simulated network, disk and clock.
+import multipart
+import server/access_test { Customer }
+import server/request_search
+import server/scenarios { Reply, TestClient, anonymous, as_user, day, wait }
+
+fn with_server(scenario: fn()) { scenarios.run(main, scenario) }
+
+fn sign_up(name: Str) -> TestClient {
+  as_user(name).with_login(anonymous().post("/join", "name={name}&password={name}+password", :form))
+}
+
+fn log_in(name: Str) -> TestClient {
+  as_user(name)
+    .with_login(anonymous().post("/login", "name={name}&password={name}+password", :form))
+}
+
+fn send_form(client: TestClient, parts: [multipart.Part]) -> Reply {
+  form = multipart.encode(parts) catch e { panic("the form is wrong: {e}") }
+  client.with_header("content-type", form.content_type)
+    .call_with_bytes("POST", "/entries", form.body)
+}
+
+fn file_part(content: [u8]) -> multipart.Part { :file("file", "entry.conf", "text/plain", content) }
+
+fn upload(client: TestClient, group: Str, content: [u8]) -> Reply {
+  send_form(client, [:field("group", group), file_part(content)])
+}
+
+test "an upload needs a member, a group and one small file" with scenarios {
+  with_server(() => {
+    ann = sign_up("ann")
+    text = "release 6.1\n"
+    expect upload(ann, "web", text).status() == 201
+    expect upload(anonymous(), "web", text).status() == 401
+    expect ann.post("/entries", `{}`).status() == 415
+    expect send_form(ann, [file_part(text)]).text_at("field") == "group"
+    expect send_form(ann, [:field("group", "web"), :field("file", text)]).text_at("field") == "file"
+
+    two_files = send_form(ann, [:field("group", "web"), file_part(text), file_part(text)])
+    expect two_files.text_at("error") == "many_files"
+
+    expect upload(ann, "web", text.pad_end(8_192)).status() == 201
+    expect upload(ann, "web", text.pad_end(8_193)).status() == 413
+  })
+}
+
+test "a group's name has to fit in a path" with scenarios {
+  with_server(() => {
+    ann = sign_up("ann")
+    for name in ["", "..", "a/b", "a b", "é", "a".repeat(101)] {
+      reply = upload(ann, name, "release 6.1")
+      expect reply.status() == 400 and reply.text_at("field") == "group"
+    }
+
+    for name in ["EU-west_1.db", "a".repeat(100)] {
+      expect upload(ann, name, "release 6.1").text_at("group") == name
+    }
+  })
+}
+
+// The tests below find each route by themselves. If one can't make a request work, send that route
+// one here.
+fn set_up_customer(name: Str) -> Customer {
+  (owner, spare) = (sign_up(name), log_in(name))
+  _ = upload(owner, "{name}-web", "title {name}'s kernel\nrelease 6.1\n")
+  Customer { people: [owner], leavers: [(spare, spare.new_request("POST", "/logout", ""))] }
+}
+
+test "each route keeps customers apart" with scenarios {
+  set_time_limit(5m)
+  access_test.run(with_server, set_up_customer)
+}
+
+// This sends thousands of generated requests, and fails if one breaks a rule in state.stet, causes
+// a panic or gets a 500.
+test "no sequence of requests breaks a rule" (seed: request_search.Seed) with scenarios {
+  request_search.run(with_server, seed, set_up_customer)
+}
+
+test "an old session needs the password to delete the account" with scenarios {
+  with_server(() => {
+    ann = sign_up("ann")
+    wait(day)
+    expect ann.delete("/me").status() == 403
+    expect ann.call("DELETE", "/me", `{"password":"ann password"}`).status() == 204
+  })
+}

@@ -1,0 +1,47 @@
+// The stored data, and the rules that every change to it follows.
+import server/attachments
+import server/private_rows { Private }
+import server/saved_state { Tx }
+import server/store
+
+pub const max_file_bytes = 8_192
+
+const group_letters = ascii_set_where(c => c is 'a'..='z' | 'A'..='Z' | '0'..='9' | '-' | '_' | '.')
+
+// A group's name is part of a path, so it can't be "." or "..", or need escaping.
+pub type GroupName = Text
+  where 1 <= it.size <= 100 and it.skip(0, group_letters) == it.size and not it.starts_with(".")
+
+pub data Entry { file: attachments.File, uploaded_at: Moment }
+
+// An entry's owner, group and id. Ids rise in the order of upload.
+pub type EntryKey = (Text, Text, Text)
+
+pub type State { pub entries: store.Table<EntryKey, Private<Entry>> = store.Table() }
+pub State is store.Tables
+
+pub const database = saved_state.Database<State>.new()
+
+// Deletes a removed member's entries, and with them their files. The library calls it as that
+// member.
+pub fn State.remove_member(edit self, edit tx: Tx, _member_id: Str) {
+  State { entries: _ } = self  // A new table won't compile until it's listed here.
+  _ = @entries.remove_range(:under(tx.user_id))
+}
+
+pub State is saved_state.Stored {
+  keeps_members = true
+  keeps_files = true
+
+  // This runs after every change. If a rule is broken, nothing is saved.
+  fn rules(before: State, after: State, edit tx: Tx) {
+    State { entries } = after  // A new table won't compile until it's listed here.
+
+    only_own = entries.all_changes(before.entries, ((owner, _, _), _, _) => owner == tx.user_id)
+    tx.guard_rule("a member can change only their own entries", only_own)
+
+    // An entry's owner decides who can read it.
+    true_owner = entries.all_new_values(before.entries, row => row.owner, id => id == tx.user_id)
+    tx.guard_rule("an entry belongs to the member who uploaded it", true_owner)
+  }
+}

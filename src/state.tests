@@ -1,0 +1,40 @@
+// These tests break each rule in `State.rules` on purpose. The routes never do, so nothing else
+// would notice if a rule were weakened or removed.
+import server/attachments { fake_file }
+
+// Returns whether the rules let `user_id` make this edit, starting from a State in which Ann has
+// one entry.
+fn is_allowed(user_id: Str, make_edit: fn(edit State)) -> Bool {
+  var before = State {}
+  add_entry(edit before, "ann", "web", 0)
+  var after = copy before, tx = saved_state.fake_tx(user_id, Moment.epoch())
+  make_edit(edit after)
+  saved_state.run_rules(before, after, edit tx)
+  tx.broken_rule is none
+}
+
+fn entry_of(owner: Str, number: Int) -> Private<Entry> {
+  Private(owner, Entry { file: fake_file("release {number}"), uploaded_at: Moment.epoch() })
+}
+
+fn add_entry(edit state: State, owner: Str, group: Str, number: Int) {
+  state.entries.put((owner, group, "{number}"), entry_of(owner, number))
+}
+
+test "a member can change only their own entries" {
+  expect is_allowed("ann", state => state.entries.remove(("ann", "web", "0")))
+  expect not is_allowed("bo", state => state.entries.remove(("ann", "web", "0")))
+  expect not is_allowed("bo", state => add_entry(edit state, "ann", "web", 1))
+}
+
+test "an entry belongs to the member who uploaded it" {
+  expect is_allowed("bo", state => state.entries.insert(("bo", "web", "1"), entry_of("bo", 1)))
+  expect not is_allowed("bo", state => state.entries.insert(("bo", "web", "1"), entry_of("ann", 1)))
+}
+
+test "a removed member's entries are deleted, and nobody else's are" {
+  var state = State {}, tx = saved_state.fake_tx("ann", Moment.epoch())
+  for owner in ["ann", "bo"] { add_entry(edit state, owner, "web", 0) }
+  state.remove_member(edit tx, "ann")
+  expect state.entries.size() == 1 and state.entries.has(("bo", "web", "0"))
+}
