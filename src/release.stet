@@ -1,0 +1,83 @@
+// The natural order of kernel releases. A release is read as a row of parts, and the first parts
+// that differ decide which of two releases is older.
+
+pub type Order = older | same | newer
+
+// Where two releases have parts of different kinds, the lower rank is the older release.
+// - A candidate's mark ranks below the end, so 6.1-rc3 is older than 6.1.
+// - Other text ranks below a dot and a number, so 6.1-generic is older than 6.1.1, and 70.el9 is
+//   older than 70.13.el9.
+table Kind  | rank: Int {
+  candidate | 0
+  end       | 1
+  other     | 2
+  dot       | 3
+  number    | 4
+}
+
+data Part { kind: Kind, text: [u8] }
+
+const digits = ascii_set_where(c => c is '0'..='9')
+const letters = ascii_set_where(c => c is 'a'..='z' | 'A'..='Z')
+
+// Returns how release `a` stands to release `b`.
+pub fn compare(a: [u8], b: [u8]) -> Order {
+  var rest_of_a = a, rest_of_b = b
+  while not rest_of_a.is_empty() or not rest_of_b.is_empty() {
+    (part_of_a, part_of_b) = (first_part(rest_of_a), first_part(rest_of_b))
+    order = compare_parts(part_of_a, part_of_b)
+    if order != :same { return order }
+    rest_of_a = rest_of_a[part_of_a.text.size..]
+    rest_of_b = rest_of_b[part_of_b.text.size..]
+  }
+
+  // They can only differ in how they spell a candidate's mark, as 6.1-rc3 and 6.1~rc3 do.
+  compare_bytes(a, b)
+}
+
+// A part is a run of digits, a candidate's mark, a run of letters or any one other byte.
+fn first_part(text: [u8]) -> Part {
+  first = text.first() else return Part { kind: :end, text }
+  if first.is_digit() {
+    return Part { kind: :number, text: text[..text.skip(0, digits)] }
+  }
+
+  word_start = if first is '-' | '.' | '_' | '~' { 1 } else { 0 }
+  word_end = text.skip(word_start, letters)
+  if text[word_start..word_end] is ['r' | 'R', 'c' | 'C'] {
+    return Part { kind: :candidate, text: text[..word_end] }
+  }
+
+  size = if first.is_letter() { word_end } else { 1 }
+  Part { kind: if first == '.' { :dot } else { :other }, text: text[..size] }
+}
+
+fn compare_parts(a: Part, b: Part) -> Order {
+  if a.kind != b.kind { return compare_ints(a.kind.rank, b.kind.rank) }
+  match a.kind {
+    :number => compare_numbers(a.text, b.text)
+    :other => compare_bytes(a.text, b.text)
+    :candidate | :end | :dot => :same
+  }
+}
+
+// This never works out a run's value, so nothing can overflow.
+fn compare_numbers(a: [u8], b: [u8]) -> Order {
+  (figures_of_a, figures_of_b) = (a[a.skip(0, "0")..], b[b.skip(0, "0")..])
+  if figures_of_a.size != figures_of_b.size {
+    return compare_ints(figures_of_a.size, figures_of_b.size)
+  }
+
+  if figures_of_a != figures_of_b { return compare_bytes(figures_of_a, figures_of_b) }
+
+  // The values are equal, so the longer run has more leading zeros, and is the older.
+  compare_ints(b.size, a.size)
+}
+
+fn compare_ints(a: Int, b: Int) -> Order {
+  if a < b { :older } else if a == b { :same } else { :newer }
+}
+
+fn compare_bytes(a: [u8], b: [u8]) -> Order {
+  if a.less(b) { :older } else if a == b { :same } else { :newer }
+}
