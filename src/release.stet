@@ -1,5 +1,6 @@
 // The natural order of kernel releases. A release is read as a row of parts, and the first parts
 // that differ decide which of two releases is older.
+part proofs/release_model, proofs/release_laws
 
 pub type Order = older | same | newer
 
@@ -22,8 +23,18 @@ const letters = ascii_set_where(c => c is 'a'..='z' | 'A'..='Z')
 
 // Returns how release `a` stands to release `b`.
 pub fn compare(a: [u8], b: [u8]) -> Order {
+  claim (result == :older) == is_older(a, b) and (result == :newer) == is_older(b, a)
+  claim (result == :same) == (a == b)
+  claim never panics
+  claim terminates
+
+  proof older_is_total(a, b)
   var rest_of_a = a, rest_of_b = b
   while not rest_of_a.is_empty() or not rest_of_b.is_empty() {
+    invariant has_older_parts(a, b) == has_older_parts(rest_of_a, rest_of_b)
+    invariant has_older_parts(b, a) == has_older_parts(rest_of_b, rest_of_a)
+    decreases rest_of_a.size + rest_of_b.size
+
     (part_of_a, part_of_b) = (first_part(rest_of_a), first_part(rest_of_b))
     order = compare_parts(part_of_a, part_of_b)
     if order != :same { return order }
@@ -37,6 +48,8 @@ pub fn compare(a: [u8], b: [u8]) -> Order {
 
 // A part is a run of digits, a candidate's mark, a run of letters or any one other byte.
 fn first_part(text: [u8]) -> Part {
+  claim result.kind == head_kind(text) and result.text == head(text)
+
   first = text.first() else return Part { kind: :end, text }
   if first.is_digit() {
     return Part { kind: :number, text: text[..text.skip(0, digits)] }
@@ -53,6 +66,11 @@ fn first_part(text: [u8]) -> Part {
 }
 
 fn compare_parts(a: Part, b: Part) -> Order {
+  proved require if a.kind == :number { is_digits(a.text) }
+  proved require if b.kind == :number { is_digits(b.text) }
+  claim (result == :older) == is_older_part(a.kind, a.text, b.kind, b.text)
+  claim (result == :newer) == is_older_part(b.kind, b.text, a.kind, a.text)
+
   if a.kind != b.kind { return compare_ints(a.kind.rank, b.kind.rank) }
   match a.kind {
     :number => compare_numbers(a.text, b.text)
@@ -63,7 +81,14 @@ fn compare_parts(a: Part, b: Part) -> Order {
 
 // This never works out a run's value, so nothing can overflow.
 fn compare_numbers(a: [u8], b: [u8]) -> Order {
+  proved require is_digits(a) and is_digits(b)
+  claim (result == :older) == is_older_number(a, b) and (result == :newer) == is_older_number(b, a)
+
   (figures_of_a, figures_of_b) = (a[a.skip(0, "0")..], b[b.skip(0, "0")..])
+  proof zeros_add_nothing(a, a.skip(0, "0"))
+  proof zeros_add_nothing(b, b.skip(0, "0"))
+  proof figures_sort_by_value(figures_of_a, figures_of_b)
+  proof figures_sort_by_value(figures_of_b, figures_of_a)
   if figures_of_a.size != figures_of_b.size {
     return compare_ints(figures_of_a.size, figures_of_b.size)
   }
