@@ -1,6 +1,6 @@
 // The natural order of kernel releases. A release is read as a row of parts, and the first parts
 // that differ decide which of two releases is older.
-part proofs/release_model, proofs/release_laws
+part proofs/release_model, proofs/release_laws, proofs/release_meaning
 
 pub type Order = older | same | newer
 

@@ -1,4 +1,4 @@
-// What SPEC.md asks of the order, stated about `compare` itself.
+// The comparison of releases is a total order.
 part of release
 
 pub proof fn compare_is_antisymmetric(a: [u8], b: [u8]) {
