@@ -9,6 +9,7 @@ import server/private_rows { Private }
 import server/rules
 import server/verbs { Verbs }
 import ./access
+import ./entry_file { Refusal }
 import ./state { database, Entry, GroupName, max_file_bytes }
 
 pub fn add_routes(edit router: http.Router<Text>) { router.write("POST /entries", upload) }
@@ -18,6 +19,7 @@ data Uploaded is Json { id: Text, group: Text }
 fn upload(caller: SignedIn<Text>, form: multipart.Form) -> Response {
   group = group_in(form)
   content = file_in(form)
+  description = entry_file.parse(content) catch refusal { return refuse(refusal) }
   var at: Size = 0
   attachments.create(
     rules.caller(caller),
@@ -29,7 +31,7 @@ fn upload(caller: SignedIn<Text>, form: multipart.Form) -> Response {
     (state, tx, file) => {
       viewer = access.writer_for(tx)
       id = tx.new_id()
-      entry = Entry { file, uploaded_at: tx.now }
+      entry = Entry { description, file, uploaded_at: tx.now }
       state.entries.insert(viewer.key(group, id), Private(tx.user_id, entry))
       Created(Uploaded { id, group }).respond()
     },
@@ -56,4 +58,48 @@ fn file_in(form: multipart.Form) -> [u8] {
   }
 
   file.content
+}
+
+// This is the library's form of error, with the line and the key as fields for scripts.
+data Refused is Json {
+  error: Text,
+  message: Text,
+  key: Text? = none,
+  line: Int? = none,
+  first_line: Int? = none,
+}
+
+fn refuse(refusal: Refusal) -> Response {
+  body = match refusal {
+    :not_text(line) => Refused {
+      error: "not_text",
+      message: "Line {line} isn't UTF-8 text, or has a control character.",
+      line,
+    }
+    :bad_key(line) => Refused {
+      error: "bad_key",
+      message: "Line {line} must start with a key of a-z, 0-9, - or _, and then a space.",
+      line,
+    }
+    :repeated_key(key, line, first_line) => Refused {
+      error: "repeated_key",
+      message: "Line {line} gives '{key}' again, after line {first_line}.",
+      key,
+      line,
+      first_line,
+    }
+    :empty_release(line) => Refused {
+      error: "empty_release",
+      message: "Line {line} gives 'release' no value.",
+      key: "release",
+      line,
+    }
+    :no_release => Refused {
+      error: "no_release",
+      message: "The file has no 'release' line.",
+      key: "release",
+    }
+  }
+
+  http.json(400, json.encode(body))
 }

@@ -59,6 +59,33 @@ test "a group's name has to fit in a path" with scenarios {
   })
 }
 
+test "a refusal names the line" with scenarios {
+  with_server(() => {
+    ann = sign_up("ann")
+    twice = upload(ann, "web", "title A\nrelease 6.1\n\ntitle B\n")
+    expect twice.status() == 400 and twice.text_at("error") == "repeated_key"
+    expect twice.text_at("message") == "Line 4 gives 'title' again, after line 1."
+    expect (twice.text_at("key"), twice.int_at("line"), twice.int_at("first_line"))
+      == ("title", 4, 1)
+
+    for text in ["title A\n", ""] {
+      missing = upload(ann, "web", text)
+      expect missing.status() == 400 and missing.text_at("error") == "no_release"
+      expect missing.text_at("message") == "The file has no 'release' line."
+    }
+
+    for (line, code) in [
+      ("release", "empty_release"),
+      ("a=b", "bad_key"),
+      ("a \u{1}", "not_text"),
+    ] {
+      reply = upload(ann, "web", "title A\n{line}")
+      expect reply.status() == 400 and reply.text_at("error") == code
+      expect reply.int_at("line") == 2 and reply.text_at("message").starts_with("Line 2 ")
+    }
+  })
+}
+
 // The tests below find each route by themselves. If one can't make a request work, send that route
 // one here.
 fn set_up_customer(name: Str) -> Customer {

@@ -3,6 +3,7 @@ import server/attachments
 import server/private_rows { Private }
 import server/saved_state { Tx }
 import server/store
+import ./entry_file { Description }
 
 pub const max_file_bytes = 8_192
 
@@ -12,7 +13,8 @@ const group_letters = ascii_set_where(c => c is 'a'..='z' | 'A'..='Z' | '0'..='9
 pub type GroupName = Text
   where 1 <= it.size <= 100 and it.skip(0, group_letters) == it.size and not it.starts_with(".")
 
-pub data Entry { file: attachments.File, uploaded_at: Moment }
+// `description` is what `file` says.
+pub data Entry { description: Description, file: attachments.File, uploaded_at: Moment }
 
 // An entry's owner, group and id. Ids rise in the order of upload.
 pub type EntryKey = (Text, Text, Text)

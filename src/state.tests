@@ -14,7 +14,9 @@ fn is_allowed(user_id: Str, make_edit: fn(edit State)) -> Bool {
 }
 
 fn entry_of(owner: Str, number: Int) -> Private<Entry> {
-  Private(owner, Entry { file: fake_file("release {number}"), uploaded_at: Moment.epoch() })
+  text = "release {number}"
+  description = Description { title: none, release: "{number}", kernel: none, options: none }
+  Private(owner, Entry { description, file: fake_file(text), uploaded_at: Moment.epoch() })
 }
 
 fn add_entry(edit state: State, owner: Str, group: Str, number: Int) {

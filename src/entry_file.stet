@@ -1,0 +1,71 @@
+// Reads a boot entry file. Each line is a key, then spaces or tabs, then a value:
+//
+//     title   Debian
+//     release 6.1.0-rc3
+//     kernel  /vmlinuz-6.1.0-rc3
+//     options root=/dev/sda1 quiet
+
+pub data Description { title: Text?, release: Text, kernel: Text?, options: Text? }
+
+// Why a file is refused. Lines count from 1, including blank lines and comments.
+pub type Refusal =
+  | not_text(line: Int)
+  | bad_key(line: Int)
+  | repeated_key(key: Text, line: Int, first_line: Int)
+  | empty_release(line: Int)
+  | no_release
+
+data Setting { line: Int, key: Text, value: Text }
+
+const blanks = ascii_set(" \t")
+const key_letters = ascii_set_where(c => c is 'a'..='z' | '0'..='9' | '-' | '_')
+
+pub fn parse(content: [u8]) -> Description { describe(settings_in(content)) }
+
+fn settings_in(content: [u8]) -> List<Setting> {
+  var settings = List<Setting>()
+  without_mark = content.strip_prefix("\u{feff}") else content
+  for index, raw in without_mark.split('\n').list() {
+    line = index + 1
+    text = printable(raw.strip_suffix("\r") else raw) else fail Refusal.not_text(line)
+    trimmed = text.trim()
+    if trimmed.is_empty() or trimmed.starts_with("#") { continue }
+
+    key_size = trimmed.find_in(blanks) else trimmed.size
+    if trimmed.skip(0, key_letters) != key_size { fail Refusal.bad_key(line) }
+    settings.push(Setting { line, key: trimmed[..key_size], value: trimmed[key_size..].trim() })
+  }
+
+  settings
+}
+
+// Another reader might take a control character, such as a lone CR, for the end of a line, and so
+// see a key that this one didn't.
+fn printable(line: [u8]) -> Str? {
+  if line.any(byte => (byte < ' ' and byte != '\t') or byte == 0x7f) { none } else { line.utf8() }
+}
+
+fn describe(settings: [Setting]) -> Description {
+  var first_lines = Map<Text, Int>()
+  for setting in settings {
+    if first_lines.get(setting.key) is some(first_line) {
+      fail Refusal.repeated_key(setting.key, setting.line, first_line)
+    }
+
+    first_lines[setting.key] = setting.line
+  }
+
+  release = settings.first_where(setting => setting.key == "release") else fail Refusal.no_release
+  if release.value.is_empty() { fail Refusal.empty_release(release.line) }
+  Description {
+    title: value_of(settings, "title"),
+    release: release.value,
+    kernel: value_of(settings, "kernel"),
+    options: value_of(settings, "options"),
+  }
+}
+
+fn value_of(settings: [Setting], key: Str) -> Text? {
+  setting = try settings.first_where(setting => setting.key == key)
+  setting.value
+}

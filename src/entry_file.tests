@@ -1,0 +1,66 @@
+test "each key's value is the rest of its line" {
+  file = "title Café  Linux\nrelease 6.1-rc3\nkernel /vmlinuz\noptions root=/dev/sda1 # quiet\n"
+  expect parse(file) == Description {
+    title: "Café  Linux",
+    release: "6.1-rc3",
+    kernel: "/vmlinuz",
+    options: "root=/dev/sda1 # quiet",
+  }
+}
+
+test "layout, comments and other keys don't change what's read" {
+  file = each(
+    "release 6.1",
+    "  release \t 6.1\t \r\n",
+    "\u{feff}release 6.1\n",
+    "# release 5.0\n\n \t\n  # release 5.0\nrelease 6.1\n",
+    "initrd /initrd.img\nrelease-notes none\nrelease 6.1\ngrub_users\n",
+  )
+  expect parse(file) == Description { title: none, release: "6.1", kernel: none, options: none }
+}
+
+test "a file needs a release" {
+  expect parse(each("", "title Linux\n", "# release 6.1", "version 6.1")) fails :no_release
+  expect parse("title Linux\nrelease \t\r\n") fails :empty_release(2)
+}
+
+test "a key that's given twice is refused with both of its lines" {
+  key = each("release", "title", "kernel", "options", "initrd")
+  expect parse("# comment\n{key} a\r\n\n\t{key}\ta\n{key} b") fails :repeated_key(key, 4, 2)
+}
+
+test "a line that isn't a key and a value is refused" {
+  line = each("options=quiet splash", "Release 6.2", "title: Linux", "/vmlinuz", "é b")
+  expect parse("release 6.1\n{line}") fails :bad_key(2)
+}
+
+test "a line that isn't plain text is refused" {
+  expect parse("release 6.1\ntitle a\rrelease 6.2") fails :not_text(2)
+  expect parse(concat(["\n\nrelease 6", [u8(each(0, 0x1b, 0x7f, 0xff))]])) fails :not_text(3)
+}
+
+type Key = release | title | kernel | options | initrd
+
+// A line is a comment if it has no key. Each value is its line's number.
+test "a file is accepted or refused as a plain model says" (keys: List<Key?>) {
+  var file = ""
+  for index, key in keys { file.add("{key?.name else "#"} {index + 1}\n") }
+
+  for index, key in keys {
+    if key is some(given) and keys[..index].find(key) is some(first) {
+      expect parse(file) fails :repeated_key(given.name, index + 1, first + 1)
+      return
+    }
+  }
+
+  if keys.find(:release) is some(index) {
+    expect parse(file).release == "{index + 1}"
+  } else {
+    expect parse(file) fails :no_release
+  }
+}
+
+test "any bytes are read or refused, with no panic" (content: List<u8>) {
+  description = parse(concat(["release 1\n", content])) catch _ { return }
+  expect description.release == "1"
+}
