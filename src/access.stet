@@ -1,11 +1,18 @@
 // Who may see what. Each member has a catalog of their own, and handlers look inside its rows only
 // through these functions.
-import server/private_rows { Reader }
+import server/http
+import server/private_rows { Private, Reader }
 import server/saved_state { Tx }
-import ./state { EntryKey }
+import ./state { Entry, EntryKey }
 
 // Who is asking. The field is private, so that handlers can't read a row themselves.
 pub check Viewer { reader: Reader }
+
+pub fn viewer_for(caller: http.SignedIn<Text>) -> Viewer {
+  claim result.reader.owner == caller.id
+
+  Viewer { reader: private_rows.read_as(caller.id) }
+}
 
 // Who a change is for, which a handler can't set. Use this inside a change, so that a proof of the
 // rules knows it too.
@@ -19,3 +26,11 @@ pub fn writer_for(tx: Tx) -> Viewer {
 pub fn Viewer.owner(self) -> Str { @reader.owner }
 
 pub fn Viewer.key(self, group: Str, id: Str) -> EntryKey { (@owner(), group, id) }
+
+// Pass a row that was found under the viewer's own key. Skipping any other would hide a bug behind
+// a listing that's too short.
+pub fn read_entry(viewer: Viewer, stored: Private<Entry>) -> Entry {
+  claim stored.owner == viewer.reader.owner
+
+  stored.read(viewer.reader) else panic("an entry is under a key that isn't its owner's")
+}

@@ -1,5 +1,6 @@
-// A catalog of boot entries. entries.stet and accounts.stet have the routes, state.stet has the
-// data, and access.stet says who may see it. NOTES.md lists the rules that must always hold.
+// A catalog of boot entries. Each module that `add_routes` names has some of the routes, state.stet
+// has the data, and access.stet says who may see it. NOTES.md lists the rules that must always
+// hold.
 
 import cores
 import settings
@@ -13,15 +14,17 @@ import server/saved_state
 import ./access
 import ./accounts
 import ./entries
+import ./groups
 import ./state { database }
 
 // A saved entry can only be read for its owner. That takes this claim and those in access.stet. It
 // trusts sign-in, and doesn't hide a row's key.
-claim never uses private_rows.read_as except [access.writer_for]
+claim never uses private_rows.read_as except [access.viewer_for, access.writer_for]
 
 fn add_routes(edit router: http.Router<Text>) {
   accounts.add_routes(edit router)
   entries.add_routes(edit router)
+  groups.add_routes(edit router)
   router.health("/healthz", () => true)
 }
 

@@ -3,6 +3,7 @@ import multipart
 import server/access_test { Customer }
 import server/request_search
 import server/scenarios { Reply, TestClient, anonymous, as_user, day, wait }
+import server/two_worlds
 
 fn with_server(scenario: fn()) { scenarios.run(main, scenario) }
 
@@ -25,6 +26,13 @@ fn file_part(content: [u8]) -> multipart.Part { :file("file", "entry.conf", "tex
 
 fn upload(client: TestClient, group: Str, content: [u8]) -> Reply {
   send_form(client, [:field("group", group), file_part(content)])
+}
+
+// Returns one field of each of the group's entries, in the order that they're listed.
+fn listed(client: TestClient, group: Str, field: Str) -> List<Text> {
+  reply = client.get("/groups/{group}/entries")
+  if reply.status() == 404 { return [] }
+  List.filled_by(reply.int_at("entries.size"), index => reply.text_at("entries.{index}.{field}"))
 }
 
 test "an upload needs a member, a group and one small file" with scenarios {
@@ -83,6 +91,31 @@ test "a refusal names the line" with scenarios {
       expect reply.status() == 400 and reply.text_at("error") == code
       expect reply.int_at("line") == 2 and reply.text_at("message").starts_with("Line 2 ")
     }
+
+    expect ann.get("/groups/web/entries").status() == 404
+  })
+}
+
+test "a group lists its own entries newest first, and marks the default" with scenarios {
+  with_server(() => {
+    ann = sign_up("ann")
+    for release in ["5.10", "6.1", "5.9", "6.1-rc3"] { _ = upload(ann, "web", "release {release}") }
+    _ = upload(ann, "web2", "release 7.0")
+    _ = upload(sign_up("bo"), "web", "release 8.0")
+    expect listed(ann, "web", "release") == ["6.1", "6.1-rc3", "5.10", "5.9"]
+    expect listed(ann, "web", "is_default") == ["true", "false", "false", "false"]
+    expect ann.get("/groups/we/entries").status() == 404
+
+    // This has the same release as the default, and takes its place.
+    file = "title Fixed\nrelease 6.1\nkernel /vmlinuz\noptions ro quiet\n"
+    id = upload(ann, "web", file).text_at("id")
+    expect listed(ann, "web", "release") == ["6.1", "6.1", "6.1-rc3", "5.10", "5.9"]
+
+    reply = ann.get("/groups/web/entries")
+    fields = ["id", "title", "kernel", "options", "is_default"]
+    first = fields.map(field => reply.text_at("entries.0.{field}"))
+    expect first == [id, "Fixed", "/vmlinuz", "ro quiet", "true"]
+    expect reply.json_at("entries.1.title") == "null"
   })
 }
 
@@ -103,6 +136,19 @@ test "each route keeps customers apart" with scenarios {
 // a panic or gets a 500.
 test "no sequence of requests breaks a rule" (seed: request_search.Seed) with scenarios {
   request_search.run(with_server, seed, set_up_customer)
+}
+
+// This runs in two worlds, and Ann uploads in only one. Then Bo and a guest try every route, and
+// the test fails if they're sent anything different.
+test "nobody else can tell that Ann has an entry" with scenarios {
+  two_worlds.run(with_server, worlds => {
+    (ann, bo) = (set_up_customer("ann").people[0], set_up_customer("bo").people[0])
+    _ = worlds.secretly(
+      owner: ann,
+      outsiders: [bo, anonymous()],
+      () => upload(ann, "bo-web", "release 7.0"),
+    )
+  })
 }
 
 test "an old session needs the password to delete the account" with scenarios {
