@@ -46,8 +46,30 @@ fn printable(line: [u8]) -> Str? {
 }
 
 fn describe(settings: [Setting]) -> Description {
+  claim succeeds
+    == (has_no_repeat(settings)
+      and any setting in settings { setting.key == "release" and setting.value != "" })
+  claim if succeeds {
+    any setting in settings { setting.key == "release" and setting.value == result.release }
+  }
+
+  claim if not has_no_repeat(settings) { fails Refusal.repeated_key(_, _, _) }
+  claim if fails Refusal.repeated_key(key, line, first_line) {
+    any i in 0..settings.size {
+      settings[i].key == key
+        and settings[i].line == line
+        and any j in 0..i { settings[j].key == key and settings[j].line == first_line }
+    }
+  }
+
   var first_lines = Map<Text, Int>()
-  for setting in settings {
+  for at, setting in settings {
+    invariant has_no_repeat(settings[..at])
+    invariant every j in 0..at { first_lines.has(settings[j].key) }
+    invariant every key, line in first_lines {
+      any j in 0..at { settings[j].key == key and settings[j].line == line }
+    }
+
     if first_lines.get(setting.key) is some(first_line) {
       fail Refusal.repeated_key(setting.key, setting.line, first_line)
     }
@@ -68,4 +90,10 @@ fn describe(settings: [Setting]) -> Description {
 fn value_of(settings: [Setting], key: Str) -> Text? {
   setting = try settings.first_where(setting => setting.key == key)
   setting.value
+}
+
+spec fn has_no_repeat(settings: [Setting]) -> Bool {
+  every i in 0..settings.size {
+    every j in 0..i { settings[i].key != settings[j].key }
+  }
 }

@@ -31,16 +31,70 @@ pub fn Listed.new(id: Str, entry: Entry) -> Listed {
 
 // Returns the entries newest first, with the first marked as the default.
 pub fn arrange(take entries: List<Listed>) -> List<Listed> {
+  claim is_permutation(
+    result.map(entry => unmarked(entry)),
+    (old entries).map(entry => unmarked(entry)),
+  )
+  claim every i in 0..result.size {
+    every j in 0..i { not belongs_before(result[i], result[j]) }
+  }
+
+  claim every i, entry in result { entry.is_default == (i == 0) }
+
+  // No machine is told to boot an older kernel than one that its group has.
+  claim every chosen in result {
+    every entry in old entries {
+      not (chosen.is_default and release.is_older(chosen.release, entry.release))
+    }
+  }
+
+  proof listing_order_is_valid(entries)
   entries.sort_with((a, b) => is_listed_before(a, b))
+  spec sorted = entries
   for index, edit entry in entries { entry.is_default = index == 0 }
+  prove every i, entry in entries { unmarked(entry) == unmarked(sorted[i]) }
+  prove entries.map(entry => unmarked(entry)) == sorted.map(entry => unmarked(entry))
   entries
 }
 
 // Of two entries with one release, the later upload comes first, since it may be a correction.
 fn is_listed_before(a: Listed, b: Listed) -> Bool {
+  claim result == belongs_before(a, b)
+
+  proof release.older_is_total(a.release, b.release)
   match release.compare(a.release, b.release) {
     :newer => true
     :same => a.id > b.id
     :older => false
   }
+}
+
+pub spec fn belongs_before(a: Listed, b: Listed) -> Bool {
+  release.is_older(b.release, a.release) or (a.release == b.release and a.id > b.id)
+}
+
+pub spec fn unmarked(entry: Listed) -> Listed { Listed { ..entry, is_default: false } }
+
+proof fn listing_order_is_valid(entries: [Listed]) {
+  claim is_strict_weak_order(entries, (a, b) => belongs_before(a, b))
+
+  prove every a in entries {
+    every b in entries {
+      every c in entries {
+        not (belongs_before(a, b) and belongs_before(b, a))
+          and (not belongs_before(a, c) or belongs_before(a, b) or belongs_before(b, c))
+      }
+    }
+  } by {
+    three_entries_have_an_order(a, b, c)
+  }
+}
+
+proof fn three_entries_have_an_order(a: Listed, b: Listed, c: Listed) {
+  claim not (belongs_before(a, b) and belongs_before(b, a))
+  claim if belongs_before(a, c) { belongs_before(a, b) or belongs_before(b, c) }
+
+  release.older_is_total(a.release, b.release)
+  release.older_is_total(b.release, c.release)
+  release.older_is_transitive(c.release, a.release, b.release)
 }
