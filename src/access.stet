@@ -1,9 +1,10 @@
 // Who may see what. Each member has a catalog of their own, and handlers look inside its rows only
 // through these functions.
+import error
 import server/http
 import server/private_rows { Private, Reader }
 import server/saved_state { Tx }
-import ./state { Entry, EntryKey }
+import ./state { Entry, EntryKey, State }
 
 // Who is asking. The field is private, so that handlers can't read a row themselves.
 pub check Viewer { reader: Reader }
@@ -33,4 +34,9 @@ pub fn read_entry(viewer: Viewer, stored: Private<Entry>) -> Entry {
   claim stored.owner == viewer.reader.owner
 
   stored.read(viewer.reader) else panic("an entry is under a key that isn't its owner's")
+}
+
+// Someone else's entry gets 404, as if it didn't exist.
+pub fn entry(state: State, viewer: Viewer, group: Str, id: Str) -> Entry {
+  read_entry(viewer, error.found(state.entries.get(viewer.key(group, id))))
 }

@@ -1,10 +1,10 @@
-// The routes for boot entries.
+// The routes that upload, download and remove one boot entry.
 import error
 import json { Json }
 import multipart
 import streams
 import server/attachments
-import server/http { Created, Reply, Response, SignedIn }
+import server/http { Created, Reply, Request, Response, SignedIn }
 import server/private_rows { Private }
 import server/rules
 import server/verbs { Verbs }
@@ -12,7 +12,11 @@ import ./access
 import ./entry_file { Refusal }
 import ./state { database, Entry, GroupName, max_file_bytes }
 
-pub fn add_routes(edit router: http.Router<Text>) { router.write("POST /entries", upload) }
+pub fn add_routes(edit router: http.Router<Text>) {
+  router.write("POST /entries", upload)
+  router.stream("GET /groups/:group/entries/:id/file", download)
+  router.write("DELETE /groups/:group/entries/:id", remove)
+}
 
 data Uploaded is Json { id: Text, group: Text }
 
@@ -102,4 +106,20 @@ fn refuse(refusal: Refusal) -> Response {
   }
 
   http.json(400, json.encode(body))
+}
+
+fn download(caller: SignedIn<Text>, edit out: http.Stream, request: Request, group: Str, id: Str) {
+  entry = database.read(request, state => access.entry(state, access.viewer_for(caller), group, id))
+  folder = database.upload_folder()
+  attachments.send(request, folder, entry.file, "text/plain; charset=utf-8", "{id}.conf", edit out)
+}
+
+// The entry's file is deleted along with it.
+fn remove(caller: SignedIn<Text>, request: Request, group: Str, id: Str) -> Response {
+  database.write(request, caller, (state, tx) => {
+    viewer = access.writer_for(tx)
+    _ = access.entry(state, viewer, group, id)  // This fails unless the viewer has such an entry.
+    state.entries.remove(viewer.key(group, id))
+    http.empty(204)
+  })
 }

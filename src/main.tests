@@ -1,8 +1,9 @@
 // These tests run the real server on a simulated network, disk and clock.
 import multipart
+import tasks
 import server/access_test { Customer }
 import server/request_search
-import server/scenarios { Reply, TestClient, anonymous, as_user, day, wait }
+import server/scenarios { Reply, TestClient, anonymous, as_user, day, kill, start, wait }
 import server/two_worlds
 
 fn with_server(scenario: fn()) { scenarios.run(main, scenario) }
@@ -116,6 +117,46 @@ test "a group lists its own entries newest first, and marks the default" with sc
     first = fields.map(field => reply.text_at("entries.0.{field}"))
     expect first == [id, "Fixed", "/vmlinuz", "ro quiet", "true"]
     expect reply.json_at("entries.1.title") == "null"
+  })
+}
+
+test "the original file comes back byte for byte, after a crash" with scenarios {
+  with_server(() => {
+    ann = sign_up("ann")
+    file = "\u{feff}# Built on Monday\r\n  release\t6.1 \r\ninitrd /initrd.img"
+    id = upload(ann, "web", file).text_at("id")
+
+    kill()
+    start([])
+    expect ann.get("/groups/web/entries/{id}/file").body == file
+    expect ann.get("/groups/db/entries/{id}/file").status() == 404
+    expect sign_up("bo").get("/groups/web/entries/{id}/file").status() == 404
+  })
+}
+
+test "when the default is removed, the next newest takes its place" with scenarios {
+  with_server(() => {
+    ann = sign_up("ann")
+    ids = ["5.9", "5.10", "6.1"].map(
+      release => upload(ann, "web", "release {release}").text_at("id")
+    )
+    expect ann.delete("/groups/web/entries/{ids[2]}").status() == 204
+    expect listed(ann, "web", "release") == ["5.10", "5.9"]
+    expect listed(ann, "web", "is_default") == ["true", "false"]
+    expect ann.get("/groups/web/entries/{ids[2]}/file").status() == 404
+  })
+}
+
+// With `only: []` there are no faults, and just the order of the server's tasks changes.
+test "when two requests remove the same entry, only one succeeds" with scenarios {
+  with_server(() => {
+    ann = sign_up("ann")
+    id = upload(ann, "web", "release 6.1").text_at("id")
+    statuses = simulate(only: [], () => {
+      tasks.map_index(2, _ => ann.delete("/groups/web/entries/{id}").status())
+    })
+
+    expect statuses.has(204) and statuses.has(404)
   })
 }
 
