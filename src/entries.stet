@@ -7,10 +7,11 @@ import server/attachments
 import server/http { Created, Reply, Request, Response, SignedIn }
 import server/private_rows { Private }
 import server/rules
+import server/saved_state { Tx }
 import server/verbs { Verbs }
 import ./access
 import ./entry_file { Refusal }
-import ./state { database, Entry, GroupName, max_file_bytes }
+import ./state { database, Entry, GroupName, max_file_bytes, State }
 
 pub fn add_routes(edit router: http.Router<Text>) {
   router.write("POST /entries", upload)
@@ -18,7 +19,7 @@ pub fn add_routes(edit router: http.Router<Text>) {
   router.write("DELETE /groups/:group/entries/:id", remove)
 }
 
-data Uploaded is Json { id: Text, group: Text }
+data Uploaded is Json { id: Text, group: Text, release: Text }
 
 fn upload(caller: SignedIn<Text>, form: multipart.Form) -> Response {
   group = group_in(form)
@@ -32,14 +33,26 @@ fn upload(caller: SignedIn<Text>, form: multipart.Form) -> Response {
     max_file_bytes,
     () => streams.next_from(content, edit at),
     database,
-    (state, tx, file) => {
-      viewer = access.writer_for(tx)
-      id = tx.new_id()
-      entry = Entry { description, file, uploaded_at: tx.now }
-      state.entries.insert(viewer.key(group, id), Private(tx.user_id, entry))
-      Created(Uploaded { id, group }).respond()
-    },
+    (state, tx, file) => store(edit state, edit tx, group, Entry {
+      description,
+      file,
+      uploaded_at: tx.now,
+    }),
   )
+}
+
+// A script that got no reply sends its file again, so a file that the group has isn't added twice.
+fn store(edit state: State, edit tx: Tx, group: Str, take entry: Entry) -> Response {
+  viewer = access.writer_for(tx)
+  release = entry.description.release
+  same_file = state.entries.find(it => it.content, (viewer.owner(), group, entry.file.sha256))
+  if same_file is some(((_, _, id), _)) {
+    return http.json_of(200, Uploaded { id, group, release })
+  }
+
+  id = tx.new_id()
+  state.entries.insert(viewer.key(group, id), Private(tx.user_id, entry))
+  Created(Uploaded { id, group, release }).respond()
 }
 
 fn group_in(form: multipart.Form) -> GroupName {

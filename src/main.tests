@@ -160,6 +160,41 @@ test "when two requests remove the same entry, only one succeeds" with scenarios
   })
 }
 
+test "a file that's sent twice at once is stored once in each group" with scenarios {
+  with_server(() => {
+    ann = sign_up("ann")
+    replies = simulate(only: [], () => tasks.map_index(2, _ => upload(ann, "web", "release 6.1")))
+    expect replies.map(reply => reply.status()).sorted() == [200, 201]
+    for reply in replies { expect listed(ann, "web", "id") == [reply.text_at("id")] }
+
+    expect upload(ann, "db", "release 6.1").status() == 201
+    expect upload(sign_up("bo"), "web", "release 6.1").status() == 201
+  })
+}
+
+// This runs many times, each with a different fault inside `simulate`: a crash, a power loss, a
+// full disk or a failed sync, at each write and sync in turn.
+test "whatever fails, an accepted upload is kept and a retry doesn't store it twice"
+    with scenarios {
+  set_time_limit(5m)
+  with_server(() => {
+    ann = sign_up("ann")
+    replies = simulate(() => tasks.map_index(3, i => upload(ann, "web", "release 5.{9 + i}")))
+
+    // A call that was cut off has no status, so this matches on how it ended.
+    kept = listed(ann, "web", "id")
+    for reply in replies {
+      if reply.end is :status(201) { expect kept.has(reply.text_at("id")) }
+    }
+
+    ids = tasks.map_index(3, i => upload(ann, "web", "release 5.{9 + i}").text_at("id"))
+    expect listed(ann, "web", "id") == ids.reversed()
+    for i, id in ids {
+      expect ann.get("/groups/web/entries/{id}/file").body == "release 5.{9 + i}"
+    }
+  })
+}
+
 // The tests below find each route by themselves. If one can't make a request work, send that route
 // one here.
 fn set_up_customer(name: Str) -> Customer {

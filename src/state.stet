@@ -19,7 +19,20 @@ pub data Entry { description: Description, file: attachments.File, uploaded_at: 
 // An entry's owner, group and id. Ids rise in the order of upload.
 pub type EntryKey = (Text, Text, Text)
 
-pub type State { pub entries: store.Table<EntryKey, Private<Entry>> = store.Table() }
+// `content` finds an entry by its owner, its group and its file's SHA-256.
+pub data EntryIndexes { content: store.Index<(Text, Text, Text)> }
+
+pub EntryIndexes is store.Indexes<EntryKey, Private<Entry>> {
+  fn add_keys(edit self, key: EntryKey, stored: Private<Entry>) {
+    (owner, group, _) = key
+    @content.add_unique((owner, group, stored.read_for_index(@content).file.sha256))
+  }
+}
+
+pub type State {
+  pub entries: store.Table<EntryKey, Private<Entry>, store.InMemory, EntryIndexes> = store.Table(),
+}
+
 pub State is store.Tables
 
 pub const database = saved_state.Database<State>.new()
