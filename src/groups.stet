@@ -8,7 +8,24 @@ import ./listing { Listed }
 import ./state { database, State }
 
 pub fn add_routes(edit router: http.Router<Text>) {
+  router.read("GET /groups", list_groups)
   router.read("GET /groups/:group/entries", list_entries)
+}
+
+data Group { name: Text, entry_count: Int, default_entry: Listed }
+data Groups is Json { groups: List<Group> }
+
+fn list_groups(caller: SignedIn<Text>, request: Request) -> Groups {
+  database.read(request, state => {
+    viewer = access.viewer_for(caller)
+    var names = state.entries.all().under(viewer.owner()).keys().map(((_, group, _)) => group)
+    names.dedup()
+    Groups { groups: names.map(name => summarize(name, entries_in(state, viewer, name))) }
+  })
+}
+
+fn summarize(name: Str, entries: [Listed]) -> Group {
+  Group { name, entry_count: entries.size, default_entry: listing.default_of(entries) }
 }
 
 data Listing is Json { group: Text, entries: List<Listed> }

@@ -57,6 +57,24 @@ pub fn arrange(take entries: List<Listed>) -> List<Listed> {
   entries
 }
 
+// Returns the entry that `arrange` puts first, without sorting the rest.
+pub fn default_of(entries: [Listed]) -> Listed {
+  require not entries.is_empty()
+  claim result.is_default and any entry in entries { unmarked(entry) == unmarked(result) }
+  claim every entry in entries { not belongs_before(entry, result) }
+
+  proof listing_order_is_valid(entries)
+  var newest = 0
+  for index, entry in entries {
+    invariant 0 <= newest < entries.size
+    invariant every i in 0..index { not belongs_before(entries[i], entries[newest]) }
+
+    if is_listed_before(entry, entries[newest]) { newest = index }
+  }
+
+  Listed { ..entries[newest], is_default: true }
+}
+
 // Of two entries with one release, the later upload comes first, since it may be a correction.
 fn is_listed_before(a: Listed, b: Listed) -> Bool {
   claim result == belongs_before(a, b)

@@ -25,3 +25,8 @@ test "entries are listed by release, and then by the later upload" (minors: List
   expected = positions.sorted_by(index => minors[index] % 12).reversed()
   expect arrange(entries).map(entry => entry.id) == expected.map(index => entries[index].id)
 }
+
+test "the default is the first entry of the listing" (first: u8, others: List<u8>) {
+  entries = uploaded([first].map(minor => "5.{minor % 4}") + others.map(minor => "5.{minor % 4}"))
+  expect default_of(entries) == arrange(entries)[0]
+}

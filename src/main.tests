@@ -120,6 +120,26 @@ test "a group lists its own entries newest first, and marks the default" with sc
   })
 }
 
+test "the groups are listed by name, each with its default" with scenarios {
+  with_server(() => {
+    ann = sign_up("ann")
+    expect ann.get("/groups").json_at("groups") == "[]"
+    for (group, release) in [("web", "5.10"), ("db", "6.1-rc3"), ("web", "5.9"), ("db", "6.1")] {
+      _ = upload(ann, group, "release {release}")
+    }
+
+    reply = ann.get("/groups")
+    expect reply.int_at("groups.size") == 2
+    for index, (name, release) in [("db", "6.1"), ("web", "5.10")] {
+      group = "groups.{index}"
+      expect reply.text_at("{group}.name") == name and reply.int_at("{group}.entry_count") == 2
+      expect reply.text_at("{group}.default_entry.release") == release
+      expect reply.json_at("{group}.default_entry")
+        == ann.get("/groups/{name}/entries").json_at("entries.0")
+    }
+  })
+}
+
 test "the original file comes back byte for byte, after a crash" with scenarios {
   with_server(() => {
     ann = sign_up("ann")
