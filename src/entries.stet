@@ -11,11 +11,15 @@ import server/saved_state { Tx }
 import server/verbs { Verbs }
 import ./access
 import ./entry_file { Refusal }
+import ./keys
 import ./state { database, Entry, GroupName, max_file_bytes, State }
 
 pub fn add_routes(edit router: http.Router<Text>) {
-  router.write("POST /entries", upload)
-  router.stream("GET /groups/:group/entries/:id/file", download)
+  router.with(keys.accepted, routes => {
+    routes.write("POST /entries", upload)
+    routes.stream("GET /groups/:group/entries/:id/file", download)
+  })
+
   router.write("DELETE /groups/:group/entries/:id", remove)
 }
 

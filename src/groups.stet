@@ -4,12 +4,15 @@ import json { Json }
 import server/http { Request, SignedIn }
 import server/verbs { Verbs }
 import ./access { Viewer }
+import ./keys
 import ./listing { Listed }
 import ./state { database, State }
 
 pub fn add_routes(edit router: http.Router<Text>) {
-  router.read("GET /groups", list_groups)
-  router.read("GET /groups/:group/entries", list_entries)
+  router.with(keys.accepted, routes => {
+    routes.read("GET /groups", list_groups)
+    routes.read("GET /groups/:group/entries", list_entries)
+  })
 }
 
 data Group { name: Text, entry_count: Int, default_entry: Listed }

@@ -15,6 +15,7 @@ import ./access
 import ./accounts
 import ./entries
 import ./groups
+import ./keys
 import ./state { database }
 
 // A saved entry can only be read for its owner. That takes this claim and those in access.stet. It
@@ -25,6 +26,7 @@ fn add_routes(edit router: http.Router<Text>) {
   accounts.add_routes(edit router)
   entries.add_routes(edit router)
   groups.add_routes(edit router)
+  keys.add_routes(edit router)
   router.health("/healthz", () => true)
 }
 

@@ -17,6 +17,12 @@ fn log_in(name: Str) -> TestClient {
     .with_login(anonymous().post("/login", "name={name}&password={name}+password", :form))
 }
 
+// Returns a client that signs in with a new key of the owner's, and that key's id.
+fn new_script(owner: TestClient) -> (TestClient, Text) {
+  reply = owner.post("/keys", "label={owner.name}-build&password={owner.name}+password", :form)
+  (as_user("{owner.name}-build").with_login(reply, token_at: "key"), reply.text_at("id"))
+}
+
 fn send_form(client: TestClient, parts: [multipart.Part]) -> Reply {
   form = multipart.encode(parts) catch e { panic("the form is wrong: {e}") }
   client.with_header("content-type", form.content_type)
@@ -215,12 +221,73 @@ test "whatever fails, an accepted upload is kept and a retry doesn't store it tw
   })
 }
 
+test "a key uploads and reads, and does nothing else" with scenarios {
+  with_server(() => {
+    ann = sign_up("ann")
+    expect ann.post("/keys", "label=build&password=a+wrong+guess", :form).status() == 403
+
+    (script, key_id) = new_script(ann)
+    id = upload(script, "web", "release 6.1").text_at("id")
+    expect listed(ann, "web", "id") == [id] and listed(script, "web", "id") == [id]
+    expect script.get("/groups").int_at("groups.size") == 1
+    expect script.get("/groups/web/entries/{id}/file").body == "release 6.1"
+
+    expect script.delete("/groups/web/entries/{id}").status() == 401
+    expect script.post("/keys", "label=more&password=ann+password", :form).status() == 401
+    expect script.get("/keys").status() == 401 and script.delete("/keys/{key_id}").status() == 401
+    expect script.call("DELETE", "/me", `{"password":"ann password"}`).status() == 401
+  })
+}
+
+test "a revoked key stops working, and its entries and the other keys stay" with scenarios {
+  with_server(() => {
+    ann = sign_up("ann")
+    (revoked, revoked_id) = new_script(ann)
+    (kept, kept_id) = new_script(ann)
+    expect upload(revoked, "web", "release 6.1").status() == 201
+    expect sign_up("bo").delete("/keys/{kept_id}").status() == 404
+    expect ann.delete("/keys/{revoked_id}").status() == 204
+
+    expect upload(revoked, "web", "release 6.2").status() == 401
+    expect revoked.get("/groups").status() == 401
+    expect listed(kept, "web", "release") == ["6.1"]
+    remaining = ann.get("/keys")
+    expect remaining.int_at("keys.size") == 1 and remaining.text_at("keys.0.id") == kept_id
+  })
+}
+
+test "an upload that races with deleting the account leaves nothing for its key" with scenarios {
+  with_server(() => {
+    ann = sign_up("ann")
+    (script, _) = new_script(ann)
+    statuses = simulate(only: [], () => tasks.map_index(2, i => {
+      if i == 0 {
+        ann.delete("/me").status()
+      } else {
+        upload(script, "web", "release 6.1").status()
+      }
+    }))
+
+    expect statuses[0] == 204 and statuses[1] is 201 | 401 | 403
+    expect script.get("/groups").status() == 401
+    expect sign_up("ann").get("/groups").int_at("groups.size") == 0
+  })
+}
+
 // The tests below find each route by themselves. If one can't make a request work, send that route
 // one here.
 fn set_up_customer(name: Str) -> Customer {
   (owner, spare) = (sign_up(name), log_in(name))
   _ = upload(owner, "{name}-web", "title {name}'s kernel\nrelease 6.1\n")
-  Customer { people: [owner], leavers: [(spare, spare.new_request("POST", "/logout", ""))] }
+  (script, _) = new_script(owner)
+  (old_script, old_key_id) = new_script(owner)
+  Customer {
+    people: [owner, script],
+    leavers: [
+      (spare, spare.new_request("POST", "/logout", "")),
+      (old_script, owner.new_request("DELETE", "/keys/{old_key_id}", "")),
+    ],
+  }
 }
 
 test "each route keeps customers apart" with scenarios {
