@@ -256,7 +256,7 @@ test "a revoked key stops working, and its entries and the other keys stay" with
   })
 }
 
-test "an upload that races with deleting the account leaves nothing for its key" with scenarios {
+test "an account and its key end, even while the key is uploading" with scenarios {
   with_server(() => {
     ann = sign_up("ann")
     (script, _) = new_script(ann)

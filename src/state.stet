@@ -7,6 +7,10 @@ import ./entry_file { Description }
 
 pub const max_file_bytes = 8_192
 
+// A listing is sent whole, and a member's entries are removed in one change, so both are limited.
+const max_group_entries = 2_000
+const max_member_entries = 10_000
+
 const group_letters = ascii_set_where(c => c is 'a'..='z' | 'A'..='Z' | '0'..='9' | '-' | '_' | '.')
 
 // A group's name is part of a path, so it can't be "." or "..", or need escaping.
@@ -58,5 +62,23 @@ pub State is saved_state.Stored {
     // An entry's owner decides who can read it.
     true_owner = entries.all_new_values(before.entries, row => row.owner, id => id == tx.user_id)
     tx.guard_rule("an entry belongs to the member who uploaded it", true_owner)
+
+    // A request may break these two. They have messages, so it then gets 409, and not 500.
+    group_has_room = entries.all_changes(before.entries, ((owner, group, _), old_row, _) => {
+      old_row is not none or entries.count_under((owner, group)) <= max_group_entries
+    })
+
+    tx.guard_rule(
+      "a group's entries are limited",
+      group_has_room,
+      message: "This group is full. Remove some of its entries first.",
+    )
+
+    count = entries.count_under(tx.user_id)
+    tx.guard_rule(
+      "a member's entries are limited",
+      count <= max_member_entries or count <= before.entries.count_under(tx.user_id),
+      message: "Your catalog is full. Remove some of its entries first.",
+    )
   }
 }

@@ -34,6 +34,25 @@ test "an entry belongs to the member who uploaded it" {
   expect not is_allowed("bo", state => state.entries.insert(("bo", "web", "1"), entry_of("ann", 1)))
 }
 
+test "a group has at most 2,000 entries" {
+  expect is_allowed("ann", state => for i in 1..2_000 { add_entry(edit state, "ann", "web", i) })
+  expect not is_allowed(
+    "ann",
+    state => for i in 1..2_001 { add_entry(edit state, "ann", "web", i) },
+  )
+}
+
+test "a member has at most 10,000 entries" {
+  expect is_allowed(
+    "ann",
+    state => for i in 1..10_000 { add_entry(edit state, "ann", "{i % 9}", i) },
+  )
+  expect not is_allowed(
+    "ann",
+    state => for i in 1..10_001 { add_entry(edit state, "ann", "{i % 9}", i) },
+  )
+}
+
 test "a removed member's entries are deleted, and nobody else's are" {
   var state = State {}, tx = saved_state.fake_tx("ann", Moment.epoch())
   for owner in ["ann", "bo"] { add_entry(edit state, owner, "web", 0) }
