@@ -57,11 +57,13 @@ pub State is saved_state.Stored {
     State { entries } = after  // A new table won't compile until it's listed here.
 
     only_own = entries.all_changes(before.entries, ((owner, _, _), _, _) => owner == tx.user_id)
-    tx.guard_rule("a member can change only their own entries", only_own)
+    kept_only_own = tx.keeps_rule("a member can change only their own entries", only_own)
+    proved require kept_only_own
 
     // An entry's owner decides who can read it.
     true_owner = entries.all_new_values(before.entries, row => row.owner, id => id == tx.user_id)
-    tx.guard_rule("an entry belongs to the member who uploaded it", true_owner)
+    kept_true_owner = tx.keeps_rule("an entry belongs to the member who uploaded it", true_owner)
+    proved require kept_true_owner
 
     // A request may break these two. They have messages, so it then gets 409, and not 500.
     group_has_room = entries.all_changes(before.entries, ((owner, group, _), old_row, _) => {
