@@ -50,10 +50,7 @@ pub fn arrange(take entries: List<Listed>) -> List<Listed> {
 
   proof listing_order_is_valid(entries)
   entries.sort_with((a, b) => is_listed_before(a, b))
-  spec sorted = entries
   for index, edit entry in entries { entry.is_default = index == 0 }
-  prove every i, entry in entries { unmarked(entry) == unmarked(sorted[i]) }
-  prove entries.map(entry => unmarked(entry)) == sorted.map(entry => unmarked(entry))
   entries
 }
 
@@ -66,9 +63,6 @@ pub fn default_of(entries: [Listed]) -> Listed {
   proof listing_order_is_valid(entries)
   var newest = 0
   for index, entry in entries {
-    invariant 0 <= newest < entries.size
-    invariant every i in 0..index { not belongs_before(entries[i], entries[newest]) }
-
     if is_listed_before(entry, entries[newest]) { newest = index }
   }
 
@@ -79,7 +73,6 @@ pub fn default_of(entries: [Listed]) -> Listed {
 fn is_listed_before(a: Listed, b: Listed) -> Bool {
   claim result == belongs_before(a, b)
 
-  proof release.older_is_total(a.release, b.release)
   match release.compare(a.release, b.release) {
     :newer => true
     :same => a.id > b.id
@@ -113,6 +106,5 @@ proof fn three_entries_have_an_order(a: Listed, b: Listed, c: Listed) {
   claim if belongs_before(a, c) { belongs_before(a, b) or belongs_before(b, c) }
 
   release.older_is_total(a.release, b.release)
-  release.older_is_total(b.release, c.release)
   release.older_is_transitive(c.release, a.release, b.release)
 }

@@ -28,7 +28,6 @@ pub fn compare(a: [u8], b: [u8]) -> Order {
   claim never panics
   claim terminates
 
-  proof older_is_total(a, b)
   var rest_of_a = a, rest_of_b = b
   while not rest_of_a.is_empty() or not rest_of_b.is_empty() {
     invariant has_older_parts(a, b) == has_older_parts(rest_of_a, rest_of_b)

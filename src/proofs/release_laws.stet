@@ -14,18 +14,13 @@ pub proof fn compare_is_transitive(a: [u8], b: [u8], c: [u8]) {
 pub proof fn older_is_total(a: [u8], b: [u8]) {
   claim not (is_older(a, b) and is_older(b, a))
   claim (is_older(a, b) or is_older(b, a)) == (a != b)
-
-  parts_are_asymmetric(a, b)
 }
 
 pub proof fn older_is_transitive(a: [u8], b: [u8], c: [u8]) {
   claim if is_older(a, b) and is_older(b, c) { is_older(a, c) }
 
   parts_are_asymmetric(a, b)
-  parts_are_asymmetric(b, c)
   parts_leave_no_gap(a, c, b)
-  parts_leave_no_gap(b, a, c)
-  parts_leave_no_gap(c, b, a)
 }
 
 proof fn parts_are_asymmetric(a: [u8], b: [u8]) {
@@ -40,17 +35,5 @@ proof fn parts_leave_no_gap(a: [u8], b: [u8], c: [u8]) {
   claim if has_older_parts(a, c) { has_older_parts(a, b) or has_older_parts(b, c) }
   decreases a.size + b.size + c.size
 
-  if a.size + b.size + c.size > 0 {
-    parts_leave_no_gap(tail(a), tail(b), tail(c))
-    heads_leave_no_gap(a, b, c)
-    heads_leave_no_gap(b, c, a)
-    heads_leave_no_gap(c, a, b)
-    heads_leave_no_gap(c, b, a)
-    heads_leave_no_gap(b, a, c)
-    heads_leave_no_gap(a, c, b)
-  }
-}
-
-proof fn heads_leave_no_gap(a: [u8], b: [u8], c: [u8]) {
-  claim if has_older_head(a, c) { has_older_head(a, b) or has_older_head(b, c) }
+  if a.size + b.size + c.size > 0 { parts_leave_no_gap(tail(a), tail(b), tail(c)) }
 }

@@ -15,8 +15,6 @@ pub proof fn runs_compare_as_numbers(start: [u8], a: [u8], after_a: [u8], b: [u8
   run_is_one_part(a, after_a)
   run_is_one_part(b, after_b)
   shared_start_is_ignored(start, a + after_a, b + after_b)
-  prove start + a + after_a == start + (a + after_a)
-  prove start + b + after_b == start + (b + after_b)
 }
 
 // Any release is newer than itself followed by "-rc", a digit and anything else.
@@ -25,8 +23,9 @@ pub proof fn candidate_is_older_than_final(final: [u8], number: [u8]) {
   claim is_older(final + ['-', 'r', 'c'] + number, final)
 
   shared_start_is_ignored(final, ['-', 'r', 'c'] + number, [])
+
+  // Where the final release ends, the candidate has its mark, which ranks below the end.
   prove head_kind(['-', 'r', 'c'] + number) == :candidate
-  prove final + ['-', 'r', 'c'] + number == final + (['-', 'r', 'c'] + number)
 }
 
 spec fn starts_with_digit(text: [u8]) -> Bool { text.size > 0 and '0' <= text[0] <= '9' }
@@ -41,8 +40,6 @@ spec fn begins_new_part(start: [u8], rest: [u8]) -> Bool {
 proof fn run_is_one_part(run: [u8], rest: [u8]) {
   require run.size > 0, is_digits(run), not starts_with_digit(rest)
   claim head_kind(run + rest) == :number and head(run + rest) == run
-
-  prove (run + rest).skip(0, digits) == run.size
 }
 
 proof fn shared_start_is_ignored(start: [u8], a: [u8], b: [u8]) {
@@ -61,9 +58,4 @@ proof fn head_is_kept(start: [u8], rest: [u8]) {
   require start.size > 0, begins_new_part(start, rest)
   claim head_kind(start + rest) == head_kind(start)
   claim head(start + rest) == head(start) and tail(start + rest) == tail(start) + rest
-
-  prove mark_size(start + rest) == mark_size(start)
-  prove (start + rest).skip(0, digits) == start.skip(0, digits)
-  prove (start + rest).skip(0, letters) == start.skip(0, letters)
-  prove head_size(start + rest) == head_size(start)
 }

@@ -74,7 +74,6 @@ proof fn zeros_add_nothing(run: [u8], zeros: Int) {
 
   if zeros < run.size {
     zeros_add_nothing(run[..run.size - 1], zeros)
-    prove run[zeros..][..run.size - zeros - 1] == run[..run.size - 1][zeros..]
   } else if zeros > 0 {
     zeros_add_nothing(run[..run.size - 1], zeros - 1)
   }
@@ -86,15 +85,11 @@ proof fn figures_sort_by_value(a: [u8], b: [u8]) {
   claim if a.size < b.size or (a.size == b.size and a.less(b)) { value(a) < value(b) }
   decreases b.size
 
-  if b.size > 0 {
-    if a.size == 0 {
-      valued_on(b, 10, 1)
-    } else {
-      figures_sort_by_value(a[..a.size - 1], b[..b.size - 1])
-      if a.size == b.size {
-        last = a.size - 1
-        if a[..last] == b[..last] { less_past(a, b, last) } else { less_before(a, b, last) }
-      }
+  if a.size > 0 and b.size > 0 {
+    last = a.size - 1
+    figures_sort_by_value(a[..last], b[..b.size - 1])
+    if a.size == b.size {
+      if a[..last] == b[..last] { less_past(a, b, last) } else { less_before(a, b, last) }
     }
   }
 }
