@@ -21,3 +21,26 @@
 4. A file with no release, or with a key given twice, is never stored, and I'm told which line is wrong.
 5. Once my upload is accepted, I can get the same file back, even after a crash.
 6. Nobody else can see or change my catalog, and a key that I revoked can do nothing.
+
+## Other rules
+
+- A candidate's mark is the whole word `rc`, in either case, alone or after `-`, `.`, `_` or `~`. So
+  6.1rc3 and 6.1~rc3 are candidates, and 6.1-rcu isn't. Releases that differ only in how the mark is
+  spelled go by their bytes.
+- Any other suffix makes a release newer, but not as new as a further number: 6.1, then
+  6.1-generic, then 6.1.1. Other text goes by its bytes.
+- A release is the whole value of its line, and needn't look like a version. An empty one is refused.
+- A missing release has no line number, so its refusal names the line by its key.
+- A file is UTF-8 with no control characters but tabs, and its lines end in LF or CR LF. A `#` after
+  a key is part of the value.
+- A key has only a-z, 0-9, `-` and `_`, so `Release 6.1` and `release=6.1` are refused. Unknown keys,
+  such as `initrd`, are kept only in the original file, and can't be repeated either.
+- A refusal names one problem. A line that can't be read is named before a repeated key.
+- A missing title, kernel or options is listed as null.
+- Uploading a file that the group already has changes nothing, not even its place among entries of
+  the same release. To go back to an earlier entry, remove the later ones.
+- A group's name has 1 to 100 ASCII letters, digits, `.`, `-` or `_`, doesn't start with a dot, and is
+  case-sensitive. A group begins with its first entry, and gets 404 once it has none.
+- An upload to a full group or account gets 409, and nothing is dropped to make room.
+- Making a key needs the password. A key works for all of its account's groups, and the entries that
+  it uploaded stay when it's revoked.
