@@ -39,10 +39,17 @@ fn settings_in(content: [u8]) -> List<Setting> {
   settings
 }
 
-// Another reader might take a control character, such as a lone CR, for the end of a line, and so
-// see a key that this one didn't.
+// Another reader might take a control character, such as a lone CR or U+0085, for the end of a
+// line, and so see a key that this one didn't.
 fn printable(line: [u8]) -> Str? {
-  if line.any(byte => (byte < ' ' and byte != '\t') or byte == 0x7f) { none } else { line.utf8() }
+  for at, byte in line {
+    if (byte < ' ' and byte != '\t') or byte == 0x7f { return none }
+
+    // In UTF-8, the controls from U+0080 to U+009F are 0xc2 and then their own number.
+    if 0x80 <= byte <= 0x9f and at > 0 and line[at - 1] == 0xc2 { return none }
+  }
+
+  line.utf8()
 }
 
 fn describe(settings: [Setting]) -> Description {

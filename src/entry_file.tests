@@ -39,6 +39,12 @@ test "a line that isn't plain text is refused" {
   expect parse(concat(["\n\nrelease 6", [u8(each(0, 0x1b, 0x7f, 0xff))]])) fails :not_text(3)
 }
 
+test "a control character beyond ASCII is refused, and its neighbors aren't" {
+  control = each("\u{80}", "\u{85}", "\u{9b}", "\u{9f}")
+  expect parse("release 6.1\ntitle a{control}release 6.2") fails :not_text(2)
+  expect parse("release 6.1\ntitle \u{a0}\u{c5}\u{2085}").title == "\u{a0}\u{c5}\u{2085}"
+}
+
 type Key = release | title | kernel | options | initrd
 
 // A line is a comment if it has no key. Each value is its line's number.
