@@ -3,7 +3,10 @@ import multipart
 import tasks
 import server/access_test { Customer }
 import server/request_search
-import server/scenarios { Reply, TestClient, anonymous, as_user, day, kill, start, wait }
+import server/scenarios {
+  Reply, TestClient, anonymous, as_user, day, kill, move_clock, power_loss, send_sigterm, start,
+  wait,
+}
 import server/two_worlds
 
 fn with_server(scenario: fn()) { scenarios.run(main, scenario) }
@@ -40,6 +43,16 @@ fn listed(client: TestClient, group: Str, field: Str) -> List<Text> {
   reply = client.get("/groups/{group}/entries")
   if reply.status() == 404 { return [] }
   List.filled_by(reply.int_at("entries.size"), index => reply.text_at("entries.{index}.{field}"))
+}
+
+type Stop = crash | power_cut | shutdown
+
+fn stop_server(stop: Stop) {
+  match stop {
+    :crash => kill()
+    :power_cut => power_loss()
+    :shutdown => send_sigterm()
+  }
 }
 
 test "an upload needs a member, a group and one small file" with scenarios {
@@ -271,6 +284,29 @@ test "an account and its key end, even while the key is uploading" with scenario
     expect statuses[0] == 204 and statuses[1] is 201 | 401 | 403
     expect script.get("/groups").status() == 401
     expect sign_up("ann").get("/groups").int_at("groups.size") == 0
+  })
+}
+
+test "the later upload goes first, even after a restart with the clock set back" with scenarios {
+  stop = each(Stop.all)
+  pause = each(0s, day)  // Within a day, the store rewrites its files.
+  with_server(() => {
+    ann = sign_up("ann")
+    _ = upload(ann, "web", "title first\nrelease 6.1")
+    move_clock(-1h)
+    _ = upload(ann, "web", "title second\nrelease 6.1")
+
+    wait(pause)
+    stop_server(stop)
+    move_clock(day * -2)
+    start([])
+    _ = upload(ann, "web", "title third\nrelease 6.1")
+    expect listed(ann, "web", "title") == ["third", "second", "first"]
+    expect ann.get("/groups").text_at("groups.0.default_entry.title") == "third"
+
+    // The clock did go back, so by their dates they'd be in the opposite order.
+    dates = listed(ann, "web", "uploaded_at")
+    expect dates[0] < dates[1] < dates[2]
   })
 }
 
