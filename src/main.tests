@@ -4,8 +4,8 @@ import tasks
 import server/access_test { Customer }
 import server/request_search
 import server/scenarios {
-  Reply, TestClient, anonymous, as_user, day, kill, move_clock, power_loss, send_sigterm, start,
-  wait,
+  Reply, TestClient, anonymous, as_user, count_files_containing, day, kill, move_clock, power_loss,
+  send_sigterm, start, stored_rows, wait,
 }
 import server/two_worlds
 
@@ -277,13 +277,16 @@ test "an account and its key end, even while the key is uploading" with scenario
       if i == 0 {
         ann.delete("/me").status()
       } else {
-        upload(script, "web", "release 6.1").status()
+        upload(script, "web", "# late\nrelease 6.1").status()
       }
     }))
 
     expect statuses[0] == 204 and statuses[1] is 201 | 401 | 403
     expect script.get("/groups").status() == 401
     expect sign_up("ann").get("/groups").int_at("groups.size") == 0
+
+    wait(5s)
+    expect stored_rows("entries").is_empty() and copies_on_disk("late") == 0
   })
 }
 
@@ -307,6 +310,77 @@ test "the later upload goes first, even after a restart with the clock set back"
     // The clock did go back, so by their dates they'd be in the opposite order.
     dates = listed(ann, "web", "uploaded_at")
     expect dates[0] < dates[1] < dates[2]
+  })
+}
+
+// The store never holds a file's comments, so only the file itself has this text.
+fn copies_on_disk(comment: Str) -> Int { count_files_containing("# {comment}\n") }
+
+test "a refused or repeated upload leaves no file behind" with scenarios {
+  with_server(() => {
+    ann = sign_up("ann")
+    for status in [201, 200, 200] {
+      expect upload(ann, "web", "# repeated\nrelease 6.1").status() == status
+    }
+
+    file = "# refused\nrelease 6.2"
+    expect upload(ann, "web", "# refused\n").status() == 400
+    expect upload(ann, "web", "{file}\nrelease 6.3").status() == 400
+    expect upload(ann, "web", file.pad_end(8_193)).status() == 413
+    expect upload(ann, "..", file).status() == 400
+    expect upload(anonymous(), "web", file).status() == 401
+
+    wait(5s)
+    expect (copies_on_disk("repeated"), copies_on_disk("refused")) == (1, 0)
+  })
+}
+
+test "a file is deleted with its entry or its account, and its copies aren't" with scenarios {
+  with_server(() => {
+    (ann, bo) = (sign_up("ann"), sign_up("bo"))
+    file = "# shared\nrelease 6.1"
+    ids = [(ann, "web"), (ann, "db"), (bo, "web")].map(((client, group)) => {
+      upload(client, group, file).text_at("id")
+    })
+
+    expect copies_on_disk("shared") == 3
+    expect ann.delete("/groups/web/entries/{ids[0]}").status() == 204
+    wait(5s)
+    expect copies_on_disk("shared") == 2
+    expect ann.get("/groups/db/entries/{ids[1]}/file").body == file
+
+    expect ann.delete("/me").status() == 204
+    wait(5s)
+    expect copies_on_disk("shared") == 1 and stored_rows("entries").size == 1
+    expect bo.get("/groups/web/entries/{ids[2]}/file").body == file
+  })
+}
+
+test "whatever fails, a restart leaves just the files of the listed entries" with scenarios {
+  set_time_limit(5m)
+  with_server(() => {
+    ann = sign_up("ann")
+    file = "# built\nrelease"
+    ids = ["5.9", "5.10"].map(release => upload(ann, "web", "{file} {release}").text_at("id"))
+    removal = simulate(() => {
+      _ = upload(ann, "web", "{file} 5.10")
+      _ = upload(ann, "web", "{file} 6.1")
+      ann.delete("/groups/web/entries/{ids[0]}")
+    })
+
+    // If the system refuses to delete a file, or the request that was deleting it is stopped, the
+    // library leaves it for the next start.
+    send_sigterm()
+    start([])
+    wait(5s)
+
+    kept = listed(ann, "web", "id")
+    expect kept.has(ids[1])
+    if removal.end is :status(204) { expect not kept.has(ids[0]) }
+    expect copies_on_disk("built") == kept.size
+    for index, release in listed(ann, "web", "release") {
+      expect ann.get("/groups/web/entries/{kept[index]}/file").body == "{file} {release}"
+    }
   })
 }
 

@@ -4,6 +4,7 @@
 // It runs in an empty folder, with the program's path in PROGRAM and its address in URL.
 import error
 import exec
+import io
 import json { Json }
 import multipart
 import settings
@@ -73,6 +74,14 @@ fn check_groups(api: web.Client) {
   }
 }
 
+// The library's own names in that folder start with a dash.
+fn check_stored_files() {
+  stored = io.list_names("data/blobs").count(name => not name.starts_with("-"))
+  if stored != group_count * group_size {
+    panic("{stored} files are stored, and not one for each entry")
+  }
+}
+
 fn timed(step: Literal, run: fn() fails error.Error) {
   began = Clock.monotonic()
   run()
@@ -89,6 +98,7 @@ fn main() {
 
   timed("uploads", () => for group in 0..group_count { fill(api, "g{group}") })
   if upload(api, "another", 0) != 409 { panic("a full catalog took another entry") }
+  check_stored_files()
 
   _ = exec.stop(server, :kill, 0s)
   server = start()
