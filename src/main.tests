@@ -1,5 +1,7 @@
 // These tests run the real server on a simulated network, disk and clock.
+import codec
 import multipart
+import sha256
 import tasks
 import server/access_test { Customer }
 import server/request_search
@@ -381,6 +383,151 @@ test "whatever fails, a restart leaves just the files of the listed entries" wit
     for index, release in listed(ann, "web", "release") {
       expect ann.get("/groups/web/entries/{kept[index]}/file").body == "{file} {release}"
     }
+  })
+}
+
+// A plain model of the catalog. It has few values, so that actions often meet the same entry.
+type Member = ann | bo
+type Group = web | web2
+
+// These are oldest first.
+table Release   | text: Str {
+  old           | "5.9"
+  recent        | "5.10"
+  candidate     | "6.1-rc3"
+  final_release | "6.1"
+}
+
+data Upload { member: Member, group: Group, release: Release, is_titled: Bool }
+
+fn Upload.file(self) -> Text {
+  title = if @is_titled { "title Linux {@release.text}\n" } else { "" }
+  "# drawn\n{title}release {@release.text}\nkernel /vmlinuz-{@release.text}\noptions ro\n"
+}
+
+// A number picks one of the entries that were ever accepted, even if it has been removed.
+type Action =
+  | send(Upload)
+  | send_again(u8)
+  | send_with_repeated_key(Upload)
+  | remove(u8)
+  | remove_as_stranger(u8)
+  | restart(Stop)
+  | set_clock_back
+
+type Actions = List<Action> where it.size <= 20
+
+data ModelEntry { id: Text, upload: Upload, is_removed: Bool = false }
+
+fn ModelEntry.path(self) -> Text { "/groups/{@upload.group.name}/entries/{@id}" }
+
+// `entries` is in the order of upload, and `clients` has a client for each Member.
+data Model { clients: List<TestClient>, entries: List<ModelEntry> = [] }
+
+fn Model.send(edit self, sent: Upload) {
+  reply = upload(@clients[Int(sent.member)], sent.group.name, sent.file())
+  id = reply.text_at("id")
+  expect (reply.text_at("group"), reply.text_at("release")) == (sent.group.name, sent.release.text)
+  if @entries.first_where(entry => entry.upload == sent and not entry.is_removed) is some(same) {
+    expect (reply.status(), id) == (200, same.id)
+  } else {
+    expect reply.status() == 201 and not @entries.any(entry => entry.id == id)
+    @entries.push(ModelEntry { id, upload: sent })
+  }
+}
+
+fn Model.act(edit self, action: Action) {
+  match action {
+    :send(sent) => @send(sent)
+    :send_again(n) => if not @entries.is_empty() { @send(@entries[n % @entries.size].upload) }
+    :send_with_repeated_key(sent) => {
+      reply = upload(@clients[Int(sent.member)], sent.group.name, "{sent.file()}release 7.0")
+      expect reply.status() == 400 and reply.int_at("line") == sent.file().lines().size + 1
+    }
+    :remove(n) => if not @entries.is_empty() {
+      edit entry = @entries[n % @entries.size]
+      status = @clients[Int(entry.upload.member)].delete(entry.path()).status()
+      expect status == if entry.is_removed { 404 } else { 204 }
+      entry.is_removed = true
+    }
+    :remove_as_stranger(n) => if not @entries.is_empty() {
+      entry = @entries[n % @entries.size]
+      expect @clients[1 - Int(entry.upload.member)].delete(entry.path()).status() == 404
+    }
+    :restart(stop) => {
+      stop_server(stop)
+      start([])
+    }
+    :set_clock_back => move_clock(-1h)
+  }
+}
+
+fn Model.newest_first(self, member: Member, group: Group) -> List<ModelEntry> {
+  @entries
+    .filter(it => it.upload.member == member and it.upload.group == group and not it.is_removed)
+    .sorted_by(it => Int(it.upload.release))
+    .reversed()
+}
+
+fn expect_entry(reply: Reply, path: Str, entry: ModelEntry, is_default: Bool) {
+  release = entry.upload.release.text
+  hash = codec.hex(sha256.sha256(entry.upload.file()))
+  fields = ["id", "release", "kernel", "options", "sha256", "is_default"]
+  expect fields.map(field => reply.text_at("{path}.{field}"))
+    == [entry.id, release, "/vmlinuz-{release}", "ro", hash, "{is_default}"]
+  expect reply.json_at("{path}.title")
+    == if entry.upload.is_titled { "\"Linux {release}\"" } else { "null" }
+}
+
+fn Model.expect_listings(self, member: Member) {
+  client = @clients[Int(member)]
+  summary = client.get("/groups")
+  var group_count = 0
+  for group in Group.all {
+    entries = @newest_first(member, group)
+    reply = client.get("/groups/{group.name}/entries")
+    expect reply.status() == if entries.is_empty() { 404 } else { 200 }
+    if entries.is_empty() { continue }
+
+    expect (reply.text_at("group"), reply.int_at("entries.size")) == (group.name, entries.size)
+    for index, entry in entries { expect_entry(reply, "entries.{index}", entry, index == 0) }
+
+    path = "groups.{group_count}"
+    expect summary.text_at("{path}.name") == group.name
+    expect summary.int_at("{path}.entry_count") == entries.size
+    expect_entry(summary, "{path}.default_entry", entries[0], true)
+    group_count += 1
+  }
+
+  expect summary.int_at("groups.size") == group_count
+}
+
+fn Model.expect_files(self) {
+  for entry in @entries {
+    for member in Member.all {
+      reply = @clients[Int(member)].get("{entry.path()}/file")
+      if member == entry.upload.member and not entry.is_removed {
+        expect reply.body == entry.upload.file()
+      } else {
+        expect reply.status() == 404
+      }
+    }
+  }
+
+  wait(5s)
+  expect copies_on_disk("drawn") == @entries.count(entry => not entry.is_removed)
+}
+
+test "the server agrees with a plain list of entries" (actions: Actions) with scenarios {
+  set_time_limit(2m)
+  with_server(() => {
+    var model = Model { clients: Member.all.map(member => sign_up(member.name)) }
+    for action in actions {
+      model.act(action)
+      for member in Member.all { model.expect_listings(member) }
+    }
+
+    model.expect_files()
   })
 }
 
