@@ -4,6 +4,7 @@
 //     release 6.1.0-rc3
 //     kernel  /vmlinuz-6.1.0-rc3
 //     options root=/dev/sda1 quiet
+part proofs/entry_file_model
 
 pub data Description { title: Text?, release: Text, kernel: Text?, options: Text? }
 
@@ -20,28 +21,67 @@ data Setting { line: Int, key: Text, value: Text }
 const blanks = ascii_set(" \t")
 const key_letters = ascii_set_where(c => c is 'a'..='z' | '0'..='9' | '-' | '_')
 
-pub fn parse(content: [u8]) -> Description { describe(settings_in(content)) }
+pub fn parse(content: [u8]) -> Description {
+  claim succeeds == is_acceptable(lines_in(content))
+  claim if succeeds { is_described_by(lines_in(content), result) }
+  claim if fails refusal { is_refused_for(lines_in(content), refusal) }
+  claim never panics
+
+  describe(settings_in(content))
+}
 
 fn settings_in(content: [u8]) -> List<Setting> {
+  spec lines = lines_in(content)
+  claim if succeeds {
+    is_readable_through(lines, lines.size) and are_settings_through(result, lines, lines.size)
+  }
+
+  claim if fails refusal {
+    refusal is :not_text(_) | :bad_key(_) and is_refused_for(lines, refusal)
+  }
+
   var settings = List<Setting>()
   without_mark = content.strip_prefix("\u{feff}") else content
   for index, raw in without_mark.split('\n').list() {
-    line = index + 1
-    text = printable(raw.strip_suffix("\r") else raw) else fail Refusal.not_text(line)
-    trimmed = text.trim()
-    if trimmed.is_empty() or trimmed.starts_with("#") { continue }
+    invariant is_readable_through(lines, index) and are_settings_through(settings, lines, index)
 
-    key_size = trimmed.find_in(blanks) else trimmed.size
-    if trimmed.skip(0, key_letters) != key_size { fail Refusal.bad_key(line) }
-    settings.push(Setting { line, key: trimmed[..key_size], value: trimmed[key_size..].trim() })
+    line = raw.strip_suffix("\r") else raw
+    prove line == lines[index]
+    if setting_in(line, index + 1) is some(setting) { settings.push(setting) }
   }
 
   settings
 }
 
+// Returns none for a blank line or a comment.
+fn setting_in(line: [u8], number: Int) -> Setting? {
+  claim succeeds == is_readable(line)
+  claim if fails refusal {
+    refusal == if is_text(line) { Refusal.bad_key(number) } else { Refusal.not_text(number) }
+  }
+
+  claim if succeeds { (result is not none) == has_key(line) }
+  claim if succeeds and result is some(setting) {
+    setting.line == number
+      and setting.key.bytes == key_in(line)
+      and setting.value.bytes == value_in(line)
+  }
+
+  text = printable(line) else fail Refusal.not_text(number)
+  trimmed = text.trim()
+  if trimmed.is_empty() or trimmed.starts_with("#") { return none }
+
+  key_size = trimmed.find_in(blanks) else trimmed.size
+  if trimmed.skip(0, key_letters) != key_size { fail Refusal.bad_key(number) }
+  Setting { line: number, key: trimmed[..key_size], value: trimmed[key_size..].trim() }
+}
+
 // Another reader might take a control character, such as a lone CR or U+0085, for the end of a
 // line, and so see a key that this one didn't.
 fn printable(line: [u8]) -> Str? {
+  claim (result is not none) == is_text(line)
+  claim if result is some(text) { text.bytes == line }
+
   for at, byte in line {
     if (byte < ' ' and byte != '\t') or byte == 0x7f { return none }
 
@@ -66,6 +106,7 @@ fn describe(settings: [Setting]) -> Description {
       settings[i].key == key
         and settings[i].line == line
         and any j in 0..i { settings[j].key == key and settings[j].line == first_line }
+        and has_no_repeat(settings[..i])
     }
   }
 
@@ -103,4 +144,21 @@ spec fn has_no_repeat(settings: [Setting]) -> Bool {
   every i in 0..settings.size {
     every j in 0..i { settings[i].key != settings[j].key }
   }
+}
+
+// The settings are those of the lines up to `last`, each once and in order.
+spec fn are_settings_through(settings: [Setting], lines: [[u8]], last: Int) -> Bool {
+  (every setting in settings {
+    setting.line <= last
+      and gives(lines, setting.line, setting.key)
+      and setting.value.bytes == value_in(lines[setting.line - 1])
+  })
+    and (every i in 0..settings.size {
+      every j in 0..i { settings[j].line < settings[i].line }
+    })
+    and every at in 0..min(last, lines.size) {
+      if has_key(lines[at]) {
+        any setting in settings { setting.line == at + 1 }
+      }
+    }
 }
