@@ -37,11 +37,9 @@ fn upload(caller: SignedIn<Text>, form: multipart.Form) -> Response {
     max_file_bytes,
     () => streams.next_from(content, edit at),
     database,
-    (state, tx, file) => store(edit state, edit tx, group, Entry {
-      description,
-      file,
-      uploaded_at: tx.now,
-    }),
+    (state, tx, file) => {
+      store(edit state, edit tx, group, Entry(content, description, file, tx.now))
+    },
   )
 }
 

@@ -23,11 +23,18 @@ const key_letters = ascii_set_where(c => c is 'a'..='z' | '0'..='9' | '-' | '_')
 
 pub fn parse(content: [u8]) -> Description {
   claim succeeds == is_acceptable(lines_in(content))
-  claim if succeeds { is_described_by(lines_in(content), result) }
+  claim if succeeds { says(content, result) }
   claim if fails refusal { is_refused_for(lines_in(content), refusal) }
   claim never panics
 
   describe(settings_in(content))
+}
+
+// True if the file is one that's accepted, and the description is what it says.
+pub spec fn says(content: [u8], description: Description) -> Bool {
+  claim if result { description.release != "" }
+
+  is_acceptable(lines_in(content)) and is_described_by(lines_in(content), description)
 }
 
 fn settings_in(content: [u8]) -> List<Setting> {

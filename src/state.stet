@@ -1,4 +1,6 @@
 // The stored data, and the rules that every change to it follows.
+import codec
+import sha256
 import server/attachments
 import server/private_rows { Private }
 import server/saved_state { Tx }
@@ -17,8 +19,29 @@ const group_letters = ascii_set_where(c => c is 'a'..='z' | 'A'..='Z' | '0'..='9
 pub type GroupName = Text
   where 1 <= it.size <= 100 and it.skip(0, group_letters) == it.size and not it.starts_with(".")
 
-// `description` is what `file` says.
-pub data Entry { description: Description, file: attachments.File, uploaded_at: Moment }
+// Other modules can't change an entry, and can only make one with `new`.
+pub type Entry {
+  pub readonly description: Description,
+  pub readonly file: attachments.File,
+  pub readonly uploaded_at: Moment,
+}
+  claim @description.release != ""
+
+pub Entry is store.Row
+
+// `content` is the bytes that `file` holds. A proof can't look in a file, so that's checked by
+// hash.
+pub fn Entry.new(
+  content: [u8],
+  take description: Description,
+  take file: attachments.File,
+  uploaded_at: Moment,
+) -> Entry {
+  proved require entry_file.says(content, description)
+  require file.sha256 == codec.hex(sha256.sha256(content))
+
+  Entry { description, file, uploaded_at }
+}
 
 // An entry's owner, group and id. Ids rise in the order of upload.
 pub type EntryKey = (Text, Text, Text)
@@ -64,6 +87,14 @@ pub State is saved_state.Stored {
     true_owner = entries.all_new_values(before.entries, row => row.owner, id => id == tx.user_id)
     kept_true_owner = tx.keeps_rule("an entry belongs to the member who uploaded it", true_owner)
     proved require kept_true_owner
+
+    // So an id stands for one file for as long as its entry is there.
+    not_rewritten = entries.all_changes(before.entries, (_, old_row, new_row) => {
+      old_row is none or new_row is none
+    })
+
+    kept_not_rewritten = tx.keeps_rule("an entry is never rewritten", not_rewritten)
+    proved require kept_not_rewritten
 
     // A request may break these two. They have messages, so it then gets 409, and not 500.
     group_has_room = entries.all_changes(before.entries, ((owner, group, _), old_row, _) => {

@@ -1,5 +1,7 @@
 // These tests break each rule in `State.rules` on purpose. The routes never do, so nothing else
 // would notice if a rule were weakened or removed.
+import sim
+import tasks
 import server/attachments { fake_file }
 
 // Returns whether the rules let `user_id` make this edit, starting from a State in which Ann has
@@ -16,7 +18,7 @@ fn is_allowed(user_id: Str, make_edit: fn(edit State)) -> Bool {
 fn entry_of(owner: Str, number: Int) -> Private<Entry> {
   text = "release {number}"
   description = Description { title: none, release: "{number}", kernel: none, options: none }
-  Private(owner, Entry { description, file: fake_file(text), uploaded_at: Moment.epoch() })
+  Private(owner, Entry(text, description, fake_file(text), Moment.epoch()))
 }
 
 fn add_entry(edit state: State, owner: Str, group: Str, number: Int) {
@@ -32,6 +34,18 @@ test "a member can change only their own entries" {
 test "an entry belongs to the member who uploaded it" {
   expect is_allowed("bo", state => state.entries.insert(("bo", "web", "1"), entry_of("bo", 1)))
   expect not is_allowed("bo", state => state.entries.insert(("bo", "web", "1"), entry_of("ann", 1)))
+}
+
+test "an entry can't be given a file other than the one that was read" {
+  sim.allow_panics(1)
+  description = entry_file.parse("release 6.1")
+  expect tasks.isolated(() => {
+    Entry("release 6.1", description, fake_file("release 6.2"), Moment.epoch())
+  }) fails tasks.StopReport { .. }
+}
+
+test "an entry is never rewritten" {
+  expect not is_allowed("ann", state => state.entries.put(("ann", "web", "0"), entry_of("ann", 1)))
 }
 
 test "a group has at most 2,000 entries" {
