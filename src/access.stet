@@ -28,6 +28,12 @@ pub fn Viewer.owner(self) -> Str { @reader.owner }
 
 pub fn Viewer.key(self, group: Str, id: Str) -> EntryKey { (@owner(), group, id) }
 
+// What the viewer has stored in this group under this id. Claims about replies start from this.
+pub spec fn Viewer.stored(self, state: State, group: Text, id: Text) -> Entry? {
+  row = try state.entries.row((@reader.owner, group, id))
+  row.read(@reader)
+}
+
 // Pass a row that was found under the viewer's own key. Skipping any other would hide a bug behind
 // a listing that's too short.
 pub fn read_entry(viewer: Viewer, stored: Private<Entry>) -> Entry {

@@ -33,18 +33,63 @@ fn summarize(name: Str, entries: [Listed]) -> Group {
 
 data Listing is Json { group: Text, entries: List<Listed> }
 
-// A group exists for as long as it has an entry.
 fn list_entries(caller: SignedIn<Text>, request: Request, group: Str) -> Listing {
-  database.read(request, state => {
-    entries = entries_in(state, access.viewer_for(caller), group)
-    if entries.is_empty() { fail error.not_found() }
-    Listing { group, entries: listing.arrange(entries) }
-  })
+  database.read(request, state => listing_of(state, access.viewer_for(caller), group))
+}
+
+// A group exists for as long as it has an entry.
+fn listing_of(state: State, viewer: Viewer, group: Str) -> Listing {
+  claim succeeds == any id: Text { viewer.stored(state, group, id) is not none }
+  claim if succeeds {
+    result.group == group and lists_each_once(result.entries, state, viewer, group)
+  }
+
+  claim if succeeds {
+    every i in 0..result.entries.size {
+      result.entries[i].is_default == (i == 0)
+        and every j in 0..i { listing.belongs_before(result.entries[j], result.entries[i]) }
+    }
+  }
+
+  entries = entries_in(state, viewer, group)
+  if entries.is_empty() { fail error.not_found() }
+  Listing { group, entries: listing.arrange(entries) }
 }
 
 fn entries_in(state: State, viewer: Viewer, group: Str) -> List<Listed> {
-  state.entries.all()
-    .under((viewer.owner(), group))
-    .to_list()
-    .map((((_, _, id), stored)) => { Listed(id, access.read_entry(viewer, stored)) })
+  claim lists_each_once(result, state, viewer, group)
+  claim result.size == state.entries.count_in(:under((viewer.owner(), group)))
+
+  rows = state.entries.all().under((viewer.owner(), group)).to_list()
+  prove every (key, _) in rows { key.0 == viewer.owner() and key.1 == group }
+  prove every i in 0..rows.size {
+    every j in 0..i { rows[j].0 < rows[i].0 }
+  }
+
+  prove every i in 0..rows.size {
+    every j in 0..i { rows[j].0.2 != rows[i].0.2 }
+  }
+
+  rows.map((((_, _, id), stored)) => Listed(id, access.read_entry(viewer, stored)))
+}
+
+// The list has each of the viewer's entries in this group once, and nothing else.
+spec fn lists_each_once(entries: [Listed], state: State, viewer: Viewer, group: Text) -> Bool {
+  (every listed in entries { is_as_stored(listed, state, viewer, group) })
+    and (every id: Text {
+      if viewer.stored(state, group, id) is not none {
+        any listed in entries { listed.id == id }
+      }
+    })
+    and entries.all_distinct(listed => listed.id)
+}
+
+spec fn is_as_stored(listed: Listed, state: State, viewer: Viewer, group: Text) -> Bool {
+  viewer.stored(state, group, listed.id) is some(entry)
+    and listed.release == entry.description.release
+    and listed.title == entry.description.title
+    and listed.kernel == entry.description.kernel
+    and listed.options == entry.description.options
+    and listed.sha256 == entry.file.sha256
+    and listed.uploaded_at == entry.uploaded_at
 }
