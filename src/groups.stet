@@ -6,6 +6,7 @@ import server/verbs { Verbs }
 import ./access { Viewer }
 import ./keys
 import ./listing { Listed }
+import ./release
 import ./state { database, State }
 
 pub fn add_routes(edit router: http.Router<Text>) {
@@ -19,15 +20,45 @@ data Group { name: Text, entry_count: Int, default_entry: Listed }
 data Groups is Json { groups: List<Group> }
 
 fn list_groups(caller: SignedIn<Text>, request: Request) -> Groups {
-  database.read(request, state => {
-    viewer = access.viewer_for(caller)
-    var names = state.entries.all().under(viewer.owner()).keys().map(((_, group, _)) => group)
-    names.dedup()
-    Groups { groups: names.map(name => summarize(name, entries_in(state, viewer, name))) }
-  })
+  database.read(request, state => groups_of(state, access.viewer_for(caller)))
 }
 
-fn summarize(name: Str, entries: [Listed]) -> Group {
+fn groups_of(state: State, viewer: Viewer) -> Groups {
+  claim every group in result.groups { is_true_summary(group, state, viewer) }
+  claim every name: Text {
+    if has_group(state, viewer, name) {
+      any group in result.groups { group.name == name }
+    }
+  }
+
+  claim every i in 0..result.groups.size {
+    every j in 0..i { result.groups[j].name < result.groups[i].name }
+  }
+
+  Groups { groups: group_names(state, viewer).map(name => summarize(state, viewer, name)) }
+}
+
+fn group_names(state: State, viewer: Viewer) -> List<Text> {
+  claim every name in result { has_group(state, viewer, name) }
+  claim every name: Text {
+    if has_group(state, viewer, name) { result.has(name) }
+  }
+
+  claim every i in 0..result.size {
+    every j in 0..i { result[j] < result[i] }
+  }
+
+  keys = state.entries.keys_in(:under(viewer.owner()))
+  var names = keys.map(((_, group, _)) => group)
+  prove every i in 1..names.size { names[i - 1] <= names[i] }
+  names.dedup()
+  names
+}
+
+fn summarize(state: State, viewer: Viewer, name: Str) -> Group {
+  claim result.name == name and is_true_summary(result, state, viewer)
+
+  entries = entries_in(state, viewer, name)
   Group { name, entry_count: entries.size, default_entry: listing.default_of(entries) }
 }
 
@@ -39,7 +70,7 @@ fn list_entries(caller: SignedIn<Text>, request: Request, group: Str) -> Listing
 
 // A group exists for as long as it has an entry.
 fn listing_of(state: State, viewer: Viewer, group: Str) -> Listing {
-  claim succeeds == any id: Text { viewer.stored(state, group, id) is not none }
+  claim succeeds == has_group(state, viewer, group)
   claim if succeeds {
     result.group == group and lists_each_once(result.entries, state, viewer, group)
   }
@@ -71,6 +102,25 @@ fn entries_in(state: State, viewer: Viewer, group: Str) -> List<Listed> {
   }
 
   rows.map((((_, _, id), stored)) => Listed(id, access.read_entry(viewer, stored)))
+}
+
+spec fn has_group(state: State, viewer: Viewer, group: Text) -> Bool {
+  any id: Text { state.entries.row((viewer.owner(), group, id)) is not none }
+}
+
+// The count is that of the group's rows, and the default is its entry with the newest release, and
+// of those the highest id.
+spec fn is_true_summary(group: Group, state: State, viewer: Viewer) -> Bool {
+  chosen = group.default_entry
+  group.entry_count == state.entries.count_in(:under((viewer.owner(), group.name)))
+    and chosen.is_default
+    and is_as_stored(chosen, state, viewer, group.name)
+    and every id: Text {
+      if id != chosen.id and viewer.stored(state, group.name, id) is some(other) {
+        release.is_older(other.description.release, chosen.release)
+          or (other.description.release == chosen.release and id < chosen.id)
+      }
+    }
 }
 
 // The list has each of the viewer's entries in this group once, and nothing else.
