@@ -28,7 +28,11 @@ pub fn Viewer.owner(self) -> Str { @reader.owner }
 
 pub fn Viewer.key(self, group: Str, id: Str) -> EntryKey { (@owner(), group, id) }
 
-// What the viewer has stored in this group under this id. Claims about replies start from this.
+// Claims describe the viewer's catalog with these two.
+pub spec fn Viewer.has(self, state: State, group: Text, id: Text) -> Bool {
+  state.entries.row((@reader.owner, group, id)) is not none
+}
+
 pub spec fn Viewer.stored(self, state: State, group: Text, id: Text) -> Entry? {
   row = try state.entries.row((@reader.owner, group, id))
   row.read(@reader)

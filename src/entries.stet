@@ -9,7 +9,7 @@ import server/private_rows { Private }
 import server/rules
 import server/saved_state { Tx }
 import server/verbs { Verbs }
-import ./access
+import ./access { Viewer }
 import ./entry_file { Refusal }
 import ./keys
 import ./state { database, Entry, GroupName, max_file_bytes, State }
@@ -43,18 +43,49 @@ fn upload(caller: SignedIn<Text>, form: multipart.Form) -> Response {
   )
 }
 
-// A script that got no reply sends its file again, so a file that the group has isn't added twice.
 fn store(edit state: State, edit tx: Tx, group: Str, take entry: Entry) -> Response {
-  viewer = access.writer_for(tx)
   release = entry.description.release
-  same_file = state.entries.find(it => it.content, (viewer.owner(), group, entry.file.sha256))
-  if same_file is some(((_, _, id), _)) {
-    return http.json_of(200, Uploaded { id, group, release })
+  (id, is_new) = add_once(edit state, edit tx, access.writer_for(tx), group, entry)
+  uploaded = Uploaded { id, group, release }
+  if is_new { Created(uploaded).respond() } else { http.json_of(200, uploaded) }
+}
+
+// A script that got no reply sends its file again, so a file that the group has isn't added twice.
+// Returns the id of the group's entry with this file, and whether it's new.
+fn add_once(
+  edit state: State,
+  edit tx: Tx,
+  viewer: Viewer,
+  group: Str,
+  entry: Entry,
+) -> (Text, Bool) {
+  claim viewer.has(state, group, result.0)
+  claim if viewer.stored(state, group, result.0) is some(kept) {
+    kept.file.sha256 == entry.file.sha256
   }
 
+  // It adds this one row, or changes nothing.
+  claim if result.1 {
+    identical(viewer.stored(state, group, result.0), some(entry))
+      and not viewer.has(old state, group, result.0)
+      and state.entries.differs_only_at((old state).entries, (viewer.owner(), group, result.0))
+  } else {
+    identical(state, old state)
+  }
+
+  // No file is stored twice in a group.
+  claim every id: Text {
+    if viewer.stored(old state, group, id) is some(kept) and kept.file.sha256 == entry.file.sha256 {
+      not result.1
+    }
+  }
+
+  same_file = state.entries.find(it => it.content, (viewer.owner(), group, entry.file.sha256))
+  if same_file is some(((_, _, id), _)) { return (id, false) }
+
   id = tx.new_id()
-  state.entries.insert(viewer.key(group, id), Private(tx.user_id, entry))
-  Created(Uploaded { id, group, release }).respond()
+  state.entries.insert(viewer.key(group, id), Private(viewer.owner(), entry))
+  (id, true)
 }
 
 fn group_in(form: multipart.Form) -> GroupName {
@@ -129,12 +160,19 @@ fn download(caller: SignedIn<Text>, edit out: http.Stream, request: Request, gro
   attachments.send(request, folder, entry.file, "text/plain; charset=utf-8", "{id}.conf", edit out)
 }
 
-// The entry's file is deleted along with it.
 fn remove(caller: SignedIn<Text>, request: Request, group: Str, id: Str) -> Response {
   database.write(request, caller, (state, tx) => {
-    viewer = access.writer_for(tx)
-    _ = access.entry(state, viewer, group, id)  // This fails unless the viewer has such an entry.
-    state.entries.remove(viewer.key(group, id))
+    remove_entry(edit state, access.writer_for(tx), group, id)
     http.empty(204)
   })
+}
+
+// The entry's file is deleted along with it.
+fn remove_entry(edit state: State, viewer: Viewer, group: Str, id: Str) {
+  claim succeeds == viewer.has(old state, group, id)
+  claim not viewer.has(state, group, id)
+  claim state.entries.differs_only_at((old state).entries, (viewer.owner(), group, id))
+
+  _ = access.entry(state, viewer, group, id)  // This fails unless the viewer has such an entry.
+  state.entries.remove(viewer.key(group, id))
 }

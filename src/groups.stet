@@ -105,7 +105,7 @@ fn entries_in(state: State, viewer: Viewer, group: Str) -> List<Listed> {
 }
 
 spec fn has_group(state: State, viewer: Viewer, group: Text) -> Bool {
-  any id: Text { state.entries.row((viewer.owner(), group, id)) is not none }
+  any id: Text { viewer.has(state, group, id) }
 }
 
 // The count is that of the group's rows, and the default is its entry with the newest release, and
