@@ -1,4 +1,6 @@
 // The routes that list what each group of machines can boot.
+part proofs/groups_privacy
+
 import error
 import json { Json }
 import server/http { Request, SignedIn }
@@ -7,7 +9,7 @@ import ./access { Viewer }
 import ./keys
 import ./listing { Listed }
 import ./release
-import ./state { database, State }
+import ./state { database, Entry, EntryKey, State }
 
 pub fn add_routes(edit router: http.Router<Text>) {
   router.with(keys.accepted, routes => {
@@ -89,6 +91,8 @@ fn listing_of(state: State, viewer: Viewer, group: Str) -> Listing {
 
 fn entries_in(state: State, viewer: Viewer, group: Str) -> List<Listed> {
   claim lists_each_once(result, state, viewer, group)
+  claim result.strictly_sorted((a, b) => a.id < b.id)
+    and every entry in result { not entry.is_default }
   claim result.size == state.entries.count_in(:under((viewer.owner(), group)))
 
   rows = state.entries.all().under((viewer.owner(), group)).to_list()

@@ -1,0 +1,72 @@
+// What a member is sent depends on their own entries alone. `a` and `b` may differ in any number of
+// other members' entries.
+part of groups
+
+pub proof fn listing_is_private(a: State, b: State, viewer: Viewer, group: Text) {
+  require have_same_catalog(a, b, viewer)
+  claim if listing_outcome(a, viewer, group) returns in_a
+      and listing_outcome(b, viewer, group) returns in_b {
+    identical(in_a, in_b)
+  }
+
+  entries_are_private(a, b, viewer, group)
+}
+
+pub proof fn groups_are_private(a: State, b: State, viewer: Viewer) {
+  require have_same_catalog(a, b, viewer)
+  claim if groups_of(a, viewer) returns in_a and groups_of(b, viewer) returns in_b {
+    identical(in_a, in_b)
+  }
+
+  names_are_private(a, b, viewer)
+  prove every name in group_names(a, viewer) {
+    if summarize(a, viewer, name) returns in_a and summarize(b, viewer, name) returns in_b {
+      identical(in_a, in_b)
+    }
+  } by {
+    entries_are_private(a, b, viewer, name)
+  }
+}
+
+pub proof fn entry_is_private(a: State, b: State, viewer: Viewer, group: Text, id: Text) {
+  require have_same_catalog(a, b, viewer)
+  claim if entry_outcome(a, viewer, group, id) returns in_a
+      and entry_outcome(b, viewer, group, id) returns in_b {
+    identical(in_a, in_b)
+  }
+}
+
+spec fn have_same_catalog(a: State, b: State, viewer: Viewer) -> Bool {
+  every key: EntryKey {
+    if key.0 == viewer.owner() { identical(a.entries.row(key), b.entries.row(key)) }
+  }
+}
+
+// A refusal could give something away too, so it's compared like any other reply.
+type Outcome<T> = replied(T) | refused(error.Error)
+
+fn listing_outcome(state: State, viewer: Viewer, group: Str) -> Outcome<Listing> {
+  :replied(listing_of(state, viewer, group) catch refusal { return :refused(refusal) })
+}
+
+fn entry_outcome(state: State, viewer: Viewer, group: Str, id: Str) -> Outcome<Entry> {
+  :replied(access.entry(state, viewer, group, id) catch refusal { return :refused(refusal) })
+}
+
+proof fn entries_are_private(a: State, b: State, viewer: Viewer, group: Text) {
+  require have_same_catalog(a, b, viewer)
+  claim if entries_in(a, viewer, group) returns in_a and entries_in(b, viewer, group) returns in_b {
+    identical(in_a, in_b)
+  }
+
+  if entries_in(a, viewer, group) returns in_a and entries_in(b, viewer, group) returns in_b {
+    same_members_sorted(in_a, in_b, (x, y) => x.id < y.id)
+  }
+}
+
+proof fn names_are_private(a: State, b: State, viewer: Viewer) {
+  require have_same_catalog(a, b, viewer)
+  claim identical(group_names(a, viewer), group_names(b, viewer))
+
+  same_members_sorted(group_names(a, viewer), group_names(b, viewer), (x, y) => x < y)
+}
