@@ -271,6 +271,43 @@ test "a revoked key stops working, and its entries and the other keys stay" with
   })
 }
 
+test "a key stays revoked after a restart, even with the clock set back" with scenarios {
+  stop = each(Stop.all)
+  with_server(() => {
+    ann = sign_up("ann")
+    (revoked, revoked_id) = new_script(ann)
+    (kept, _) = new_script(ann)
+    wait(1m)
+    expect ann.delete("/keys/{revoked_id}").status() == 204
+
+    stop_server(stop)
+    move_clock(-30s)
+    start([])
+    expect upload(revoked, "web", "release 6.1").status() == 401
+    expect upload(kept, "web", "release 6.1").status() == 201
+  })
+}
+
+test "an upload is refused if its key is revoked while the file is on its way" with scenarios {
+  // After a longer wait, the library asks for the request again, and it's the retry that gets 401.
+  (sending_time, status) = each((1s, 401), (4s, 503))
+  with_server(() => {
+    ann = sign_up("ann")
+    (script, key_id) = new_script(ann)
+    statuses = tasks.all(
+      () => upload(script.with_slow_body(sending_time), "web", "# slow\nrelease 6.1").status(),
+      () => {
+        wait(sending_time / 2)
+        ann.delete("/keys/{key_id}").status()
+      },
+    )
+
+    expect statuses == (status, 204)
+    expect upload(script, "web", "# slow\nrelease 6.1").status() == 401
+    expect listed(ann, "web", "id") == [] and copies_on_disk("slow") == 0
+  })
+}
+
 test "an account and its key end, even while the key is uploading" with scenarios {
   with_server(() => {
     ann = sign_up("ann")
