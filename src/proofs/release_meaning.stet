@@ -33,7 +33,6 @@ pub proof fn candidate_is_older_than_unmarked(start: [u8], mark: [u8], after: [u
   claim is_older(start + mark + after, start + rest)
 
   mark_is_one_part(mark, after)
-  only_marks_make_candidates(rest)
   shared_start_is_ignored(start, mark + after, rest)
 }
 
@@ -55,7 +54,6 @@ pub proof fn other_suffix_is_newer(start: [u8], suffix: [u8]) {
   require suffix.size > 0, begins_new_part(start, suffix), not starts_with_mark(suffix)
   claim is_older(start, start + suffix)
 
-  only_marks_make_candidates(suffix)
   shared_start_is_ignored(start, [], suffix)
 }
 
@@ -105,10 +103,6 @@ spec fn begins_new_part(start: [u8], rest: [u8]) -> Bool {
 proof fn mark_is_one_part(mark: [u8], after: [u8]) {
   require is_mark(mark), not starts_with_letter(after)
   claim head_kind(mark + after) == :candidate and tail(mark + after) == after
-}
-
-proof fn only_marks_make_candidates(text: [u8]) {
-  claim (head_kind(text) == :candidate) == starts_with_mark(text)
 }
 
 proof fn run_is_one_part(run: [u8], rest: [u8]) {
