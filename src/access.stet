@@ -48,5 +48,8 @@ pub fn read_entry(viewer: Viewer, stored: Private<Entry>) -> Entry {
 
 // Someone else's entry gets 404, as if it didn't exist.
 pub fn entry(state: State, viewer: Viewer, group: Str, id: Str) -> Entry {
+  claim succeeds == viewer.has(state, group, id)
+  claim if succeeds { identical(viewer.stored(state, group, id), some(result)) }
+
   read_entry(viewer, error.found(state.entries.get(viewer.key(group, id))))
 }
