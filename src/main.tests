@@ -316,16 +316,13 @@ test "an account and its key end, even while the key is uploading" with scenario
       if i == 0 {
         ann.delete("/me").status()
       } else {
-        upload(script, "web", "# late\nrelease 6.1").status()
+        upload(script, "web", "release 6.1").status()
       }
     }))
 
     expect statuses[0] == 204 and statuses[1] is 201 | 401 | 403
     expect script.get("/groups").status() == 401
     expect sign_up("ann").get("/groups").int_at("groups.size") == 0
-
-    wait(5s)
-    expect stored_rows("entries").is_empty() and copies_on_disk("late") == 0
   })
 }
 
@@ -392,6 +389,25 @@ test "a file is deleted with its entry or its account, and its copies aren't" wi
     wait(5s)
     expect copies_on_disk("shared") == 1 and stored_rows("entries").size == 1
     expect bo.get("/groups/web/entries/{ids[2]}/file").body == file
+  })
+}
+
+test "an upload leaves nothing behind if its account is deleted while it's on its way"
+    with scenarios {
+  with_server(() => {
+    ann = sign_up("ann")
+    (script, _) = new_script(ann)
+    statuses = tasks.all(
+      () => upload(script.with_slow_body(1s), "web", "# late\nrelease 6.1").status(),
+      () => {
+        wait(500ms)
+        ann.delete("/me").status()
+      },
+    )
+
+    wait(5s)
+    expect statuses == (401, 204)
+    expect stored_rows("entries").is_empty() and copies_on_disk("late") == 0
   })
 }
 
