@@ -31,8 +31,8 @@
   6.1-generic, then 6.1.1. Other text goes by its bytes.
 - A release is the whole value of its line, and needn't look like a version. An empty one is refused.
 - A missing release has no line number, so its refusal names the line by its key.
-- A file is UTF-8 with no control characters but tabs, and its lines end in LF or CR LF. A `#` after
-  a key is part of the value.
+- A file is UTF-8 with no control characters but tabs, and U+0080 to U+009F count as those. Its lines
+  end in LF or CR LF. A `#` after a key is part of the value.
 - A key has only a-z, 0-9, `-` and `_`, so `Release 6.1` and `release=6.1` are refused. Unknown keys,
   such as `initrd`, are kept only in the original file, and can't be repeated either.
 - A refusal names one problem. A line that can't be read is named before a repeated key.
@@ -41,6 +41,10 @@
   the same release. To go back to an earlier entry, remove the later ones.
 - A group's name has 1 to 100 ASCII letters, digits, `.`, `-` or `_`, doesn't start with a dot, and is
   case-sensitive. A group begins with its first entry, and gets 404 once it has none.
+- A file is deleted with its entry, and none is kept for a refused or repeated upload. If a fault
+  gets in the way of that, it's deleted at the next start.
 - An upload to a full group or account gets 409, and nothing is dropped to make room.
 - Making a key needs the password. A key works for all of its account's groups, and the entries that
   it uploaded stay when it's revoked.
+- An upload that's still being sent when its key is revoked isn't stored. It gets 401, or if it took
+  some seconds 503, and then its retry gets 401.

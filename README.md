@@ -43,24 +43,58 @@ A file has at most 8 KiB, a group 2,000 entries and an account 10,000. NOTES.md 
 
 ## What's proved
 
+Releases:
+
 - The comparison of releases is antisymmetric and transitive, and only identical strings are equal.
   It always ends, and never overflows or panics.
 - Where two releases first differ in a run of digits, of any length, the smaller number is older. Of
   two equal numbers, the one with more leading zeros is older.
-- Any release is newer than itself followed by `-rc` and a number.
-- Given a group's entries, the listing has each of them once, newest first. The first is its only
-  default, and no entry is newer than that or than the default in `GET /groups`.
-- Given a file's keys and values, they're accepted exactly when no key is repeated and the release
-  isn't missing or empty. A refusal for a repeated key has two lines that give that key.
-- An entry's row is only read or changed for the member who owns it, whichever route asks. This
-  trusts the server library's sign-in and store. The rule on changes is also checked at run time.
+- In each of NOTES.md's spellings, a candidate is older than a release that's the same up to the
+  mark and has no mark there. So 6.1~RC3 is older than 6.1, and 6.1.0-rc3-amd64 than 6.1.0-amd64.
+  Any other suffix makes a release newer. Both leave out a release that goes on with the number or
+  the word that came before, as 6.10 does after 6.1.
+- Two releases that end in a candidate's number, and differ only in that and in how they spell the
+  mark, go by that number.
+
+Files:
+
+- Any bytes are accepted exactly when each line can be read, no key is repeated and the release has
+  a value. The title, release, kernel and options are then the values on the file's own lines.
+- The lines that a refusal names, counted in the file itself, have the problem that it names.
+  Reading a file never panics.
+
+The catalog:
+
+- Every stored entry has a release. A route can only make one whose fields are what an accepted
+  file says. That this is the file that was stored is checked at run time, by its SHA-256.
+- Whichever route asks, an entry is never rewritten, and is only read, added or removed for the
+  member who owns it. That doesn't stop a new route from showing others' group names or ids, which
+  is left to tests. The rules on changes are also checked at run time.
+- Storing an upload adds that one entry, or changes nothing if the group has a file with its hash.
+  A removal takes just the entry that was named, and a download finds just that one.
+- A group's listing has each of its stored entries once, with the stored fields, and nothing else.
+  It's newest first, then by the higher id, and the first is its only default. It's refused exactly
+  when the group has no entry.
+- `GET /groups` has each group that has an entry once, in order of name, with its true count and the
+  same default as its listing.
+- Neither list, nor the entry that a download finds, nor a refusal of those, depends on another
+  member's entries. This says nothing of timing.
+
+The catalog's proofs trust the server library's store and sign-in, and cover the calls that don't
+panic. The last four are about the functions that the routes call, and stop at what those return.
 
 ## What's only tested
 
-- Splitting a file into numbered lines, keys and values, and the wording of a refusal.
-- Fetching a group's entries from the store, and writing them as JSON.
-- That an accepted upload and its file survive crashes, power cuts and a full disk, and that a retry
-  doesn't store it twice.
-- What a key may do, that a revoked one stops working, and that no route shows one account's groups
-  to another.
+- That each route passes those functions the request's caller, group, id and file, and sends their
+  answer, with its status, JSON and wording. Drawn runs of uploads, retries, refusals, removals and
+  restarts are compared with a plain model.
+- That a later upload gets a higher id, even across a restart or with the clock set back.
+- That an accepted upload and its file survive crashes, power cuts and a full disk, and that the
+  file comes back byte for byte.
+- That no file is left in the data folder for a removed entry or account, or for a refused or
+  repeated upload. After a fault, that's tested once the server has restarted.
+- What a key may do, and that a revoked one stops working, even after a restart or partway through
+  an upload.
+- That no reply to a write, or about keys, tells one account of another's entries.
+- How other suffixes rank among themselves, as in 6.1-generic before 6.1.1.
 - The limits on size and count. They're checked at run time, and a script fills a whole account.
