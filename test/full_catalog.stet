@@ -74,6 +74,19 @@ fn check_groups(api: web.Client) {
   }
 }
 
+// Each of these groups has one entry, so `GET /groups` sends the whole catalog.
+fn check_many_groups(api: web.Client) {
+  file = "release 6.1\noptions ".pad_end(file_size, fill: '"')
+  _ = tasks.map_index(10_000, max_tasks: 16, i => {
+    form = multipart.encode([:field("group", "g{i}"), :file("file", "a.conf", "text/plain", file)])
+    post = web.Request { method: "POST", body: :bytes(form.content_type, form.body) }
+    api.request("/entries", post)
+  })
+
+  groups = api.request("/groups", web.Request { max_body: 256 << 20 }).parse_json<Groups>().groups
+  if groups.size != 10_000 { panic("a group is lost") }
+}
+
 // The library's own names in that folder start with a dash.
 fn check_stored_files() {
   stored = io.list_names("data/blobs").count(name => not name.starts_with("-"))
@@ -104,5 +117,9 @@ fn main() {
   server = start()
   timed("one listing", () => check_listing(api))
   timed("all groups", () => check_groups(api))
+
+  other = api.post_json<Token>("/join", `{"name":"bo","password":"a long password"}`).token
+  api.auth = web.bearer_from_secret(copy other, url)
+  timed("many groups", () => check_many_groups(api))
   if exec.stop(server, :term, 10s) is not :exited(0) { panic("the server didn't stop cleanly") }
 }
