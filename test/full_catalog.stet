@@ -1,8 +1,7 @@
-// Fills one member's catalog on the built server, with the largest files and the releases that are
-// slowest to compare. Then it kills the server, and reads the catalog back.
+// Whatever the limits let a member store, they can read back and delete. For each costliest way to
+// fill a catalog, this fills one on the built server, kills the server, and uses every read.
 //
 // It runs in an empty folder, with the program's path in PROGRAM and its address in URL.
-import error
 import exec
 import io
 import json { Json }
@@ -18,9 +17,26 @@ data Listing is Json { entries: List<Entry> }
 data Group is Json { entry_count: Int, default_entry: Entry }
 data Groups is Json { groups: List<Group> }
 
-const group_count = 5
-const group_size = 2_000
+const catalog_size = 10_000
+const max_group_size = 2_000
 const file_size = 8_192
+const max_name_size = 100
+
+// The first has the longest listing, and the second the longest list of groups.
+table Shape      | group_size: Int {
+  fullest_groups | max_group_size
+  most_groups    | 1
+}
+
+fn Shape.group_count(self) -> Int { catalog_size / @group_size }
+
+// This is slow to compare, since each quote is a part of its own, and two releases only differ at
+// their end. A quote also takes two bytes in JSON, which is the most that a file's byte can.
+fn release_of(number: Int) -> Text { "{`"`.repeat(8_180)}{number}" }
+
+fn file_of(number: Int) -> Text { "release {release_of(number)}".pad_end(file_size) }
+
+fn group_name(index: Int) -> Text { index.zero_pad(max_name_size) }
 
 // Starts the server, and waits until it says that it's ready.
 fn start() -> exec.Child {
@@ -31,95 +47,111 @@ fn start() -> exec.Child {
   server
 }
 
-// Each byte is a part of its own, and two releases only differ at their end.
-fn release_of(number: Int) -> Text { "{"1.".repeat(4_090)}{number}" }
+// Returns a client with the new member's session, and one with a key of theirs.
+fn sign_up(url: Url, name: Str) -> (web.Client, web.Client) {
+  var member = web.Client { site: web.site(url) }, script = web.Client { site: web.site(url) }
+  login = json.object().put("name", name).put("password", "a long password").finish()
+  member.auth = web.bearer_from_secret(member.post_json<Token>("/join", login).token, url)
+  key = member.post_json<NewKey>("/keys", `{"label":"build","password":"a long password"}`).key
+  script.auth = web.bearer_from_secret(copy key, url)
+  (member, script)
+}
 
-fn file_of(number: Int) -> Text { "release {release_of(number)}".pad_end(file_size) }
-
-fn upload(api: web.Client, group: Str, number: Int) -> u16? {
-  file = file_of(number)
-  form = multipart.encode([:field("group", group), :file("file", "a.conf", "text/plain", file)])
+fn upload(api: web.Client, group: Int, file: Str) -> u16? {
+  form = multipart.encode([
+    :field("group", group_name(group)),
+    :file("file", "a.conf", "text/plain", file),
+  ])
   post = web.Request { method: "POST", body: :bytes(form.content_type, form.body) }
   api.send("/entries", post).status()
 }
 
-fn fill(api: web.Client, group: Str) {
-  // 773 is coprime to the group's size, so this sends each number once, out of order.
-  statuses =
-    tasks.map_index(group_size, max_tasks: 16, i => upload(api, group, i * 773 % group_size))
-  if statuses.any(status => status != 201) { panic("an upload was refused") }
-  if upload(api, group, group_size) != 409 { panic("a full group took another entry") }
-  if upload(api, group, 0) != 200 { panic("a full group refused a retry") }
+fn fill(api: web.Client, shape: Shape) {
+  size = shape.group_size
+  for first in 0..catalog_size by max_group_size {
+    // 773 is coprime to the group's size, so this sends each number once, out of order.
+    statuses = tasks.map_index(max_group_size, max_tasks: 16, i => {
+      upload(api, (first + i) / size, file_of(i * 773 % size))
+    })
+
+    if statuses.any(status => status != 201) { panic("an upload was refused") }
+    if upload(api, first / size, file_of(0)) != 200 { panic("a retry was refused") }
+    if size == max_group_size and upload(api, first / size, file_of(size)) != 409 {
+      panic("a full group took another entry")
+    }
+  }
+
+  if upload(api, shape.group_count(), file_of(0)) != 409 {
+    panic("a full catalog took another entry")
+  }
 }
 
-fn check_listing(api: web.Client) {
-  response = api.request("/groups/g0/entries", web.Request { max_body: 64 << 20 })
-  entries = response.parse_json<Listing>().entries
-  if entries.size != group_size { panic("an entry is lost") }
+fn get_large(api: web.Client, path: Url) -> web.Response {
+  api.request(path, web.Request { max_body: 256 << 20, timeout: 30s })
+}
+
+fn check_listing(api: web.Client, shape: Shape) {
+  group = group_name(0)
+  entries = get_large(api, "/groups/{group}/entries").parse_json<Listing>().entries
+  newest = shape.group_size - 1
+  if entries.size != shape.group_size { panic("an entry is lost") }
   for index, entry in entries {
-    if entry.release != release_of(group_size - 1 - index) { panic("an entry is out of order") }
+    if entry.release != release_of(newest - index) { panic("an entry is out of order") }
     if entry.is_default != (index == 0) { panic("the default is wrong") }
   }
 
-  file = api.get("/groups/g0/entries/{entries[0].id}/file")
-  if file.text() != file_of(group_size - 1) { panic("a file has changed") }
+  file = api.get("/groups/{group}/entries/{entries[0].id}/file")
+  if file.text() != file_of(newest) { panic("a file has changed") }
 }
 
-fn check_groups(api: web.Client) {
-  groups = api.get_json<Groups>("/groups").groups
-  if groups.size != group_count { panic("a group is lost") }
+fn check_groups(api: web.Client, shape: Shape) {
+  groups = get_large(api, "/groups").parse_json<Groups>().groups
+  newest = release_of(shape.group_size - 1)
+  if groups.size != shape.group_count() { panic("a group is lost") }
   for group in groups {
-    if group.entry_count != group_size { panic("an entry is lost") }
-    if group.default_entry.release != release_of(group_size - 1) { panic("the default is wrong") }
+    if group.entry_count != shape.group_size { panic("an entry is lost") }
+    if group.default_entry.release != newest { panic("the default is wrong") }
   }
-}
-
-// Each of these groups has one entry, so `GET /groups` sends the whole catalog.
-fn check_many_groups(api: web.Client) {
-  file = "release 6.1\noptions ".pad_end(file_size, fill: '"')
-  _ = tasks.map_index(10_000, max_tasks: 16, i => {
-    form = multipart.encode([:field("group", "g{i}"), :file("file", "a.conf", "text/plain", file)])
-    post = web.Request { method: "POST", body: :bytes(form.content_type, form.body) }
-    api.request("/entries", post)
-  })
-
-  groups = api.request("/groups", web.Request { max_body: 256 << 20 }).parse_json<Groups>().groups
-  if groups.size != 10_000 { panic("a group is lost") }
 }
 
 // The library's own names in that folder start with a dash.
-fn check_stored_files() {
-  stored = io.list_names("data/blobs").count(name => not name.starts_with("-"))
-  if stored != group_count * group_size {
-    panic("{stored} files are stored, and not one for each entry")
-  }
+fn stored_files() -> Int {
+  io.list_names("data/blobs").count(name => not name.starts_with("-"))
 }
 
-fn timed(step: Literal, run: fn() fails error.Error) {
+// The entries are removed in the background, after the reply.
+fn delete_account(member: web.Client) {
+  password = `{"password":"a long password"}`
+  _ = member.request("/me", web.Request { method: "DELETE", body: :json(password) })
+  for _ in 0..600 {
+    if stored_files() == 0 { return }
+    _ = tasks.sleep(100ms)
+  }
+
+  panic("a deleted account's files are still stored")
+}
+
+fn timed<E>(step: Literal, run: fn() fails E) {
   began = Clock.monotonic()
   run()
-  Console.print("{step}: {Clock.monotonic() - began}")
+  Console.print("  {step}: {Clock.monotonic() - began}")
 }
 
 fn main() {
   url = settings.url("URL") else panic("URL isn't set")
-  var api = web.Client { site: web.site(url) }, server = start()
-  token = api.post_json<Token>("/join", `{"name":"ann","password":"a long password"}`).token
-  api.auth = web.bearer_from_secret(copy token, url)
-  key = api.post_json<NewKey>("/keys", `{"label":"build","password":"a long password"}`).key
-  api.auth = web.bearer_from_secret(copy key, url)
+  var server = start()
+  for shape in Shape.all {
+    Console.print(shape.name)
+    (member, script) = sign_up(url, shape.name)
+    timed("uploads", () => fill(script, shape))
+    if stored_files() != catalog_size { panic("there isn't one file for each entry") }
 
-  timed("uploads", () => for group in 0..group_count { fill(api, "g{group}") })
-  if upload(api, "another", 0) != 409 { panic("a full catalog took another entry") }
-  check_stored_files()
+    _ = exec.stop(server, :kill, 0s)
+    server = start()
+    timed("one listing", () => check_listing(script, shape))
+    timed("all groups", () => check_groups(script, shape))
+    timed("deletion", () => delete_account(member))
+  }
 
-  _ = exec.stop(server, :kill, 0s)
-  server = start()
-  timed("one listing", () => check_listing(api))
-  timed("all groups", () => check_groups(api))
-
-  other = api.post_json<Token>("/join", `{"name":"bo","password":"a long password"}`).token
-  api.auth = web.bearer_from_secret(copy other, url)
-  timed("many groups", () => check_many_groups(api))
   if exec.stop(server, :term, 10s) is not :exited(0) { panic("the server didn't stop cleanly") }
 }
