@@ -3,7 +3,7 @@ part proofs/groups_privacy
 
 import error
 import json { Json }
-import server/http { Request, SignedIn }
+import server/http { Request, Response, SignedIn }
 import server/verbs { Verbs }
 import ./access { Viewer }
 import ./keys
@@ -18,11 +18,20 @@ pub fn add_routes(edit router: http.Router<Text>) {
   })
 }
 
+// A list can be over 100 MB of JSON. So it's encoded inside the read, which takes turns with other
+// requests, and may go on past the CPU limit that would stop a handler.
+fn read_as_json<T: Json>(
+  request: Request,
+  list: pure fn(State) -> T fails error.Error,
+) -> Response {
+  database.read(request, state => http.json_of(200, list(state)))
+}
+
 data Group { name: Text, entry_count: Int, default_entry: Listed }
 data Groups is Json { groups: List<Group> }
 
-fn list_groups(caller: SignedIn<Text>, request: Request) -> Groups {
-  database.read(request, state => groups_of(state, access.viewer_for(caller)))
+fn list_groups(caller: SignedIn<Text>, request: Request) -> Response {
+  read_as_json(request, state => groups_of(state, access.viewer_for(caller)))
 }
 
 fn groups_of(state: State, viewer: Viewer) -> Groups {
@@ -66,8 +75,8 @@ fn summarize(state: State, viewer: Viewer, name: Str) -> Group {
 
 data Listing is Json { group: Text, entries: List<Listed> }
 
-fn list_entries(caller: SignedIn<Text>, request: Request, group: Str) -> Listing {
-  database.read(request, state => listing_of(state, access.viewer_for(caller), group))
+fn list_entries(caller: SignedIn<Text>, request: Request, group: Str) -> Response {
+  read_as_json(request, state => listing_of(state, access.viewer_for(caller), group))
 }
 
 // A group exists for as long as it has an entry.
