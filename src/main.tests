@@ -6,8 +6,8 @@ import tasks
 import server/access_test { Customer }
 import server/request_search
 import server/scenarios {
-  Reply, TestClient, anonymous, as_user, count_files_containing, day, kill, move_clock, power_loss,
-  send_sigterm, start, stored_rows, wait,
+  Reply, TestClient, anonymous, as_user, checkpoint, count_files_containing, day, kill, move_clock,
+  power_loss, send_sigterm, start, stored_rows, wait,
 }
 import server/two_worlds
 
@@ -268,6 +268,17 @@ test "a revoked key stops working, and its entries and the other keys stay" with
     expect listed(kept, "web", "release") == ["6.1"]
     remaining = ann.get("/keys")
     expect remaining.int_at("keys.size") == 1 and remaining.text_at("keys.0.id") == kept_id
+  })
+}
+
+test "a key that's sent in place of its id isn't logged" with scenarios {
+  with_server(() => {
+    ann = sign_up("ann")
+    key = ann.post("/keys", "label=build&password=ann+password", :form).text_at("key")
+    since = checkpoint()
+    expect ann.delete("/keys/{key}").status() == 404
+    wait(5s)
+    expect since.places_reached(key) == []
   })
 }
 
