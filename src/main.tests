@@ -7,7 +7,7 @@ import server/access_test { Customer }
 import server/request_search
 import server/scenarios {
   Reply, TestClient, anonymous, as_user, checkpoint, count_files_containing, day, kill, move_clock,
-  power_loss, send_sigterm, start, stored_rows, wait,
+  power_loss, send_sigterm, served_routes, start, stored_rows, wait,
 }
 import server/two_worlds
 
@@ -632,6 +632,50 @@ test "nobody else can tell that Ann has an entry" with scenarios {
       outsiders: [bo, anonymous()],
       () => upload(ann, "bo-web", "release 7.0"),
     )
+  })
+}
+
+// A caller can paste a secret anywhere, so nothing may be logged just because it was sent.
+test "no route logs a secret, wherever in the request it is" with scenarios {
+  with_server(() => {
+    since = checkpoint()
+    password = "bos-own-password"
+    joined = anonymous().post("/join", "name=bo&password={password}", :form)
+    bo = as_user("bo").with_login(joined)
+    key = bo.post("/keys", "label=build&password={password}", :form).text_at("key")
+    secrets = [password, joined.text_at("token"), key]
+
+    for number, secret in secrets {
+      for index, (method, pattern) in served_routes() {
+        steps = pattern.split('/').map(step => if step.starts_with(":") { secret } else { step })
+        path = "{steps.join("/")}?key={secret}"
+        body = "name={secret}&label={secret}&password={secret}"
+
+        // Each route gets a new member, since some of them end the session or the account.
+        for client in [sign_up("ann{number}-{index}"), anonymous()] {
+          _ = client.with_header("idempotency-key", secret).call(method, path, body, :form)
+        }
+      }
+
+      _ = upload(bo, secret, "release {secret}\n{secret}\n{secret}")
+    }
+
+    wait(5s)
+    for secret in secrets { expect since.places_reached(secret) == [] }
+  })
+}
+
+// After restoring a backup, an operator needs these to repeat the removals.
+test "the log has the id of a removed entry and of a revoked key" with scenarios {
+  with_server(() => {
+    ann = sign_up("ann")
+    entry_id = upload(ann, "web", "release 6.1").text_at("id")
+    (_, key_id) = new_script(ann)
+    since = checkpoint()
+    expect ann.delete("/groups/web/entries/{entry_id}").status() == 204
+    expect ann.delete("/keys/{key_id}").status() == 204
+    wait(5s)
+    expect since.was_logged(entry_id) and since.was_logged(key_id)
   })
 }
 
