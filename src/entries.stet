@@ -163,6 +163,7 @@ fn download(caller: SignedIn<Text>, edit out: http.Stream, request: Request, gro
 fn remove(caller: SignedIn<Text>, request: Request, group: Str, id: Str) -> Response {
   database.write(request, caller, (state, tx) => {
     remove_entry(edit state, access.writer_for(tx), group, id)
+    tx.log_after_commit("{tx.caller_id} removed entry {id}")
     http.empty(204)
   })
 }

@@ -35,6 +35,7 @@ fn list(caller: SignedIn<Text>) -> KeyList {
 fn revoke(caller: SignedIn<Text>, request: Request, id: Str) -> Response {
   database.write(request, caller, (_, tx) => {
     api_keys.revoke(edit tx, :member(tx.caller_id), id)
+    tx.log_after_commit("{tx.caller_id} revoked key {id}")
     http.empty(204)
   })
 }

@@ -40,10 +40,9 @@ fn main() {
   host = settings.host("HOST") else "127.0.0.1"
   port = settings.port("PORT") else 8080
 
-  http_config = http.Config {
-    max_body: 65_536,
-    logged_params: ["id"],  // The log shows each write's :id, so it mustn't be a secret.
-  }
+  // There are no `logged_params`, since a caller may put a secret where an id belongs. A route logs
+  // an id itself, once it has found that it's real.
+  http_config = http.Config { max_body: 65_536 }
 
   // Check the settings first, since opening the data may upgrade it, and that can't be undone.
   http_config.validate(host)
