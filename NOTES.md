@@ -6,12 +6,25 @@
   `options`. The Boot Loader Specification's `version` and `linux` aren't taken in their place.
 - **Is an entry with no kernel path refused?** The spec only refuses a missing release, so it's
   accepted, and can become the default.
-- **May a group have one release twice?** Yes, if the files differ. The later upload is listed first.
+- **May a group have one release twice?** Yes, if the files differ. The later upload is listed
+  first.
 - **Which way do leading zeros go?** More zeros are older, and they decide where they stand: 5.01
   is older than 5.1, and so 5.01.9 is older than 5.1.2.
-- **Is 6.1 the same kernel as 6.1.0?** Not here: 6.1 is older than both 6.1.0 and 6.1.0-rc3. A group
-  has to spell its releases one way for its candidates to come before their final release.
-- **Who shares a catalog?** Each account is one fleet, with groups of its own. Anyone may sign up.
+- **Is 6.1 the same kernel as 6.1.0?** Not here: 6.1 is older than both 6.1.0 and 6.1.0-rc3. So a
+  group that has both 6.1 and 6.1.0-rc3 gets the candidate as its default, unless it spells them one
+  way. The alternative is to treat a missing `.0` as if it were there.
+- **Should a release have to start with a digit?** It needn't. So `release v6.2`, `release "6.2"`
+  and `release = 6.2` are accepted, and listed as older than 5.9. The alternative is to refuse them.
+- **Should sending an earlier file again make it the default?** It gets 200 and changes nothing,
+  since it can't be told from a retry. Nor does it mend a stored file that's been damaged or lost,
+  whose download gets 503. Remove the entry first, in both cases.
+- **Should U+2028 and U+2029 be refused?** They aren't control characters, so they're part of a
+  value, though some readers, such as Python's `splitlines`, end a line there.
+- **Who shares a catalog?** Each account is one fleet, with groups of its own.
+- **Who may sign up?** Anyone who can reach the server. A full account takes about 100 MB of memory,
+  so strangers can fill it, and then everyone's uploads get 507. The alternative is invitations.
+- **Should a password be changeable?** No route changes it, so a leaked one works until its account
+  is deleted.
 
 ## Rules that must always hold
 
@@ -21,6 +34,7 @@
 4. A file with no release, or with a key given twice, is never stored, and I'm told which line is wrong.
 5. Once my upload is accepted, I can get the same file back, even after a crash.
 6. Nobody else can see or change my catalog, and a key that I revoked can do nothing.
+7. My password, sessions and keys never reach the log, even if I send one in the wrong place.
 
 ## Other rules
 
@@ -29,22 +43,25 @@
   spelled go by their bytes.
 - Any other suffix makes a release newer, but not as new as a further number: 6.1, then
   6.1-generic, then 6.1.1. Other text goes by its bytes.
-- A release is the whole value of its line, and needn't look like a version. An empty one is refused.
+- A release is the whole value of its line, and needn't look like a version. An empty one is
+  refused.
 - A missing release has no line number, so its refusal names the line by its key.
-- A file is UTF-8 with no control characters but tabs, and U+0080 to U+009F count as those. Its lines
-  end in LF or CR LF. A `#` after a key is part of the value.
-- A key has only a-z, 0-9, `-` and `_`, so `Release 6.1` and `release=6.1` are refused. Unknown keys,
-  such as `initrd`, are kept only in the original file, and can't be repeated either.
+- A file is UTF-8 with no control characters but tabs, and U+0080 to U+009F count as those. Its
+  lines end in LF or CR LF. A `#` after a key is part of the value.
+- A key has only a-z, 0-9, `-` and `_`, so `Release 6.1` and `release=6.1` are refused. Unknown
+  keys, such as `initrd`, are kept only in the original file, and can't be repeated either.
 - A refusal names one problem. A line that can't be read is named before a repeated key.
 - A missing title, kernel or options is listed as null.
 - Uploading a file that the group already has changes nothing, not even its place among entries of
   the same release. To go back to an earlier entry, remove the later ones.
-- A group's name has 1 to 100 ASCII letters, digits, `.`, `-` or `_`, doesn't start with a dot, and is
-  case-sensitive. A group begins with its first entry, and gets 404 once it has none.
+- A group's name has 1 to 100 ASCII letters, digits, `.`, `-` or `_`, doesn't start with a dot, and
+  is case-sensitive. A group begins with its first entry, and gets 404 once it has none.
 - A file is deleted with its entry, and none is kept for a refused or repeated upload. If a fault
   gets in the way of that, it's deleted at the next start.
 - An upload to a full group or account gets 409, and nothing is dropped to make room.
 - Making a key needs the password. A key works for all of its account's groups, and the entries that
   it uploaded stay when it's revoked.
+- An account has at most 100 keys, which don't expire, and 20 sessions, which last 30 days.
+- The log gets the id of each removed entry and revoked key, just after the change is saved.
 - An upload that's still being sent when its key is revoked isn't stored. It gets 401, or if it took
   some seconds 503, and then its retry gets 401.

@@ -41,6 +41,9 @@ skipped. A file with no `release`, or with a key given twice, gets 400:
 
 A file has at most 8 KiB, a group 2,000 entries and an account 10,000. NOTES.md has the finer rules.
 
+Lists are sent whole. At those limits `GET /groups` can be 170 MB, and needs a server with 1 GB of
+memory, or it gets 503. When many very long lists are asked for at once, some get 429 or a 5xx.
+
 ## What's proved
 
 Releases:
@@ -52,7 +55,8 @@ Releases:
 - In each of NOTES.md's spellings, a candidate is older than a release that's the same up to the
   mark and has no mark there. So 6.1~RC3 is older than 6.1, and 6.1.0-rc3-amd64 than 6.1.0-amd64.
   Any other suffix makes a release newer. Both leave out a release that goes on with the number or
-  the word that came before, as 6.10 does after 6.1.
+  the word that came before, as 6.10 does after 6.1. The order doesn't take 6.1 for 6.1.0, so
+  6.1.0-rc3 is newer than 6.1.
 - Two releases that end in a candidate's number, and differ only in that and in how they spell the
   mark, go by that number.
 
@@ -81,7 +85,8 @@ The catalog:
   member's entries. This says nothing of timing.
 
 The catalog's proofs trust the server library's store and sign-in, and cover the calls that don't
-panic. The last four are about the functions that the routes call, and stop at what those return.
+panic or run out of time or memory. The last four are about the functions that the routes call, and
+stop at what those return.
 
 ## What's only tested
 
@@ -96,5 +101,7 @@ panic. The last four are about the functions that the routes call, and stop at w
 - What a key may do, and that a revoked one stops working, even after a restart or partway through
   an upload.
 - That no reply to a write, or about keys, tells one account of another's entries.
+- That no route logs a password, a session or a key.
 - How other suffixes rank among themselves, as in 6.1-generic before 6.1.1.
-- The limits on size and count. They're checked at run time, and a script fills a whole account.
+- The limits on size and count. They're checked at run time, and a script checks that the
+  costliest accounts within them can still be listed and deleted.
