@@ -2,29 +2,14 @@
 
 ## Open questions about the spec
 
-- **What are the keys called?** The spec doesn't say. They're `title`, `release`, `kernel` and
-  `options`. The Boot Loader Specification's `version` and `linux` aren't taken in their place.
 - **Is an entry with no kernel path refused?** The spec only refuses a missing release, so it's
   accepted, and can become the default.
-- **May a group have one release twice?** Yes, if the files differ. The later upload is listed
-  first.
-- **Which way do leading zeros go?** More zeros are older, and they decide where they stand: 5.01
-  is older than 5.1, and so 5.01.9 is older than 5.1.2.
-- **Is 6.1 the same kernel as 6.1.0?** Not here: 6.1 is older than both 6.1.0 and 6.1.0-rc3. So a
-  group that has both 6.1 and 6.1.0-rc3 gets the candidate as its default, unless it spells them one
-  way. The alternative is to treat a missing `.0` as if it were there.
 - **Should a release have to start with a digit?** It needn't. So `release v6.2`, `release "6.2"`
   and `release = 6.2` are accepted, and listed as older than 5.9. The alternative is to refuse them.
-- **Should sending an earlier file again make it the default?** It gets 200 and changes nothing,
-  since it can't be told from a retry. Nor does it mend a stored file that's been damaged or lost,
-  whose download gets 503. Remove the entry first, in both cases.
+- **Should sending a file again mend a stored copy that's been damaged or lost?** It gets 200 and
+  changes nothing, so the download still gets 503. Remove the entry first.
 - **Should U+2028 and U+2029 be refused?** They aren't control characters, so they're part of a
   value, though some readers, such as Python's `splitlines`, end a line there.
-- **Who shares a catalog?** Each account is one fleet, with groups of its own.
-- **Who may sign up?** Anyone who can reach the server. A full account takes about 100 MB of memory,
-  so strangers can fill it, and then everyone's uploads get 507. The alternative is invitations.
-- **Should a password be changeable?** No route changes it, so a leaked one works until its account
-  is deleted.
 
 ## Rules that must always hold
 
@@ -35,9 +20,16 @@
 5. Once my upload is accepted, I can get the same file back, even after a crash.
 6. Nobody else can see or change my catalog, and a key that I revoked can do nothing.
 7. My password, sessions and keys never reach the log, even if I send one in the wrong place.
+8. Once I've changed my password, no password, session or key from before can do anything, even
+   after a restart.
 
 ## Other rules
 
+- The keys are `title`, `release`, `kernel` and `options`. The Boot Loader Specification's `version`
+  and `linux` aren't taken in their place.
+- More leading zeros are older, and they decide where they stand: 5.01 is older than 5.1, and so
+  5.01.9 is older than 5.1.2.
+- A missing `.0` isn't filled in, so 6.1 is older than both 6.1.0 and 6.1.0-rc3.
 - A candidate's mark is the whole word `rc`, in either case, alone or after `-`, `.`, `_` or `~`. So
   6.1rc3 and 6.1~rc3 are candidates, and 6.1-rcu isn't. Releases that differ only in how the mark is
   spelled go by their bytes.
@@ -52,6 +44,7 @@
   keys, such as `initrd`, are kept only in the original file, and can't be repeated either.
 - A refusal names one problem. A line that can't be read is named before a repeated key.
 - A missing title, kernel or options is listed as null.
+- A group may have one release twice, if the files differ. The later upload is listed first.
 - Uploading a file that the group already has changes nothing, not even its place among entries of
   the same release. To go back to an earlier entry, remove the later ones.
 - A group's name has 1 to 100 ASCII letters, digits, `.`, `-` or `_`, doesn't start with a dot, and
@@ -59,6 +52,11 @@
 - A file is deleted with its entry, and none is kept for a refused or repeated upload. If a fault
   gets in the way of that, it's deleted at the next start.
 - An upload to a full group or account gets 409, and nothing is dropped to make room.
+- Each account is one fleet, with groups of its own.
+- With `SIGNUP=closed`, every sign-up gets 403 `signup_closed`, whether or not the name is taken.
+  Any value but `open` or `closed` stops the server from starting.
+- Changing a password needs a session and the old password. It ends all of the account's sessions
+  and keys, and starts one new session. The new password follows the rules for signing up.
 - Making a key needs the password. A key works for all of its account's groups, and the entries that
   it uploaded stay when it's revoked.
 - An account has at most 100 keys, which don't expire, and 20 sessions, which last 30 days.
