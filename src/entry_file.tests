@@ -10,13 +10,13 @@ test "each key's value is the rest of its line" {
 
 test "layout, comments and other keys don't change what's read" {
   file = each(
-    "release 6.1",
-    "  release \t 6.1\t \r\n",
-    "\u{feff}release 6.1\n",
-    "# release 5.0\n\n \t\n  # release 5.0\nrelease 6.1\n",
-    "initrd /initrd.img\nrelease-notes none\nrelease 6.1\ngrub_users\n",
+    "kernel /k\nrelease 6.1",
+    "  release \t 6.1\t \r\nkernel /k",
+    "\u{feff}release 6.1\nkernel /k\n",
+    "# release 5.0\n\n \t\n  # release 5.0\nrelease 6.1\nkernel /k\n",
+    "initrd /initrd.img\nrelease-notes none\nrelease 6.1\nkernel /k\ngrub_users\n",
   )
-  expect parse(file) == Description { title: none, release: "6.1", kernel: none, options: none }
+  expect parse(file) == Description { title: none, release: "6.1", kernel: "/k", options: none }
 }
 
 test "a file needs a release" {
@@ -42,7 +42,7 @@ test "a line that isn't plain text is refused" {
 test "a control character beyond ASCII is refused, and its neighbors aren't" {
   control = each("\u{80}", "\u{85}", "\u{9b}", "\u{9f}")
   expect parse("release 6.1\ntitle a{control}release 6.2") fails :not_text(2)
-  expect parse("release 6.1\ntitle \u{a0}\u{c5}\u{2085}").title == "\u{a0}\u{c5}\u{2085}"
+  expect parse("release 6.1\nkernel /k\ntitle \u{a0}\u{c5}\u{2085}").title == "\u{a0}\u{c5}\u{2085}"
 }
 
 type Key = release | title | kernel | options | initrd
@@ -67,6 +67,6 @@ test "a file is accepted or refused as a plain model says" (keys: List<Key?>) {
 }
 
 test "any bytes are read or refused, with no panic" (content: List<u8>) {
-  description = parse(concat(["release 1\n", content])) catch _ { return }
+  description = parse(concat(["release 1\nkernel /k\n", content])) catch _ { return }
   expect description.release == "1"
 }

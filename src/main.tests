@@ -40,6 +40,9 @@ fn upload(client: TestClient, group: Str, content: [u8]) -> Reply {
   send_form(client, [:field("group", group), file_part(content)])
 }
 
+// Adds a kernel path to a file whose test is about something else.
+fn bootable(lines: Str) -> Text { "{lines}\nkernel /vmlinuz" }
+
 // Returns one field of each of the group's entries, in the order that they're listed.
 fn listed(client: TestClient, group: Str, field: Str) -> List<Text> {
   reply = client.get("/groups/{group}/entries")
@@ -60,7 +63,7 @@ fn stop_server(stop: Stop) {
 test "an upload needs a member, a group and one small file" with scenarios {
   with_server(() => {
     ann = sign_up("ann")
-    text = "release 6.1\n"
+    text = bootable("release 6.1")
     expect upload(ann, "web", text).status() == 201
     expect upload(anonymous(), "web", text).status() == 401
     expect ann.post("/entries", `{}`).status() == 415
@@ -79,12 +82,12 @@ test "a group's name has to fit in a path" with scenarios {
   with_server(() => {
     ann = sign_up("ann")
     for name in ["", "..", "a/b", "a b", "é", "a".repeat(101)] {
-      reply = upload(ann, name, "release 6.1")
+      reply = upload(ann, name, bootable("release 6.1"))
       expect reply.status() == 400 and reply.text_at("field") == "group"
     }
 
     for name in ["EU-west_1.db", "a".repeat(100)] {
-      expect upload(ann, name, "release 6.1").text_at("group") == name
+      expect upload(ann, name, bootable("release 6.1")).text_at("group") == name
     }
   })
 }
@@ -121,9 +124,12 @@ test "a refusal names the line" with scenarios {
 test "a group lists its own entries newest first, and marks the default" with scenarios {
   with_server(() => {
     ann = sign_up("ann")
-    for release in ["5.10", "6.1", "5.9", "6.1-rc3"] { _ = upload(ann, "web", "release {release}") }
-    _ = upload(ann, "web2", "release 7.0")
-    _ = upload(sign_up("bo"), "web", "release 8.0")
+    for release in ["5.10", "6.1", "5.9", "6.1-rc3"] {
+      _ = upload(ann, "web", bootable("release {release}"))
+    }
+
+    _ = upload(ann, "web2", bootable("release 7.0"))
+    _ = upload(sign_up("bo"), "web", bootable("release 8.0"))
     expect listed(ann, "web", "release") == ["6.1", "6.1-rc3", "5.10", "5.9"]
     expect listed(ann, "web", "is_default") == ["true", "false", "false", "false"]
     expect ann.get("/groups/we/entries").status() == 404
@@ -146,7 +152,7 @@ test "the groups are listed by name, each with its default" with scenarios {
     ann = sign_up("ann")
     expect ann.get("/groups").json_at("groups") == "[]"
     for (group, release) in [("web", "5.10"), ("db", "6.1-rc3"), ("web", "5.9"), ("db", "6.1")] {
-      _ = upload(ann, group, "release {release}")
+      _ = upload(ann, group, bootable("release {release}"))
     }
 
     reply = ann.get("/groups")
@@ -164,7 +170,7 @@ test "the groups are listed by name, each with its default" with scenarios {
 test "the original file comes back byte for byte, after a crash" with scenarios {
   with_server(() => {
     ann = sign_up("ann")
-    file = "\u{feff}# Built on Monday\r\n  release\t6.1 \r\ninitrd /initrd.img"
+    file = "\u{feff}# Built on Monday\r\n  release\t6.1 \r\nkernel /k\ninitrd /initrd.img"
     id = upload(ann, "web", file).text_at("id")
 
     kill()
@@ -179,7 +185,7 @@ test "when the default is removed, the next newest takes its place" with scenari
   with_server(() => {
     ann = sign_up("ann")
     ids = ["5.9", "5.10", "6.1"].map(
-      release => upload(ann, "web", "release {release}").text_at("id")
+      release => upload(ann, "web", bootable("release {release}")).text_at("id")
     )
     expect ann.delete("/groups/web/entries/{ids[2]}").status() == 204
     expect listed(ann, "web", "release") == ["5.10", "5.9"]
@@ -192,7 +198,7 @@ test "when the default is removed, the next newest takes its place" with scenari
 test "when two requests remove the same entry, only one succeeds" with scenarios {
   with_server(() => {
     ann = sign_up("ann")
-    id = upload(ann, "web", "release 6.1").text_at("id")
+    id = upload(ann, "web", bootable("release 6.1")).text_at("id")
     statuses = simulate(only: [], () => {
       tasks.map_index(2, _ => ann.delete("/groups/web/entries/{id}").status())
     })
@@ -204,12 +210,13 @@ test "when two requests remove the same entry, only one succeeds" with scenarios
 test "a file that's sent twice at once is stored once in each group" with scenarios {
   with_server(() => {
     ann = sign_up("ann")
-    replies = simulate(only: [], () => tasks.map_index(2, _ => upload(ann, "web", "release 6.1")))
+    replies =
+      simulate(only: [], () => tasks.map_index(2, _ => upload(ann, "web", bootable("release 6.1"))))
     expect replies.map(reply => reply.status()).sorted() == [200, 201]
     for reply in replies { expect listed(ann, "web", "id") == [reply.text_at("id")] }
 
-    expect upload(ann, "db", "release 6.1").status() == 201
-    expect upload(sign_up("bo"), "web", "release 6.1").status() == 201
+    expect upload(ann, "db", bootable("release 6.1")).status() == 201
+    expect upload(sign_up("bo"), "web", bootable("release 6.1")).status() == 201
   })
 }
 
@@ -220,7 +227,8 @@ test "whatever fails, an accepted upload is kept and a retry doesn't store it tw
   set_time_limit(5m)
   with_server(() => {
     ann = sign_up("ann")
-    replies = simulate(() => tasks.map_index(3, i => upload(ann, "web", "release 5.{9 + i}")))
+    replies =
+      simulate(() => tasks.map_index(3, i => upload(ann, "web", bootable("release 5.{9 + i}"))))
 
     // A call that was cut off has no status, so this matches on how it ended.
     kept = listed(ann, "web", "id")
@@ -228,10 +236,10 @@ test "whatever fails, an accepted upload is kept and a retry doesn't store it tw
       if reply.end is :status(201) { expect kept.has(reply.text_at("id")) }
     }
 
-    ids = tasks.map_index(3, i => upload(ann, "web", "release 5.{9 + i}").text_at("id"))
+    ids = tasks.map_index(3, i => upload(ann, "web", bootable("release 5.{9 + i}")).text_at("id"))
     expect listed(ann, "web", "id") == ids.reversed()
     for i, id in ids {
-      expect ann.get("/groups/web/entries/{id}/file").body == "release 5.{9 + i}"
+      expect ann.get("/groups/web/entries/{id}/file").body == bootable("release 5.{9 + i}")
     }
   })
 }
@@ -242,10 +250,10 @@ test "a key uploads and reads, and does nothing else" with scenarios {
     expect ann.post("/keys", "label=build&password=a+wrong+guess", :form).status() == 403
 
     (script, key_id) = new_script(ann)
-    id = upload(script, "web", "release 6.1").text_at("id")
+    id = upload(script, "web", bootable("release 6.1")).text_at("id")
     expect listed(ann, "web", "id") == [id] and listed(script, "web", "id") == [id]
     expect script.get("/groups").int_at("groups.size") == 1
-    expect script.get("/groups/web/entries/{id}/file").body == "release 6.1"
+    expect script.get("/groups/web/entries/{id}/file").body == bootable("release 6.1")
 
     expect script.delete("/groups/web/entries/{id}").status() == 401
     expect script.post("/keys", "label=more&password=ann+password", :form).status() == 401
@@ -259,11 +267,11 @@ test "a revoked key stops working, and its entries and the other keys stay" with
     ann = sign_up("ann")
     (revoked, revoked_id) = new_script(ann)
     (kept, kept_id) = new_script(ann)
-    expect upload(revoked, "web", "release 6.1").status() == 201
+    expect upload(revoked, "web", bootable("release 6.1")).status() == 201
     expect sign_up("bo").delete("/keys/{kept_id}").status() == 404
     expect ann.delete("/keys/{revoked_id}").status() == 204
 
-    expect upload(revoked, "web", "release 6.2").status() == 401
+    expect upload(revoked, "web", bootable("release 6.2")).status() == 401
     expect revoked.get("/groups").status() == 401
     expect listed(kept, "web", "release") == ["6.1"]
     remaining = ann.get("/keys")
@@ -294,8 +302,8 @@ test "a key stays revoked after a restart, even with the clock set back" with sc
     stop_server(stop)
     move_clock(-30s)
     start([])
-    expect upload(revoked, "web", "release 6.1").status() == 401
-    expect upload(kept, "web", "release 6.1").status() == 201
+    expect upload(revoked, "web", bootable("release 6.1")).status() == 401
+    expect upload(kept, "web", bootable("release 6.1")).status() == 201
   })
 }
 
@@ -306,7 +314,8 @@ test "an upload is refused if its key is revoked while the file is on its way" w
     ann = sign_up("ann")
     (script, key_id) = new_script(ann)
     statuses = tasks.all(
-      () => upload(script.with_slow_body(sending_time), "web", "# slow\nrelease 6.1").status(),
+      () => upload(script.with_slow_body(sending_time), "web", bootable("# slow\nrelease 6.1"))
+        .status(),
       () => {
         wait(sending_time / 2)
         ann.delete("/keys/{key_id}").status()
@@ -314,7 +323,7 @@ test "an upload is refused if its key is revoked while the file is on its way" w
     )
 
     expect statuses == (status, 204)
-    expect upload(script, "web", "# slow\nrelease 6.1").status() == 401
+    expect upload(script, "web", bootable("# slow\nrelease 6.1")).status() == 401
     expect listed(ann, "web", "id") == [] and copies_on_disk("slow") == 0
   })
 }
@@ -327,7 +336,7 @@ test "an account and its key end, even while the key is uploading" with scenario
       if i == 0 {
         ann.delete("/me").status()
       } else {
-        upload(script, "web", "release 6.1").status()
+        upload(script, "web", bootable("release 6.1")).status()
       }
     }))
 
@@ -342,15 +351,15 @@ test "the later upload goes first, even after a restart with the clock set back"
   pause = each(0s, day)  // Within a day, the store rewrites its files.
   with_server(() => {
     ann = sign_up("ann")
-    _ = upload(ann, "web", "title first\nrelease 6.1")
+    _ = upload(ann, "web", bootable("title first\nrelease 6.1"))
     move_clock(-1h)
-    _ = upload(ann, "web", "title second\nrelease 6.1")
+    _ = upload(ann, "web", bootable("title second\nrelease 6.1"))
 
     wait(pause)
     stop_server(stop)
     move_clock(day * -2)
     start([])
-    _ = upload(ann, "web", "title third\nrelease 6.1")
+    _ = upload(ann, "web", bootable("title third\nrelease 6.1"))
     expect listed(ann, "web", "title") == ["third", "second", "first"]
     expect ann.get("/groups").text_at("groups.0.default_entry.title") == "third"
 
@@ -367,10 +376,10 @@ test "a refused or repeated upload leaves no file behind" with scenarios {
   with_server(() => {
     ann = sign_up("ann")
     for status in [201, 200, 200] {
-      expect upload(ann, "web", "# repeated\nrelease 6.1").status() == status
+      expect upload(ann, "web", bootable("# repeated\nrelease 6.1")).status() == status
     }
 
-    file = "# refused\nrelease 6.2"
+    file = bootable("# refused\nrelease 6.2")
     expect upload(ann, "web", "# refused\n").status() == 400
     expect upload(ann, "web", "{file}\nrelease 6.3").status() == 400
     expect upload(ann, "web", file.pad_end(8_193)).status() == 413
@@ -385,7 +394,7 @@ test "a refused or repeated upload leaves no file behind" with scenarios {
 test "a file is deleted with its entry or its account, and its copies aren't" with scenarios {
   with_server(() => {
     (ann, bo) = (sign_up("ann"), sign_up("bo"))
-    file = "# shared\nrelease 6.1"
+    file = bootable("# shared\nrelease 6.1")
     ids = [(ann, "web"), (ann, "db"), (bo, "web")].map(((client, group)) => {
       upload(client, group, file).text_at("id")
     })
@@ -409,7 +418,7 @@ test "an upload leaves nothing behind if its account is deleted while it's on it
     ann = sign_up("ann")
     (script, _) = new_script(ann)
     statuses = tasks.all(
-      () => upload(script.with_slow_body(1s), "web", "# late\nrelease 6.1").status(),
+      () => upload(script.with_slow_body(1s), "web", bootable("# late\nrelease 6.1")).status(),
       () => {
         wait(500ms)
         ann.delete("/me").status()
@@ -427,10 +436,12 @@ test "whatever fails, a restart leaves just the files of the listed entries" wit
   with_server(() => {
     ann = sign_up("ann")
     file = "# built\nrelease"
-    ids = ["5.9", "5.10"].map(release => upload(ann, "web", "{file} {release}").text_at("id"))
+    ids = ["5.9", "5.10"].map(
+      release => upload(ann, "web", bootable("{file} {release}")).text_at("id")
+    )
     removal = simulate(() => {
-      _ = upload(ann, "web", "{file} 5.10")
-      _ = upload(ann, "web", "{file} 6.1")
+      _ = upload(ann, "web", bootable("{file} 5.10"))
+      _ = upload(ann, "web", bootable("{file} 6.1"))
       ann.delete("/groups/web/entries/{ids[0]}")
     })
 
@@ -445,7 +456,7 @@ test "whatever fails, a restart leaves just the files of the listed entries" wit
     if removal.end is :status(204) { expect not kept.has(ids[0]) }
     expect copies_on_disk("built") == kept.size
     for index, release in listed(ann, "web", "release") {
-      expect ann.get("/groups/web/entries/{kept[index]}/file").body == "{file} {release}"
+      expect ann.get("/groups/web/entries/{kept[index]}/file").body == bootable("{file} {release}")
     }
   })
 }
@@ -599,7 +610,7 @@ test "the server agrees with a plain list of entries" (actions: Actions) with sc
 // one here.
 fn set_up_customer(name: Str) -> Customer {
   (owner, spare) = (sign_up(name), log_in(name))
-  _ = upload(owner, "{name}-web", "title {name}'s kernel\nrelease 6.1\n")
+  _ = upload(owner, "{name}-web", bootable("title {name}'s kernel\nrelease 6.1"))
   (script, _) = new_script(owner)
   (old_script, old_key_id) = new_script(owner)
   Customer {
@@ -630,7 +641,7 @@ test "nobody else can tell that Ann has an entry" with scenarios {
     _ = worlds.secretly(
       owner: ann,
       outsiders: [bo, anonymous()],
-      () => upload(ann, "bo-web", "release 7.0"),
+      () => upload(ann, "bo-web", bootable("release 7.0")),
     )
   })
 }
@@ -669,7 +680,7 @@ test "no route logs a secret, wherever in the request it is" with scenarios {
 test "the log has the id of a removed entry and of a revoked key" with scenarios {
   with_server(() => {
     ann = sign_up("ann")
-    entry_id = upload(ann, "web", "release 6.1").text_at("id")
+    entry_id = upload(ann, "web", bootable("release 6.1")).text_at("id")
     (_, key_id) = new_script(ann)
     since = checkpoint()
     expect ann.delete("/groups/web/entries/{entry_id}").status() == 204

@@ -16,8 +16,8 @@ fn is_allowed(user_id: Str, make_edit: fn(edit State)) -> Bool {
 }
 
 fn entry_of(owner: Str, number: Int) -> Private<Entry> {
-  text = "release {number}"
-  description = Description { title: none, release: "{number}", kernel: none, options: none }
+  text = "release {number}\nkernel /k"
+  description = Description { title: none, release: "{number}", kernel: "/k", options: none }
   Private(owner, Entry(text, description, fake_file(text), Moment.epoch()))
 }
 
@@ -38,9 +38,10 @@ test "an entry belongs to the member who uploaded it" {
 
 test "an entry can't be given a file other than the one that was read" {
   sim.allow_panics(1)
-  description = entry_file.parse("release 6.1")
+  text = "release 6.1\nkernel /k"
+  description = entry_file.parse(text)
   expect tasks.isolated(() => {
-    Entry("release 6.1", description, fake_file("release 6.2"), Moment.epoch())
+    Entry(text, description, fake_file("release 6.2\nkernel /k"), Moment.epoch())
   }) fails tasks.StopReport { .. }
 }
 

@@ -32,9 +32,9 @@ fn Shape.group_count(self) -> Int { catalog_size / @group_size }
 
 // This is slow to compare, since each quote is a part of its own, and two releases only differ at
 // their end. A quote also takes two bytes in JSON, which is the most that a file's byte can.
-fn release_of(number: Int) -> Text { "{`"`.repeat(8_180)}{number}" }
+fn release_of(number: Int) -> Text { "1{`"`.repeat(8_170)}{number}" }
 
-fn file_of(number: Int) -> Text { "release {release_of(number)}".pad_end(file_size) }
+fn file_of(number: Int) -> Text { "kernel /\nrelease {release_of(number)}".pad_end(file_size) }
 
 fn group_name(index: Int) -> Text { index.zero_pad(max_name_size) }
 
