@@ -121,6 +121,24 @@ test "a refusal names the line" with scenarios {
   })
 }
 
+test "a file with no kernel path is refused, and the default stays" with scenarios {
+  with_server(() => {
+    ann = sign_up("ann")
+    expect upload(ann, "web", "release 6.1\nkernel /vmlinuz-6.1\n").status() == 201
+
+    missing = upload(ann, "web", "title New\nrelease 6.2\nlinux /vmlinuz-6.2\n")
+    expect missing.status() == 400
+    expect missing.body
+      == `{"error":"no_kernel","message":"The file has no 'kernel' line.","key":"kernel"}`
+
+    empty = upload(ann, "web", "release 6.3\nkernel\n")
+    expect empty.status() == 400 and empty.text_at("error") == "empty_kernel"
+    expect (empty.text_at("key"), empty.int_at("line")) == ("kernel", 2)
+
+    expect listed(ann, "web", "release") == ["6.1"] and listed(ann, "web", "is_default") == ["true"]
+  })
+}
+
 test "a group lists its own entries newest first, and marks the default" with scenarios {
   with_server(() => {
     ann = sign_up("ann")
