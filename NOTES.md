@@ -2,8 +2,6 @@
 
 ## Open questions about the spec
 
-- **Is an entry with no kernel path refused?** The spec only refuses a missing release, so it's
-  accepted, and can become the default.
 - **Should a release have to start with a digit?** It needn't. So `release v6.2`, `release "6.2"`
   and `release = 6.2` are accepted, and listed as older than 5.9. The alternative is to refuse them.
 - **Should sending a file again mend a stored copy that's been damaged or lost?** It gets 200 and
@@ -16,7 +14,8 @@
 1. Any two releases have one order, which never goes in a circle, and only identical ones tie.
 2. 5.10 is newer than 5.9, however long the numbers are, and 6.1-rc3 is older than 6.1.
 3. A group's listing shows each of my entries once, newest first, and only the newest is the default.
-4. A file with no release, or with a key given twice, is never stored, and I'm told which line is wrong.
+4. No upload is accepted unless it has a kernel path and a release, and gives no key twice, and I'm
+   told which line is wrong.
 5. Once my upload is accepted, I can get the same file back, even after a crash.
 6. Nobody else can see or change my catalog, and a key that I revoked can do nothing.
 7. My password, sessions and keys never reach the log, even if I send one in the wrong place.
@@ -37,13 +36,13 @@
   6.1-generic, then 6.1.1. Other text goes by its bytes.
 - A release is the whole value of its line, and needn't look like a version. An empty one is
   refused.
-- A missing release has no line number, so its refusal names the line by its key.
+- A kernel path is any value that isn't empty.
+- A missing release or kernel has no line number, so its refusal names the line by its key.
 - A file is UTF-8 with no control characters but tabs, and U+0080 to U+009F count as those. Its
   lines end in LF or CR LF. A `#` after a key is part of the value.
 - A key has only a-z, 0-9, `-` and `_`, so `Release 6.1` and `release=6.1` are refused. Unknown
   keys, such as `initrd`, are kept only in the original file, and can't be repeated either.
-- A refusal names one problem. A line that can't be read is named before a repeated key.
-- A missing title, kernel or options is listed as null.
+- A missing title or options is listed as null.
 - A group may have one release twice, if the files differ. The later upload is listed first.
 - Uploading a file that the group already has changes nothing, not even its place among entries of
   the same release. To go back to an earlier entry, remove the later ones.

@@ -35,7 +35,16 @@ Sign up, make a key for a build script, and upload an entry with it:
 | `POST /join`, `POST /login`, `GET /healthz` | nothing | Signs up, logs in, or says that the server is up |
 
 Each line of a file is a key, a space and a value. Blank lines and lines that start with `#` are
-skipped. A file with no `release`, or with a key given twice, gets 400:
+skipped. A file that's refused gets 400, which names just one problem, in this order:
+
+| Problem | `error` |
+|-|-|
+| A line isn't UTF-8, has a control character, or doesn't start with a key | `not_text`, `bad_key` |
+| A key is given twice | `repeated_key` |
+| `release` is missing or has no value | `no_release`, `empty_release` |
+| `kernel` is missing or has no value | `no_kernel`, `empty_kernel` |
+
+It has the `key` and the `line`, where there is one:
 
     {"error":"repeated_key","message":"Line 4 gives 'title' again, after line 1.","key":"title","line":4,"first_line":1}
 
@@ -62,15 +71,17 @@ Releases:
 
 Files:
 
-- Any bytes are accepted exactly when each line can be read, no key is repeated and the release has
-  a value. The title, release, kernel and options are then the values on the file's own lines.
+- Any bytes are accepted exactly when each line can be read, no key is repeated, and the release and
+  the kernel have values. The title, release, kernel and options are then the values on the file's
+  own lines.
 - The lines that a refusal names, counted in the file itself, have the problem that it names.
   Reading a file never panics.
 
 The catalog:
 
-- Every stored entry has a release. A route can only make one whose fields are what an accepted
-  file says. That this is the file that was stored is checked at run time, by its SHA-256.
+- Every stored entry has a release. A route can only make one that has a kernel path, and whose
+  fields are what an accepted file says. That this is the file that was stored is checked at run
+  time, by its SHA-256.
 - Whichever route asks, an entry is never rewritten, and is only read, added or removed for the
   member who owns it. That doesn't stop a new route from showing others' group names or ids, which
   is left to tests. The rules on changes are also checked at run time.

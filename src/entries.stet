@@ -149,6 +149,17 @@ fn refuse(refusal: Refusal) -> Response {
       message: "The file has no 'release' line.",
       key: "release",
     }
+    :empty_kernel(line) => Refused {
+      error: "empty_kernel",
+      message: "Line {line} gives 'kernel' no value.",
+      key: "kernel",
+      line,
+    }
+    :no_kernel => Refused {
+      error: "no_kernel",
+      message: "The file has no 'kernel' line.",
+      key: "kernel",
+    }
   }
 
   http.json(400, json.encode(body))

@@ -6,6 +6,7 @@
 //     options root=/dev/sda1 quiet
 part proofs/entry_file_model
 
+// `kernel` is none only in an entry that was stored before files had to give one.
 pub data Description { title: Text?, release: Text, kernel: Text?, options: Text? }
 
 // Why a file is refused. Lines count from 1, including blank lines and comments.
@@ -15,6 +16,8 @@ pub type Refusal =
   | repeated_key(key: Text, line: Int, first_line: Int)
   | empty_release(line: Int)
   | no_release
+  | empty_kernel(line: Int)
+  | no_kernel
 
 data Setting { line: Int, key: Text, value: Text }
 
@@ -33,6 +36,7 @@ pub fn parse(content: [u8]) -> Description {
 // True if the file is one that's accepted, and the description is what it says.
 pub spec fn says(content: [u8], description: Description) -> Bool {
   claim if result { description.release != "" }
+  claim if result { description.kernel is some(path) and path != "" }
 
   is_acceptable(lines_in(content)) and is_described_by(lines_in(content), description)
 }
@@ -102,7 +106,8 @@ fn printable(line: [u8]) -> Str? {
 fn describe(settings: [Setting]) -> Description {
   claim succeeds
     == (has_no_repeat(settings)
-      and any setting in settings { setting.key == "release" and setting.value != "" })
+      and any setting in settings { setting.key == "release" and setting.value != "" }
+      and any setting in settings { setting.key == "kernel" and setting.value != "" })
   claim if succeeds {
     any setting in settings { setting.key == "release" and setting.value == result.release }
   }
@@ -134,10 +139,14 @@ fn describe(settings: [Setting]) -> Description {
 
   release = settings.first_where(setting => setting.key == "release") else fail Refusal.no_release
   if release.value.is_empty() { fail Refusal.empty_release(release.line) }
+
+  kernel = settings.first_where(setting => setting.key == "kernel") else fail Refusal.no_kernel
+  if kernel.value.is_empty() { fail Refusal.empty_kernel(kernel.line) }
+
   Description {
     title: value_of(settings, "title"),
     release: release.value,
-    kernel: value_of(settings, "kernel"),
+    kernel: kernel.value,
     options: value_of(settings, "options"),
   }
 }

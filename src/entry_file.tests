@@ -24,6 +24,11 @@ test "a file needs a release" {
   expect parse("title Linux\nrelease \t\r\n") fails :empty_release(2)
 }
 
+test "a file needs a kernel path" {
+  expect parse("release 6.1\n{each("", "linux /k", "# kernel /k", "kernels /k")}") fails :no_kernel
+  expect parse("release 6.1\n\nkernel \t\r\n") fails :empty_kernel(3)
+}
+
 test "a key that's given twice is refused with both of its lines" {
   key = each("release", "title", "kernel", "options", "initrd")
   expect parse("# comment\n{key} a\r\n\n\t{key}\ta\n{key} b") fails :repeated_key(key, 4, 2)
@@ -59,10 +64,12 @@ test "a file is accepted or refused as a plain model says" (keys: List<Key?>) {
     }
   }
 
-  if keys.find(:release) is some(index) {
-    expect parse(file).release == "{index + 1}"
-  } else {
-    expect parse(file) fails :no_release
+  match (keys.find(:release), keys.find(:kernel)) {
+    (none, _) => expect parse(file) fails :no_release
+    (_, none) => expect parse(file) fails :no_kernel
+    (some(release_at), some(kernel_at)) => {
+      expect parse(file).release == "{release_at + 1}" and parse(file).kernel == "{kernel_at + 1}"
+    }
   }
 }
 

@@ -2,10 +2,20 @@
 // shares none of its code.
 part of entry_file
 
-// Every line can be read, no key is given twice, and the release has a value.
+// Every line can be read, no key is given twice, and the release and the kernel have values.
 spec fn is_acceptable(lines: [[u8]]) -> Bool {
-  is_well_formed(lines) and any number in 1..=lines.size {
+  is_well_formed(lines) and has_release(lines) and has_kernel(lines)
+}
+
+spec fn has_release(lines: [[u8]]) -> Bool {
+  any number in 1..=lines.size {
     gives(lines, number, "release") and value_in(lines[number - 1]).size > 0
+  }
+}
+
+spec fn has_kernel(lines: [[u8]]) -> Bool {
+  any number in 1..=lines.size {
+    gives(lines, number, "kernel") and value_in(lines[number - 1]).size > 0
   }
 }
 
@@ -32,6 +42,11 @@ spec fn is_refused_for(lines: [[u8]], refusal: Refusal) -> Bool {
       and gives(lines, number, "release")
       and value_in(lines[number - 1]).size == 0
     :no_release => is_well_formed(lines) and has_value(lines, "release", none)
+    :empty_kernel(number) => is_well_formed(lines)
+      and has_release(lines)
+      and gives(lines, number, "kernel")
+      and value_in(lines[number - 1]).size == 0
+    :no_kernel => is_well_formed(lines) and has_release(lines) and has_value(lines, "kernel", none)
   }
 }
 
