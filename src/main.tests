@@ -139,6 +139,23 @@ test "a file with no kernel path is refused, and the default stays" with scenari
   })
 }
 
+test "a release has to start with a digit" with scenarios {
+  with_server(() => {
+    ann = sign_up("ann")
+    for release in ["v6.2", `"6.2"`, "= 6.2", "\u{a0}", "\u{666}.2"] {
+      reply = upload(ann, "web", "# nightly\nrelease {release}\nkernel /k\n")
+      expect reply.status() == 400 and reply.text_at("error") == "bad_release"
+      expect (reply.text_at("key"), reply.int_at("line")) == ("release", 2)
+    }
+
+    for release in ["6.2-v8+", "06.2"] {
+      expect upload(ann, "web", "# nightly\nrelease {release}\nkernel /k\n").status() == 201
+    }
+
+    expect listed(ann, "web", "release") == ["6.2-v8+", "06.2"]
+  })
+}
+
 test "a group lists its own entries newest first, and marks the default" with scenarios {
   with_server(() => {
     ann = sign_up("ann")
