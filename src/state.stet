@@ -40,9 +40,10 @@ pub fn Entry.new(
   proved require entry_file.says(content, description)
   require file.sha256 == codec.hex(sha256.sha256(content))
 
-  // Any new entry may become a default, so machines must be able to boot it. This isn't a claim on
-  // the type, since entries that were stored without it are kept.
+  // Machines must be able to boot a new entry, and it has to rank by its version number. These
+  // aren't claims on the type, since entries that were stored without them are kept.
   proved require description.kernel is some(path) and path != ""
+  proved require description.release.bytes is ['0'..='9', ..]
 
   Entry { description, file, uploaded_at }
 }
