@@ -2,8 +2,6 @@
 
 ## Open questions about the spec
 
-- **Should a release have to start with a digit?** It needn't. So `release v6.2`, `release "6.2"`
-  and `release = 6.2` are accepted, and listed as older than 5.9. The alternative is to refuse them.
 - **Should sending a file again mend a stored copy that's been damaged or lost?** It gets 200 and
   changes nothing, so the download still gets 503. Remove the entry first.
 - **Should U+2028 and U+2029 be refused?** They aren't control characters, so they're part of a
@@ -14,8 +12,8 @@
 1. Any two releases have one order, which never goes in a circle, and only identical ones tie.
 2. 5.10 is newer than 5.9, however long the numbers are, and 6.1-rc3 is older than 6.1.
 3. A group's listing shows each of my entries once, newest first, and only the newest is the default.
-4. No upload is accepted unless it has a kernel path and a release, and gives no key twice, and I'm
-   told which line is wrong.
+4. No upload is accepted unless it has a kernel path and a release that starts with a digit, and
+   gives no key twice, and I'm told which line is wrong.
 5. Once my upload is accepted, I can get the same file back, even after a crash.
 6. Nobody else can see or change my catalog, and a key that I revoked can do nothing.
 7. My password, sessions and keys never reach the log, even if I send one in the wrong place.
@@ -34,8 +32,8 @@
   spelled go by their bytes.
 - Any other suffix makes a release newer, but not as new as a further number: 6.1, then
   6.1-generic, then 6.1.1. Other text goes by its bytes.
-- A release is the whole value of its line, and needn't look like a version. An empty one is
-  refused.
+- A release is the whole value of its line, and after its first digit it needn't look like a
+  version.
 - A kernel path is any value that isn't empty.
 - A missing release or kernel has no line number, so its refusal names the line by its key.
 - A file is UTF-8 with no control characters but tabs, and U+0080 to U+009F count as those. Its

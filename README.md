@@ -41,12 +41,15 @@ skipped. A file that's refused gets 400, which names just one problem, in this o
 |-|-|
 | A line isn't UTF-8, has a control character, or doesn't start with a key | `not_text`, `bad_key` |
 | A key is given twice | `repeated_key` |
-| `release` is missing or has no value | `no_release`, `empty_release` |
+| `release` is missing, has no value, or doesn't start with a digit from 0 to 9 | `no_release`, `empty_release`, `bad_release` |
 | `kernel` is missing or has no value | `no_kernel`, `empty_kernel` |
 
 It has the `key` and the `line`, where there is one:
 
     {"error":"repeated_key","message":"Line 4 gives 'title' again, after line 1.","key":"title","line":4,"first_line":1}
+
+A group should spell its releases one way. 6.1 isn't taken for 6.1.0, so a group that has both 6.1
+and 6.1.0-rc3 gets the candidate as its default.
 
 A file has at most 8 KiB, a group 2,000 entries and an account 10,000. NOTES.md has the finer rules.
 
@@ -71,17 +74,17 @@ Releases:
 
 Files:
 
-- Any bytes are accepted exactly when each line can be read, no key is repeated, and the release and
-  the kernel have values. The title, release, kernel and options are then the values on the file's
-  own lines.
+- Any bytes are accepted exactly when each line can be read, no key is repeated, the release starts
+  with a digit and the kernel has a value. The title, release, kernel and options are then the
+  values on the file's own lines.
 - The lines that a refusal names, counted in the file itself, have the problem that it names.
   Reading a file never panics.
 
 The catalog:
 
-- Every stored entry has a release. A route can only make one that has a kernel path, and whose
-  fields are what an accepted file says. That this is the file that was stored is checked at run
-  time, by its SHA-256.
+- Every stored entry has a release. A route can only make one that has a kernel path and a release
+  that starts with a digit, and whose fields are what an accepted file says. That this is the file
+  that was stored is checked at run time, by its SHA-256.
 - Whichever route asks, an entry is never rewritten, and is only read, added or removed for the
   member who owns it. That doesn't stop a new route from showing others' group names or ids, which
   is left to tests. The rules on changes are also checked at run time.

@@ -144,6 +144,12 @@ fn refuse(refusal: Refusal) -> Response {
       key: "release",
       line,
     }
+    :bad_release(line) => Refused {
+      error: "bad_release",
+      message: "Line {line} must give a release that starts with a digit from 0 to 9.",
+      key: "release",
+      line,
+    }
     :no_release => Refused {
       error: "no_release",
       message: "The file has no 'release' line.",

@@ -15,6 +15,7 @@ pub type Refusal =
   | bad_key(line: Int)
   | repeated_key(key: Text, line: Int, first_line: Int)
   | empty_release(line: Int)
+  | bad_release(line: Int)
   | no_release
   | empty_kernel(line: Int)
   | no_kernel
@@ -35,7 +36,7 @@ pub fn parse(content: [u8]) -> Description {
 
 // True if the file is one that's accepted, and the description is what it says.
 pub spec fn says(content: [u8], description: Description) -> Bool {
-  claim if result { description.release != "" }
+  claim if result { description.release.bytes is ['0'..='9', ..] }
   claim if result { description.kernel is some(path) and path != "" }
 
   is_acceptable(lines_in(content)) and is_described_by(lines_in(content), description)
@@ -106,7 +107,9 @@ fn printable(line: [u8]) -> Str? {
 fn describe(settings: [Setting]) -> Description {
   claim succeeds
     == (has_no_repeat(settings)
-      and any setting in settings { setting.key == "release" and setting.value != "" }
+      and any setting in settings {
+        setting.key == "release" and setting.value.bytes is ['0'..='9', ..]
+      }
       and any setting in settings { setting.key == "kernel" and setting.value != "" })
   claim if succeeds {
     any setting in settings { setting.key == "release" and setting.value == result.release }
@@ -139,6 +142,7 @@ fn describe(settings: [Setting]) -> Description {
 
   release = settings.first_where(setting => setting.key == "release") else fail Refusal.no_release
   if release.value.is_empty() { fail Refusal.empty_release(release.line) }
+  if not release.value[0].is_digit() { fail Refusal.bad_release(release.line) }
 
   kernel = settings.first_where(setting => setting.key == "kernel") else fail Refusal.no_kernel
   if kernel.value.is_empty() { fail Refusal.empty_kernel(kernel.line) }

@@ -24,6 +24,16 @@ test "a file needs a release" {
   expect parse("title Linux\nrelease \t\r\n") fails :empty_release(2)
 }
 
+test "a release starts with a digit" {
+  first = Char(u8(each(0x21..0x7f)))
+  file = "kernel /k\nrelease {first}6.2"
+  if "0123456789".contains("{first}") {
+    expect parse(file).release == "{first}6.2"
+  } else {
+    expect parse(file) fails :bad_release(2)
+  }
+}
+
 test "a file needs a kernel path" {
   expect parse("release 6.1\n{each("", "linux /k", "# kernel /k", "kernels /k")}") fails :no_kernel
   expect parse("release 6.1\n\nkernel \t\r\n") fails :empty_kernel(3)
@@ -48,6 +58,13 @@ test "a control character beyond ASCII is refused, and its neighbors aren't" {
   control = each("\u{80}", "\u{85}", "\u{9b}", "\u{9f}")
   expect parse("release 6.1\ntitle a{control}release 6.2") fails :not_text(2)
   expect parse("release 6.1\nkernel /k\ntitle \u{a0}\u{c5}\u{2085}").title == "\u{a0}\u{c5}\u{2085}"
+}
+
+test "a repeated key is named before the release, and the release before the kernel" {
+  expect parse("release v6\ntitle a\ntitle b") fails :repeated_key("title", 3, 2)
+  expect parse("kernel\nrelease v6") fails :bad_release(2)
+  expect parse("release\ntitle x") fails :empty_release(1)
+  expect parse("title x") fails :no_release
 }
 
 type Key = release | title | kernel | options | initrd

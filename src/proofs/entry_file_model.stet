@@ -2,14 +2,15 @@
 // shares none of its code.
 part of entry_file
 
-// Every line can be read, no key is given twice, and the release and the kernel have values.
+// Every line can be read, no key is given twice, the release starts with a digit, and the kernel
+// has a value.
 spec fn is_acceptable(lines: [[u8]]) -> Bool {
   is_well_formed(lines) and has_release(lines) and has_kernel(lines)
 }
 
 spec fn has_release(lines: [[u8]]) -> Bool {
   any number in 1..=lines.size {
-    gives(lines, number, "release") and value_in(lines[number - 1]).size > 0
+    gives(lines, number, "release") and value_in(lines[number - 1]) is ['0'..='9', ..]
   }
 }
 
@@ -41,6 +42,10 @@ spec fn is_refused_for(lines: [[u8]], refusal: Refusal) -> Bool {
     :empty_release(number) => is_well_formed(lines)
       and gives(lines, number, "release")
       and value_in(lines[number - 1]).size == 0
+    :bad_release(number) => is_well_formed(lines)
+      and gives(lines, number, "release")
+      and value_in(lines[number - 1]).size > 0
+      and value_in(lines[number - 1])[0] is not '0'..='9'
     :no_release => is_well_formed(lines) and has_value(lines, "release", none)
     :empty_kernel(number) => is_well_formed(lines)
       and has_release(lines)
