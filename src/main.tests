@@ -156,6 +156,22 @@ test "a release has to start with a digit" with scenarios {
   })
 }
 
+test "a line can't be hidden behind U+2028 or U+2029" with scenarios {
+  with_server(() => {
+    ann = sign_up("ann")
+    for (file, line) in [
+      ("release 6.1\nkernel /k\ntitle a\u{2028}release 7\n", 3),
+      ("# a\u{2029}b\nrelease v6\n", 1),
+    ] {
+      reply = upload(ann, "web", file)
+      expect reply.status() == 400 and reply.text_at("error") == "not_text"
+      expect reply.int_at("line") == line
+    }
+
+    expect upload(ann, "web", "release 6.1\nkernel /k\ntitle a\u{2027}b\n").status() == 201
+  })
+}
+
 test "a group lists its own entries newest first, and marks the default" with scenarios {
   with_server(() => {
     ann = sign_up("ann")
