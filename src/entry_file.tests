@@ -1,3 +1,5 @@
+import unicode
+
 test "each key's value is the rest of its line" {
   file = "title Café  Linux\nrelease 6.1-rc3\nkernel /vmlinuz\noptions root=/dev/sda1 # quiet\n"
   expect parse(file) == Description {
@@ -58,6 +60,23 @@ test "a control character beyond ASCII is refused, and its neighbors aren't" {
   control = each("\u{80}", "\u{85}", "\u{9b}", "\u{9f}")
   expect parse("release 6.1\ntitle a{control}release 6.2") fails :not_text(2)
   expect parse("release 6.1\nkernel /k\ntitle \u{a0}\u{c5}\u{2085}").title == "\u{a0}\u{c5}\u{2085}"
+}
+
+// Unicode's own tables say which characters can end a line: the controls and the two separators.
+test "of all characters, just those that a reader may take for a line's end are refused" {
+  set_time_limit(2m)
+  start = each("options a", "# a")
+  for code in 0..=0x10ffff {
+    character = Char.of(u32(code)) else continue
+    if character is '\t' | '\n' { continue }
+
+    file = "release 6.1\nkernel /k\n{start}{character}b"
+    if unicode.category(character) is :control | :line_separator | :paragraph_separator {
+      expect parse(file) fails :not_text(3)
+    } else {
+      expect parse(file).release == "6.1"
+    }
+  }
 }
 
 test "a repeated key is named before the release, and the release before the kernel" {
