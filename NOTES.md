@@ -4,8 +4,6 @@
 
 - **Should sending a file again mend a stored copy that's been damaged or lost?** It gets 200 and
   changes nothing, so the download still gets 503. Remove the entry first.
-- **Should U+2028 and U+2029 be refused?** They aren't control characters, so they're part of a
-  value, though some readers, such as Python's `splitlines`, end a line there.
 
 ## Rules that must always hold
 
@@ -36,8 +34,9 @@
   version.
 - A kernel path is any value that isn't empty.
 - A missing release or kernel has no line number, so its refusal names the line by its key.
-- A file is UTF-8 with no control characters but tabs, and U+0080 to U+009F count as those. Its
-  lines end in LF or CR LF. A `#` after a key is part of the value.
+- A file is UTF-8 with no control characters but tabs, and U+0080 to U+009F count as those.
+  U+2028 and U+2029 are refused too, even in a comment. Its lines end in LF or CR LF. A `#` after a
+  key is part of the value.
 - A key has only a-z, 0-9, `-` and `_`, so `Release 6.1` and `release=6.1` are refused. Unknown
   keys, such as `initrd`, are kept only in the original file, and can't be repeated either.
 - A missing title or options is listed as null.

@@ -39,7 +39,7 @@ skipped. A file that's refused gets 400, which names just one problem, in this o
 
 | Problem | `error` |
 |-|-|
-| A line isn't UTF-8, has a control character, or doesn't start with a key | `not_text`, `bad_key` |
+| A line isn't UTF-8, has a control character, U+2028 or U+2029, or doesn't start with a key | `not_text`, `bad_key` |
 | A key is given twice | `repeated_key` |
 | `release` is missing, has no value, or doesn't start with a digit from 0 to 9 | `no_release`, `empty_release`, `bad_release` |
 | `kernel` is missing or has no value | `no_kernel`, `empty_kernel` |

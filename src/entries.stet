@@ -123,7 +123,7 @@ fn refuse(refusal: Refusal) -> Response {
   body = match refusal {
     :not_text(line) => Refused {
       error: "not_text",
-      message: "Line {line} isn't UTF-8 text, or has a control character.",
+      message: "Line {line} isn't UTF-8 text, or has a control character, U+2028 or U+2029.",
       line,
     }
     :bad_key(line) => Refused {

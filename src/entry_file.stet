@@ -88,8 +88,8 @@ fn setting_in(line: [u8], number: Int) -> Setting? {
   Setting { line: number, key: trimmed[..key_size], value: trimmed[key_size..].trim() }
 }
 
-// Another reader might take a control character, such as a lone CR or U+0085, for the end of a
-// line, and so see a key that this one didn't.
+// Another reader might take a character such as a lone CR, U+0085 or U+2028 for the end of a line,
+// and so see a key that this one didn't.
 fn printable(line: [u8]) -> Str? {
   claim (result is not none) == is_text(line)
   claim if result is some(text) { text.bytes == line }
@@ -99,6 +99,11 @@ fn printable(line: [u8]) -> Str? {
 
     // In UTF-8, the controls from U+0080 to U+009F are 0xc2 and then their own number.
     if 0x80 <= byte <= 0x9f and at > 0 and line[at - 1] == 0xc2 { return none }
+
+    // These are the line separator U+2028 and the paragraph separator U+2029.
+    if byte is 0xa8 | 0xa9 and at > 1 and line[at - 2] == 0xe2 and line[at - 1] == 0x80 {
+      return none
+    }
   }
 
   line.utf8()

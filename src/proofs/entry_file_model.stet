@@ -111,7 +111,8 @@ spec fn is_readable(line: [u8]) -> Bool {
 }
 
 spec fn is_text(line: [u8]) -> Bool {
-  is_utf8(line) and every at in 0..line.size { not ends_control(line, at) }
+  is_utf8(line)
+    and every at in 0..line.size { not ends_control(line, at) and not ends_separator(line, at) }
 }
 
 // True if a control character other than a tab ends at this byte.
@@ -119,6 +120,11 @@ spec fn ends_control(line: [u8], at: Int) -> Bool {
   0 <= at < line.size
     and (line[at] is 0..=8 | 10..=31 | 127
       or (at > 0 and line[at - 1] == 0xc2 and line[at] is 0x80..=0x9f))
+}
+
+// True if U+2028 or U+2029 ends at this byte.
+spec fn ends_separator(line: [u8], at: Int) -> Bool {
+  2 <= at < line.size and line[at - 2..at + 1] is [0xe2, 0x80, 0xa8 | 0xa9]
 }
 
 // False of a blank line or a comment.
