@@ -48,6 +48,9 @@ It has the `key` and the `line`, where there is one:
 
     {"error":"repeated_key","message":"Line 4 gives 'title' again, after line 1.","key":"title","line":4,"first_line":1}
 
+An entry that was stored under earlier rules keeps its fields, its file and its place, so it may have
+a null kernel, or a release such as v6.3. Sending its file again gets the refusal.
+
 A group should spell its releases one way. 6.1 isn't taken for 6.1.0, so a group that has both 6.1
 and 6.1.0-rc3 gets the candidate as its default.
 
@@ -112,6 +115,7 @@ stop at what those return.
   file comes back byte for byte.
 - That no file is left in the data folder for a removed entry or account, or for a refused or
   repeated upload. After a fault, that's tested once the server has restarted.
+- That entries stored under the earlier rules for files can still be listed, downloaded and removed.
 - What a key may do, and that a revoked one stops working, even after a restart or partway through
   an upload.
 - That no reply to a write, or about keys, tells one account of another's entries.

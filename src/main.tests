@@ -7,7 +7,7 @@ import server/access_test { Customer }
 import server/request_search
 import server/scenarios {
   Reply, TestClient, anonymous, as_user, checkpoint, count_files_containing, day, kill, move_clock,
-  power_loss, send_sigterm, served_routes, start, stored_rows, wait,
+  power_loss, send_sigterm, served_routes, start, stored_rows, wait, write_file,
 }
 import server/two_worlds
 
@@ -169,6 +169,37 @@ test "a line can't be hidden behind U+2028 or U+2029" with scenarios {
     }
 
     expect upload(ann, "web", "release 6.1\nkernel /k\ntitle a\u{2027}b\n").status() == 201
+  })
+}
+
+// This is the data folder of a server that took files with no kernel, and any release. Ann signed
+// up there on 2027-01-07, got this session, and uploaded three files to the group `old`.
+const old_data = embed "../test/old_data/"
+const old_session = "s_60fd755d6608347d9b9995688ad26500"
+
+test "entries that are already stored stay, though their files would now be refused"
+    with scenarios {
+  scenarios.run(main, autostart: false, () => {
+    for (name, content) in old_data { write_file("data/{name}", content) }
+    move_clock(day * -50)  // Scenes begin in March, when the session has expired.
+    start([])
+
+    ann = as_user("ann").with_header("authorization", "Bearer {old_session}")
+    expect listed(ann, "old", "release") == ["6.2", "6.1", "v6.3"]
+    expect listed(ann, "old", "is_default") == ["true", "false", "false"]
+    expect ann.get("/groups").json_at("groups.0.default_entry.kernel") == "null"
+
+    ids = listed(ann, "old", "id")
+    files = ids.map(id => ann.get("/groups/old/entries/{id}/file").body)
+    expect files == ["release 6.2\n", "release 6.1\nkernel /k\n", "release v6.3\nkernel /k\n"]
+
+    expect upload(ann, "old", files[0]).text_at("error") == "no_kernel"
+    expect upload(ann, "old", files[1]).status() == 200
+    expect upload(ann, "old", files[2]).text_at("error") == "bad_release"
+    expect listed(ann, "old", "id") == ids
+
+    expect ann.delete("/groups/old/entries/{ids[0]}").status() == 204
+    expect listed(ann, "old", "release") == ["6.1", "v6.3"]
   })
 }
 
