@@ -6,8 +6,9 @@ import tasks
 import server/access_test { Customer }
 import server/request_search
 import server/scenarios {
-  Reply, TestClient, anonymous, as_user, checkpoint, count_files_containing, day, kill, move_clock,
-  power_loss, send_sigterm, served_routes, start, stored_rows, wait, write_file,
+  Reply, TestClient, anonymous, as_user, checkpoint, count_files_containing, day, kill, main_host,
+  move_clock, power_loss, read_file_bytes, remove_file, send_sigterm, served_routes, start,
+  stored_rows, wait, write_file,
 }
 import server/two_worlds
 
@@ -540,6 +541,45 @@ test "whatever fails, a restart leaves just the files of the listed entries" wit
     for index, release in listed(ann, "web", "release") {
       expect ann.get("/groups/web/entries/{kept[index]}/file").body == bootable("{file} {release}")
     }
+  })
+}
+
+// Returns the paths of the entries' stored copies. The library's own names there start with a dash.
+fn stored_copies() -> List<Text> {
+  paths = main_host().edit_disk(disk => disk.files.keys())
+  paths.filter(path => path.starts_with("data/blobs/") and not path.contains("/-")).sorted()
+}
+
+fn change_byte(path: Str, at: u8) {
+  var bytes = read_file_bytes(path) else panic("there's no such file")
+  bytes[at % bytes.size] ^= 1
+  write_file(path, bytes)
+}
+
+test "sending a file again mends its damaged or lost copy" with scenarios {
+  is_lost = each(false, true)
+  with_server(() => {
+    ann = sign_up("ann")
+    file = "release 7.0\nkernel /a\n"
+    id = upload(ann, "db", file).text_at("id")
+    bad_copy = stored_copies()[0]
+    later_id = upload(ann, "db", "release 7.0\nkernel /b\n").text_at("id")
+    listing = ann.get("/groups/db/entries").body
+
+    send_sigterm()
+    if is_lost { remove_file(bad_copy) } else { change_byte(bad_copy, 8) }
+    start([])
+    expect ann.get("/groups/db/entries/{id}/file").status() == 503
+
+    again = upload(ann, "db", file)
+    expect (again.status(), again.text_at("id")) == (200, id)
+    expect ann.get("/groups/db/entries/{id}/file").body == file
+    expect stored_copies().size == 2 and not stored_copies().has(bad_copy)
+
+    start([])
+    expect ann.get("/groups/db/entries/{id}/file").body == file
+    expect ann.get("/groups/db/entries").body == listing
+    expect listed(ann, "db", "id") == [later_id, id]
   })
 }
 
