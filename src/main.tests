@@ -550,14 +550,23 @@ fn stored_copies() -> List<Text> {
   paths.filter(path => path.starts_with("data/blobs/") and not path.contains("/-")).sorted()
 }
 
-fn change_byte(path: Str, at: u8) {
-  var bytes = read_file_bytes(path) else panic("there's no such file")
-  bytes[at % bytes.size] ^= 1
+// A number picks a place in the copy, which ends with the library's checksum.
+type Damage = change_byte(u8) | cut_short(u8) | add_byte | lose
+
+fn Damage.apply(self, path: Str) {
+  var bytes = read_file_bytes(path) else panic("there's no such copy")
+  match self {
+    :change_byte(n) => bytes[n % bytes.size] ^= 1
+    :cut_short(n) => bytes.truncate(n % bytes.size)
+    :add_byte => bytes.push(0)
+    :lose => return remove_file(path)
+  }
+
   write_file(path, bytes)
 }
 
 test "sending a file again mends its damaged or lost copy" with scenarios {
-  is_lost = each(false, true)
+  damage = each(Damage.change_byte(8), Damage.lose)
   with_server(() => {
     ann = sign_up("ann")
     file = "release 7.0\nkernel /a\n"
@@ -567,7 +576,7 @@ test "sending a file again mends its damaged or lost copy" with scenarios {
     listing = ann.get("/groups/db/entries").body
 
     send_sigterm()
-    if is_lost { remove_file(bad_copy) } else { change_byte(bad_copy, 8) }
+    damage.apply(bad_copy)
     start([])
     expect ann.get("/groups/db/entries/{id}/file").status() == 503
 
@@ -609,12 +618,19 @@ type Action =
   | send_with_repeated_key(Upload)
   | remove(u8)
   | remove_as_stranger(u8)
+  | damage(u8, Damage)
   | restart(Stop)
   | set_clock_back
 
 type Actions = List<Action> where it.size <= 20
 
-data ModelEntry { id: Text, upload: Upload, is_removed: Bool = false }
+data ModelEntry {
+  id: Text,
+  upload: Upload,
+  stored_copy: Text,
+  damage: Damage? = none,
+  is_removed: Bool = false,
+}
 
 fn ModelEntry.path(self) -> Text { "/groups/{@upload.group.name}/entries/{@id}" }
 
@@ -622,14 +638,22 @@ fn ModelEntry.path(self) -> Text { "/groups/{@upload.group.name}/entries/{@id}" 
 data Model { clients: List<TestClient>, entries: List<ModelEntry> = [] }
 
 fn Model.send(edit self, sent: Upload) {
-  reply = upload(@clients[Int(sent.member)], sent.group.name, sent.file())
+  client = @clients[Int(sent.member)]
+  earlier_copies = stored_copies()
+  reply = upload(client, sent.group.name, sent.file())
   id = reply.text_at("id")
   expect (reply.text_at("group"), reply.text_at("release")) == (sent.group.name, sent.release.text)
-  if @entries.first_where(entry => entry.upload == sent and not entry.is_removed) is some(same) {
-    expect (reply.status(), id) == (200, same.id)
+  expect client.get("/groups/{sent.group.name}/entries/{id}/file").body == sent.file()
+
+  new_copies = stored_copies().filter(path => not earlier_copies.has(path))
+  if @entries.find_where(entry => entry.upload == sent and not entry.is_removed) is some(at) {
+    expect (reply.status(), id) == (200, @entries[at].id)
+    if @entries[at].damage is not none {
+      @entries[at] = ModelEntry { id, upload: sent, stored_copy: new_copies[0] }
+    }
   } else {
     expect reply.status() == 201 and not @entries.any(entry => entry.id == id)
-    @entries.push(ModelEntry { id, upload: sent })
+    @entries.push(ModelEntry { id, upload: sent, stored_copy: new_copies[0] })
   }
 }
 
@@ -650,6 +674,12 @@ fn Model.act(edit self, action: Action) {
     :remove_as_stranger(n) => if not @entries.is_empty() {
       entry = @entries[n % @entries.size]
       expect @clients[1 - Int(entry.upload.member)].delete(entry.path()).status() == 404
+    }
+    :damage(n, damage) => if not @entries.is_empty() {
+      edit entry = @entries[n % @entries.size]
+      if entry.is_removed or entry.damage is not none { return }
+      damage.apply(entry.stored_copy)
+      entry.damage = damage
     }
     :restart(stop) => {
       stop_server(stop)
@@ -703,16 +733,23 @@ fn Model.expect_files(self) {
   for entry in @entries {
     for member in Member.all {
       reply = @clients[Int(member)].get("{entry.path()}/file")
-      if member == entry.upload.member and not entry.is_removed {
+      if member != entry.upload.member or entry.is_removed {
+        expect reply.status() == 404
+      } else if entry.damage is none {
         expect reply.body == entry.upload.file()
       } else {
-        expect reply.status() == 404
+        expect reply.status() == 503
       }
     }
   }
 
   wait(5s)
-  expect copies_on_disk("drawn") == @entries.count(entry => not entry.is_removed)
+  kept = @entries.filter(entry => not entry.is_removed and entry.damage is not some(:lose))
+  expect stored_copies() == kept.map(entry => entry.stored_copy).sorted()
+
+  // No file's text is anywhere else on the disk. A damaged copy may have lost its comment.
+  expect copies_on_disk("drawn")
+    == kept.count(entry => read_file_bytes(entry.stored_copy)?.contains("# drawn\n") == true)
 }
 
 test "the server agrees with a plain list of entries" (actions: Actions) with scenarios {
@@ -724,6 +761,11 @@ test "the server agrees with a plain list of entries" (actions: Actions) with sc
       for member in Member.all { model.expect_listings(member) }
     }
 
+    model.expect_files()
+
+    // Whatever has happened, sending the files again brings them all back.
+    for entry in model.entries.filter(entry => not entry.is_removed) { model.send(entry.upload) }
+    for member in Member.all { model.expect_listings(member) }
     model.expect_files()
   })
 }
