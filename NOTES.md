@@ -2,8 +2,8 @@
 
 ## Open questions about the spec
 
-- **Should sending a file again mend a stored copy that's been damaged or lost?** It gets 200 and
-  changes nothing, so the download still gets 503. Remove the entry first.
+- **Can an old entry be mended if its file would now be refused?** No. The ticket gives that file
+  the refusal, so if its copy is damaged, it can only be removed.
 
 ## Rules that must always hold
 
@@ -12,7 +12,8 @@
 3. A group's listing shows each of my entries once, newest first, and only the newest is the default.
 4. No upload is accepted unless it has a kernel path and a release that starts with a digit, and
    gives no key twice, and I'm told which line is wrong.
-5. Once my upload is accepted, I can get the same file back, even after a crash.
+5. Whenever my upload gets 200 or 201, I can get that same file back, even after a crash, and an
+   entry's id never comes to stand for other bytes.
 6. Nobody else can see or change my catalog, and a key that I revoked can do nothing.
 7. My password, sessions and keys never reach the log, even if I send one in the wrong place.
 8. Once I've changed my password, no password, session or key from before can do anything, even
@@ -41,12 +42,14 @@
   keys, such as `initrd`, are kept only in the original file, and can't be repeated either.
 - A missing title or options is listed as null.
 - A group may have one release twice, if the files differ. The later upload is listed first.
-- Uploading a file that the group already has changes nothing, not even its place among entries of
-  the same release. To go back to an earlier entry, remove the later ones.
+- Uploading a file that the group already has doesn't change its place, even among entries of the
+  same release. To go back to an earlier entry, remove the later ones.
+- An upload mends only its own group's copy, and takes any copy that it can't read for a bad one.
 - A group's name has 1 to 100 ASCII letters, digits, `.`, `-` or `_`, doesn't start with a dot, and
   is case-sensitive. A group begins with its first entry, and gets 404 once it has none.
 - A file is deleted with its entry, and none is kept for a refused or repeated upload. If a fault
-  gets in the way of that, it's deleted at the next start.
+  gets in the way of that, it's deleted at the next start. But if the power fails in the middle of
+  an upload, its file may stay on disk for good, with no entry.
 - An upload to a full group or account gets 409, and nothing is dropped to make room.
 - Each account is one fleet, with groups of its own.
 - With `SIGNUP=closed`, every sign-up gets 403 `signup_closed`, whether or not the name is taken.

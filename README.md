@@ -48,6 +48,10 @@ It has the `key` and the `line`, where there is one:
 
     {"error":"repeated_key","message":"Line 4 gives 'title' again, after line 1.","key":"title","line":4,"first_line":1}
 
+If an entry's stored copy is damaged or lost, its download gets 503. Send the same file to the same
+group again, even a full one, and it gets 200 and replaces the bad copy. The entry keeps its id,
+fields, upload time and place. If the copy is sound, sending the file again changes nothing.
+
 An entry that was stored under earlier rules keeps its fields, its file and its place, so it may have
 a null kernel, or a release such as v6.3. Sending its file again gets the refusal.
 
@@ -88,11 +92,13 @@ The catalog:
 - Every stored entry has a release. A route can only make one that has a kernel path and a release
   that starts with a digit, and whose fields are what an accepted file says. That this is the file
   that was stored is checked at run time, by its SHA-256.
-- Whichever route asks, an entry is never rewritten, and is only read, added or removed for the
-  member who owns it. That doesn't stop a new route from showing others' group names or ids, which
-  is left to tests. The rules on changes are also checked at run time.
-- Storing an upload adds that one entry, or changes nothing if the group has a file with its hash.
-  A removal takes just the entry that was named, and a download finds just that one.
+- Whichever route asks, an entry keeps its fields, its upload time and its file's SHA-256, and is
+  only read, added, mended or removed for the member who owns it. That doesn't stop a new route from
+  showing others' group names or ids, which is left to tests. The rules on changes are also checked
+  at run time, and so is the hash of a copy that mends an entry.
+- Storing an upload adds that one entry, unless the group has a file with its hash. Mending changes
+  just one entry, and only if it still has the copy that was found to be bad. A removal takes just
+  the entry that was named, and a download finds just that one.
 - A group's listing has each of its stored entries once, with the stored fields, and nothing else.
   It's newest first, then by the higher id, and the first is its only default. It's refused exactly
   when the group has no entry.
@@ -108,13 +114,16 @@ stop at what those return.
 ## What's only tested
 
 - That each route passes those functions the request's caller, group, id and file, and sends their
-  answer, with its status, JSON and wording. Drawn runs of uploads, retries, refusals, removals and
-  restarts are compared with a plain model.
+  answer, with its status, JSON and wording. Drawn runs of uploads, retries, refusals, removals,
+  damage and restarts are compared with a plain model.
 - That a later upload gets a higher id, even across a restart or with the clock set back.
 - That an accepted upload and its file survive crashes, power cuts and a full disk, and that the
   file comes back byte for byte.
+- That a damaged or lost copy is noticed when its file is sent again, that a sound one is left
+  alone, and that a bad one is deleted once it's replaced.
 - That no file is left in the data folder for a removed entry or account, or for a refused or
-  repeated upload. After a fault, that's tested once the server has restarted.
+  repeated upload. After a fault, that's tested once the server has restarted. NOTES.md gives the
+  one known exception, which is a power cut during an upload.
 - That entries stored under the earlier rules for files can still be listed, downloaded and removed.
 - What a key may do, and that a revoked one stops working, even after a restart or partway through
   an upload.

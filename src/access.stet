@@ -46,6 +46,13 @@ pub fn read_entry(viewer: Viewer, stored: Private<Entry>) -> Entry {
   stored.read(viewer.reader) else panic("an entry is under a key that isn't its owner's")
 }
 
+// True if both rows are the viewer's, and differ at most in which copy of the file they hold.
+pub fn is_same_entry(viewer: Viewer, a: Private<Entry>, b: Private<Entry>) -> Bool {
+  a.read(viewer.reader) is some(first)
+    and b.read(viewer.reader) is some(second)
+    and first.is_same_as(second)
+}
+
 // Someone else's entry gets 404, as if it didn't exist.
 pub fn entry(state: State, viewer: Viewer, group: Str, id: Str) -> Entry {
   claim succeeds == viewer.has(state, group, id)

@@ -1,9 +1,12 @@
 // The routes that upload, download and remove one boot entry.
+import codec
 import error
 import json { Json }
 import multipart
+import sha256
 import streams
-import server/attachments
+import server/attachments { File }
+import server/blobs
 import server/http { Created, Reply, Request, Response, SignedIn }
 import server/private_rows { Private }
 import server/rules
@@ -25,10 +28,11 @@ pub fn add_routes(edit router: http.Router<Text>) {
 
 data Uploaded is Json { id: Text, group: Text, release: Text }
 
-fn upload(caller: SignedIn<Text>, form: multipart.Form) -> Response {
+fn upload(caller: SignedIn<Text>, request: Request, form: multipart.Form) -> Response {
   group = group_in(form)
   content = file_in(form)
   description = entry_file.parse(content) catch refusal { return refuse(refusal) }
+  bad_copy = find_bad_copy(request, access.viewer_for(caller), group, content)
   var at: Size = 0
   attachments.create(
     rules.caller(caller),
@@ -38,15 +42,35 @@ fn upload(caller: SignedIn<Text>, form: multipart.Form) -> Response {
     () => streams.next_from(content, edit at),
     database,
     (state, tx, file) => {
-      store(edit state, edit tx, group, Entry(content, description, file, tx.now))
+      store(edit state, edit tx, group, Entry(content, description, file, tx.now), bad_copy)
     },
   )
 }
 
-fn store(edit state: State, edit tx: Tx, group: Str, take entry: Entry) -> Response {
-  release = entry.description.release
-  (id, is_new) = add_once(edit state, edit tx, access.writer_for(tx), group, entry)
-  uploaded = Uploaded { id, group, release }
+// If the group has this file already, returns its stored copy unless that reads back whole. A read
+// may also fail for a passing reason, but it does no harm to replace a sound copy.
+fn find_bad_copy(request: Request, viewer: Viewer, group: Str, content: [u8]) -> File? {
+  hash = codec.hex(sha256.sha256(content))
+  file = try database.read(request, state => {
+    (_, stored) = try state.entries.find(it => it.content, (viewer.owner(), group, hash))
+    some(access.read_entry(viewer, stored).file)
+  })
+
+  var read_back = List<u8>()
+  folder = database.upload_folder()
+  blobs.read(folder, file.blob, 0, file.blob.size, chunk => read_back.extend(chunk)) catch _ {
+    return file
+  }
+
+  if read_back == content { none } else { file }
+}
+
+fn store(edit state: State, edit tx: Tx, group: Str, entry: Entry, bad_copy: File?) -> Response {
+  viewer = access.writer_for(tx)
+  (id, is_new) = add_once(edit state, edit tx, viewer, group, entry)
+  if bad_copy is some(bad) { replace_copy(edit state, viewer, group, id, bad, entry.file) }
+
+  uploaded = Uploaded { id, group, release: entry.description.release }
   if is_new { Created(uploaded).respond() } else { http.json_of(200, uploaded) }
 }
 
@@ -86,6 +110,24 @@ fn add_once(
   id = tx.new_id()
   state.entries.insert(viewer.key(group, id), Private(viewer.owner(), entry))
   (id, true)
+}
+
+// Does nothing unless the entry still has the bad copy, since another upload may have mended it.
+// The library deletes whichever copy no entry holds.
+fn replace_copy(edit state: State, viewer: Viewer, group: Str, id: Str, bad: File, sound: File) {
+  claim succeeds == viewer.has(old state, group, id)
+  claim if viewer.stored(old state, group, id) is some(before) and before.file == bad {
+    viewer.stored(state, group, id) is some(after)
+      and identical(after.file, sound)
+      and after.is_same_as(before)
+      and state.entries.differs_only_at((old state).entries, (viewer.owner(), group, id))
+  } else {
+    identical(state, old state)
+  }
+
+  entry = access.entry(state, viewer, group, id)
+  if entry.file != bad { return }
+  state.entries.put(viewer.key(group, id), Private(viewer.owner(), entry.with_copy(sound)))
 }
 
 fn group_in(form: multipart.Form) -> GroupName {

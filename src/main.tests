@@ -2,6 +2,7 @@
 import codec
 import multipart
 import sha256
+import sim
 import tasks
 import server/access_test { Customer }
 import server/request_search
@@ -592,6 +593,70 @@ test "sending a file again mends its damaged or lost copy" with scenarios {
   })
 }
 
+test "a copy is mended wherever it's damaged, and a sound one is left alone" with scenarios {
+  with_server(() => {
+    ann = sign_up("ann")
+    file = bootable("release 6.1")
+    id = upload(ann, "web", file).text_at("id")
+    for at in 0..(read_file_bytes(stored_copies()[0]) else panic("there's no copy")).size {
+      for damage in [Damage.change_byte(u8(at)), Damage.cut_short(u8(at))] {
+        damage.apply(stored_copies()[0])
+        expect upload(ann, "web", file).status() == 200
+        expect ann.get("/groups/web/entries/{id}/file").body == file
+      }
+    }
+
+    (copies, rows) = (stored_copies(), stored_rows("entries"))
+    expect upload(ann, "web", file).status() == 200
+    expect copies.size == 1 and stored_copies() == copies and stored_rows("entries") == rows
+  })
+}
+
+test "when several uploads mend a copy at once, each gets the file back" with scenarios {
+  with_server(() => {
+    ann = sign_up("ann")
+    file = bootable("release 6.1")
+    id = upload(ann, "web", file).text_at("id")
+    Damage.change_byte(0).apply(stored_copies()[0])
+    outcomes = simulate(only: [], () => tasks.map_index(3, _ => {
+      (upload(ann, "web", file).status(), ann.get("/groups/web/entries/{id}/file").body)
+    }))
+
+    for outcome in outcomes { expect outcome == (200, file) }
+    wait(5s)
+    expect listed(ann, "web", "id") == [id] and stored_copies().size == 1
+  })
+}
+
+test "whatever fails, an upload that mends a copy gets 200 only if the file is back"
+    with scenarios {
+  set_time_limit(5m)
+  (damage, may_tear) = each((Damage.change_byte(0), true), (Damage.lose, false))
+  left_out: List<sim.FaultKind> = if may_tear { [] } else { [:torn_power_loss] }
+  with_server(() => {
+    ann = sign_up("ann")
+    file = bootable("release 6.1")
+    path = "/groups/web/entries/{upload(ann, "web", file).text_at("id")}/file"
+    listing = ann.get("/groups/web/entries").body
+    bad_copy = stored_copies()[0]
+    damage.apply(bad_copy)
+    replies = simulate(except: left_out, () => tasks.map_index(2, _ => upload(ann, "web", file)))
+
+    power_loss()
+    start([])
+    if not replies.any(reply => reply.end is :status(200)) {
+      expect upload(ann, "web", file).status() == 200
+    }
+
+    wait(5s)
+    expect ann.get(path).body == file and not stored_copies().has(bad_copy)
+    expect ann.get("/groups/web/entries").body == listing
+
+    // A torn power loss can make the library forget an unsaved upload's file, and so keep it.
+    if not may_tear { expect stored_copies().size == 1 }
+  })
+}
+
 // A plain model of the catalog. It has few values, so that actions often meet the same entry.
 type Member = ann | bo
 type Group = web | web2
@@ -684,6 +749,14 @@ fn Model.act(edit self, action: Action) {
     :restart(stop) => {
       stop_server(stop)
       start([])
+
+      // After a power cut, the library checks its latest copies, and deletes any that's damaged.
+      for edit entry in @entries {
+        is_gone = not stored_copies().has(entry.stored_copy)
+        if stop is :power_cut and entry.damage is not none and is_gone {
+          entry.damage = Damage.lose
+        }
+      }
     }
     :set_clock_back => move_clock(-1h)
   }

@@ -5,6 +5,7 @@ import server/attachments
 import server/private_rows { Private }
 import server/saved_state { Tx }
 import server/store
+import ./access
 import ./entry_file { Description }
 
 pub const max_file_bytes = 8_192
@@ -19,7 +20,7 @@ const group_letters = ascii_set_where(c => c is 'a'..='z' | 'A'..='Z' | '0'..='9
 pub type GroupName = Text
   where 1 <= it.size <= 100 and it.skip(0, group_letters) == it.size and not it.starts_with(".")
 
-// Other modules can't change an entry, and can only make one with `new`.
+// Other modules can't change an entry, and can only make one with `new` or `with_copy`.
 pub type Entry {
   pub readonly description: Description,
   pub readonly file: attachments.File,
@@ -46,6 +47,19 @@ pub fn Entry.new(
   proved require description.release.bytes is ['0'..='9', ..]
 
   Entry { description, file, uploaded_at }
+}
+
+// Returns the entry with another stored copy of its file.
+pub fn Entry.with_copy(self, take file: attachments.File) -> Entry {
+  require file.sha256 == @file.sha256
+
+  Entry { ..self, file }
+}
+
+// True if the two differ at most in which copy of the file they hold.
+pub fn Entry.is_same_as(self, other: Entry) -> Bool {
+  Entry { description, file, uploaded_at } = other  // A new field has to be listed here.
+  @description == description and @file.sha256 == file.sha256 and @uploaded_at == uploaded_at
 }
 
 // An entry's owner, group and id. Ids rise in the order of upload.
@@ -94,12 +108,16 @@ pub State is saved_state.Stored {
     proved require kept_true_owner
 
     // So an id stands for one file for as long as its entry is there.
-    not_rewritten = entries.all_changes(before.entries, (_, old_row, new_row) => {
-      old_row is none or new_row is none
+    writer = access.writer_for(tx)
+    only_mended = entries.all_changes(before.entries, (_, old_row, new_row) => {
+      match (old_row, new_row) {
+        (some(was), some(now)) => access.is_same_entry(writer, was, now)
+        else => true
+      }
     })
 
-    kept_not_rewritten = tx.keeps_rule("an entry is never rewritten", not_rewritten)
-    proved require kept_not_rewritten
+    kept_only_mended = tx.keeps_rule("only an entry's stored copy can be replaced", only_mended)
+    proved require kept_only_mended
 
     // A request may break these two. They have messages, so it then gets 409, and not 500.
     group_has_room = entries.all_changes(before.entries, ((owner, group, _), old_row, _) => {

@@ -45,8 +45,29 @@ test "an entry can't be given a file other than the one that was read" {
   }) fails tasks.StopReport { .. }
 }
 
-test "an entry is never rewritten" {
+test "an entry can't be mended with a copy of another file" {
+  sim.allow_panics(1)
+  text = "release 6.1\nkernel /k"
+  entry = Entry(text, entry_file.parse(text), fake_file(text), Moment.epoch())
+  expect tasks.isolated(() => entry.with_copy(fake_file("{text}2"))) fails tasks.StopReport { .. }
+}
+
+test "only an entry's stored copy can be replaced" {
   expect not is_allowed("ann", state => state.entries.put(("ann", "web", "0"), entry_of("ann", 1)))
+
+  stored = access.read_entry(
+    access.writer_for(saved_state.fake_tx("ann", Moment.epoch())),
+    entry_of("ann", 0),
+  )
+  for (entry, is_same) in [
+    (stored.with_copy(fake_file("release 0\nkernel /k")), true),
+    (Entry { ..stored, file: fake_file("release 0\nkernel /k\n") }, false),
+    (Entry { ..stored, description: Description { ..stored.description, title: "New" } }, false),
+    (Entry { ..stored, uploaded_at: Moment.epoch() + 1s }, false),
+  ] {
+    row = Private("ann", entry)
+    expect is_allowed("ann", state => state.entries.put(("ann", "web", "0"), row)) == is_same
+  }
 }
 
 test "a group has at most 2,000 entries" {

@@ -115,8 +115,21 @@ fn check_groups(api: web.Client, shape: Shape) {
 }
 
 // The library's own names in that folder start with a dash.
-fn stored_files() -> Int {
-  io.list_names("data/blobs").count(name => not name.starts_with("-"))
+fn stored_copies() -> List<Path> {
+  names = io.list_names("data/blobs").filter(name => not name.starts_with("-"))
+  names.map(name => "data/blobs/{name}")
+}
+
+// A copy's name doesn't say which group it's from, so its file is sent again to each of them.
+fn check_mending(api: web.Client, shape: Shape) {
+  lost = stored_copies()[0]
+  file = io.read(lost)[..file_size].utf8_lossy()
+  io.remove(lost)
+  for group in 0..shape.group_count() {
+    if upload(api, group, file) != 200 { panic("a full group refused to mend a copy") }
+  }
+
+  if stored_copies().size != catalog_size { panic("a lost copy wasn't replaced") }
 }
 
 // The entries are removed in the background, after the reply.
@@ -124,7 +137,7 @@ fn delete_account(member: web.Client) {
   password = `{"password":"a long password"}`
   _ = member.request("/me", web.Request { method: "DELETE", body: :json(password) })
   for _ in 0..600 {
-    if stored_files() == 0 { return }
+    if stored_copies().is_empty() { return }
     _ = tasks.sleep(100ms)
   }
 
@@ -144,7 +157,8 @@ fn main() {
     Console.print(shape.name)
     (member, script) = sign_up(url, shape.name)
     timed("uploads", () => fill(script, shape))
-    if stored_files() != catalog_size { panic("there isn't one file for each entry") }
+    if stored_copies().size != catalog_size { panic("there isn't one file for each entry") }
+    if shape is :fullest_groups { check_mending(script, shape) }
 
     _ = exec.stop(server, :kill, 0s)
     server = start()
