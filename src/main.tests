@@ -291,6 +291,31 @@ test "when two requests remove the same entry, only one succeeds" with scenarios
   })
 }
 
+fn download_until_gone(client: TestClient, path: Str, file: Str) {
+  loop {
+    reply = client.get(path)
+    if reply.status() == 404 { return }
+    expect (reply.status(), reply.body) == (200, file)
+  }
+}
+
+test "a download that races its entry's removal gets the whole file or 404" with scenarios {
+  with_server(() => {
+    ann = sign_up("ann")
+    file = bootable("release 6.1")
+    path = "/groups/web/entries/{upload(ann, "web", file).text_at("id")}"
+    (removal, _) = simulate(
+      only: [],
+      () => tasks.all(
+        () => ann.delete(path),
+        () => tasks.map_index(4, _ => download_until_gone(ann, "{path}/file", file)),
+      ),
+    )
+
+    expect removal.status() == 204
+  })
+}
+
 test "a file that's sent twice at once is stored once in each group" with scenarios {
   with_server(() => {
     ann = sign_up("ann")
