@@ -316,6 +316,51 @@ test "a download that races its entry's removal gets the whole file or 404" with
   })
 }
 
+// These are the changes that delete a stored file, and the refusals that a download may then get.
+table Deletion   | refusals: List<Int> {
+  entry          | [404]
+  entry_replaced | [404]
+  account        | [401, 404]
+  repeated_file  | []
+  other_group    | []
+}
+
+test "no change that deletes a file makes a download look like an outage" with scenarios {
+  set_time_limit(2m)
+  deletion = each(Deletion.all)
+  with_server(() => {
+    ann = sign_up("ann")
+    file = bootable("release 6.1")
+    paths = ["web", "db"].map(group => {
+      "/groups/{group}/entries/{upload(ann, group, file).text_at("id")}"
+    })
+
+    (status, replies) = simulate(
+      only: [],
+      () => tasks.all(
+        () => match deletion {
+          :entry => ann.delete(paths[0]).status()
+          :entry_replaced => {
+            _ = ann.delete(paths[0])
+            upload(ann, "web", file).status()
+          }
+          :account => ann.delete("/me").status()
+          :repeated_file => upload(ann, "web", file).status()
+          :other_group => ann.delete(paths[1]).status()
+        },
+        () => tasks.map_index(12, max_tasks: 4, _ => ann.get("{paths[0]}/file")),
+      ),
+    )
+
+    expect status is 200..=204
+    for reply in replies {
+      if not deletion.refusals.has(reply.status()) {
+        expect (reply.status(), reply.body) == (200, file)
+      }
+    }
+  })
+}
+
 test "a file that's sent twice at once is stored once in each group" with scenarios {
   with_server(() => {
     ann = sign_up("ann")
