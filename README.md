@@ -28,7 +28,7 @@ Sign up, make a key for a build script, and upload an entry with it:
 | `POST /entries` | key or session | Stores the form's `file` in its `group`: 201, or 200 if the group has that very file |
 | `GET /groups` | key or session | Lists the groups, each with its `entry_count` and `default_entry` |
 | `GET /groups/:group/entries` | key or session | Lists the entries newest first, and the first has `is_default` |
-| `GET /groups/:group/entries/:id/file` | key or session | Sends the original file |
+| `GET /groups/:group/entries/:id/file` | key or session | Sends the original file. If the entry is being removed, it sends all of it or 404 |
 | `DELETE /groups/:group/entries/:id` | session | Removes an entry and its file |
 | `POST /keys`, `GET /keys`, `DELETE /keys/:id` | session | Makes, lists and revokes keys |
 | `POST /logout`, `DELETE /me` | session | Ends the session, or deletes the account and its catalog |
@@ -121,6 +121,7 @@ stop at what those return.
   file comes back byte for byte.
 - That a damaged or lost copy is noticed when its file is sent again, that a sound one is left
   alone, and that a bad one is deleted once it's replaced.
+- That a download that races the removal of its entry gets the whole file or 404.
 - That no file is left in the data folder for a removed entry or account, or for a refused or
   repeated upload. After a fault, that's tested once the server has restarted. NOTES.md gives the
   one known exception, which is a power cut during an upload.

@@ -214,9 +214,14 @@ fn refuse(refusal: Refusal) -> Response {
 }
 
 fn download(caller: SignedIn<Text>, edit out: http.Stream, request: Request, group: Str, id: Str) {
-  entry = database.read(request, state => access.entry(state, access.viewer_for(caller), group, id))
-  folder = database.upload_folder()
-  attachments.send(request, folder, entry.file, "text/plain; charset=utf-8", "{id}.conf", edit out)
+  viewer = access.viewer_for(caller)
+  file = database.read(request, state => access.entry(state, viewer, group, id).file)
+  (folder, name) = (database.upload_folder(), "{id}.conf")
+  attachments.send(request, folder, file, "text/plain; charset=utf-8", name, edit out) catch e {
+    // If the entry has been removed since it was found, this fails with 404.
+    _ = database.read(request, state => access.entry(state, viewer, group, id))
+    fail e
+  }
 }
 
 fn remove(caller: SignedIn<Text>, request: Request, group: Str, id: Str) -> Response {
