@@ -52,8 +52,8 @@
   an upload, its file may stay on disk for good, with no entry.
 - An upload to a full group or account gets 409, and nothing is dropped to make room.
 - Each account is one fleet, with groups of its own.
-- With `SIGNUP=closed`, every sign-up gets 403 `signup_closed`, whether or not the name is taken.
-  Any value but `open` or `closed` stops the server from starting.
+- `SIGNUP` takes just the words `open` and `closed`, so `Closed` or an empty value stops the server
+  from starting.
 - Changing a password needs a session and the old password. It ends all of the account's sessions
   and keys, and starts one new session. The new password follows the rules for signing up.
 - Making a key needs the password. A key works for all of its account's groups, and the entries that

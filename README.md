@@ -12,6 +12,11 @@ entry files, and it lists them newest first in natural release order, so 5.10 is
 It listens on `HOST`:`PORT` (127.0.0.1:8080), and keeps its data in the folder `DATA` (data/). If it's
 reached by a domain name, list that in `HOSTS`.
 
+Anyone who can reach it may sign up, and strangers' catalogs can fill its memory. So once your
+members have joined, start it with `SIGNUP=closed`. Every sign-up then gets 403 `signup_closed`,
+whether or not the name is taken, and members carry on as before. The default is `open`, and any
+other value stops the server from starting.
+
 Sign up, make a key for a build script, and upload an entry with it:
 
     url=http://127.0.0.1:8080
@@ -128,6 +133,7 @@ stop at what those return.
 - That entries stored under the earlier rules for files can still be listed, downloaded and removed.
 - What a key may do, and that a revoked one stops working, even after a restart or partway through
   an upload.
+- That nobody can join while sign-up is closed.
 - That no reply to a write, or about keys, tells one account of another's entries.
 - That no route logs a password, a session or a key.
 - How other suffixes rank among themselves, as in 6.1-generic before 6.1.1.

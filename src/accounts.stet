@@ -1,9 +1,20 @@
 // Signing up, logging in and leaving.
+import error
+import settings
 import server/account
 import server/http { Anyone, NoLimit, Request, Response, SignedIn }
 import server/members
 import server/verbs { Verbs }
 import ./state { database, State }
+
+pub type Signup = open | closed
+
+// This takes only the exact words. `settings.choice` would take an empty value for none, and so
+// leave sign-up open to strangers after a slip in a start script.
+pub fn signup_setting() -> Signup {
+  value = Env.get("SIGNUP") else return :open
+  Signup.from_name(value) else fail settings.invalid("SIGNUP", "has to be open or closed")
+}
 
 pub fn add_routes(edit router: http.Router<Text>) {
   router.write("POST /logout", log_out)
@@ -20,6 +31,11 @@ pub fn add_routes(edit router: http.Router<Text>) {
 
 // server/members limits these two itself. Give any other route that lets anyone write a rate limit.
 fn join(_: Anyone<NoLimit>, request: Request) -> Response {
+  // This comes first, so that the reply can't tell a stranger which names are taken.
+  if settings.Given<Signup>.get().value is :closed {
+    fail error.new(403, "This server isn't taking new members.", code: "signup_closed")
+  }
+
   members.sign_up_by_name(request, database)
 }
 

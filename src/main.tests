@@ -8,8 +8,8 @@ import server/access_test { Customer }
 import server/request_search
 import server/scenarios {
   Reply, TestClient, anonymous, as_user, checkpoint, count_files_containing, day, kill, main_host,
-  move_clock, power_loss, read_file_bytes, remove_file, send_sigterm, served_routes, start,
-  stored_rows, wait, write_file,
+  move_clock, power_loss, read_file_bytes, remove_file, run_command, send_sigterm, served_routes,
+  start, stored_rows, wait, write_file,
 }
 import server/two_worlds
 
@@ -1003,5 +1003,32 @@ test "an old session needs the password to delete the account" with scenarios {
     wait(day)
     expect ann.delete("/me").status() == 403
     expect ann.call("DELETE", "/me", `{"password":"ann password"}`).status() == 204
+  })
+}
+
+test "when sign-up is closed nobody can join, and members carry on" with scenarios {
+  with_server(() => {
+    earlier_session = sign_up("ann")
+    start(["SIGNUP=closed"])
+    for form in ["name=bob&password=bob+password", "name=ann&password=ann+password", ""] {
+      reply = anonymous().post("/join", form, :form)
+      expect reply.status() == 403 and reply.text_at("error") == "signup_closed"
+    }
+
+    expect anonymous().post("/login", "name=bob&password=bob+password", :form).status() == 401
+    (script, _) = new_script(log_in("ann"))
+    expect upload(script, "web", bootable("release 6.1")).status() == 201
+    expect listed(earlier_session, "web", "release") == ["6.1"]
+
+    start(["SIGNUP=open"])
+    expect sign_up("bob").get("/groups").status() == 200
+  })
+}
+
+test "any other value of SIGNUP stops the server from starting" with scenarios {
+  value = each("no", "Closed", "")
+  scenarios.run(main, autostart: false, () => {
+    outcome = run_command("SIGNUP={value}")
+    expect outcome.exit_code == 2 and outcome.stderr.contains("SIGNUP")
   })
 }
