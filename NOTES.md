@@ -4,6 +4,8 @@
 
 - **Can an old entry be mended if its file would now be refused?** No. The ticket gives that file
   the refusal, so if its copy is damaged, it can only be removed.
+- **May the new password be the old one?** Yes, since the rules for signing up allow it. The
+  sessions and keys end, but that password still works. The alternative is to refuse it.
 
 ## Rules that must always hold
 
@@ -54,8 +56,6 @@
 - Each account is one fleet, with groups of its own.
 - `SIGNUP` takes just the words `open` and `closed`, so `Closed` or an empty value stops the server
   from starting.
-- Changing a password needs a session and the old password. It ends all of the account's sessions
-  and keys, and starts one new session. The new password follows the rules for signing up.
 - Making a key needs the password. A key works for all of its account's groups, and the entries that
   it uploaded stay when it's revoked.
 - An account has at most 100 keys, which don't expire, and 20 sessions, which last 30 days.

@@ -36,6 +36,7 @@ Sign up, make a key for a build script, and upload an entry with it:
 | `GET /groups/:group/entries/:id/file` | key or session | Sends the original file. If the entry is being removed, it sends all of it or 404 |
 | `DELETE /groups/:group/entries/:id` | session | Removes an entry and its file |
 | `POST /keys`, `GET /keys`, `DELETE /keys/:id` | session | Makes, lists and revokes keys |
+| `POST /password` | session | Changes the password, and returns a new `token` |
 | `POST /logout`, `DELETE /me` | session | Ends the session, or deletes the account and its catalog |
 | `POST /join`, `POST /login`, `GET /healthz` | nothing | Signs up, logs in, or says that the server is up |
 
@@ -62,6 +63,11 @@ a null kernel, or a release such as v6.3. Sending its file again gets the refusa
 
 A group should spell its releases one way. 6.1 isn't taken for 6.1.0, so a group that has both 6.1
 and 6.1.0-rc3 gets the candidate as its default.
+
+To change a password, send `{"password": old, "new_password": new}` to `POST /password`. The new one
+follows the rules for signing up. The old password, every earlier session and every key of the
+account stop working, since a thief may have made them, so give your scripts new keys. The catalog
+stays. A wrong old password gets 403 `bad_password`, and changes nothing.
 
 A file has at most 8 KiB, a group 2,000 entries and an account 10,000. NOTES.md has the finer rules.
 
@@ -133,6 +139,8 @@ stop at what those return.
 - That entries stored under the earlier rules for files can still be listed, downloaded and removed.
 - What a key may do, and that a revoked one stops working, even after a restart or partway through
   an upload.
+- That a change of password ends the old one and every earlier session and key, even after a crash,
+  and even one that's made or used during the change.
 - That nobody can join while sign-up is closed.
 - That no reply to a write, or about keys, tells one account of another's entries.
 - That no route logs a password, a session or a key.

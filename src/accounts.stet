@@ -1,4 +1,4 @@
-// Signing up, logging in and leaving.
+// Signing up, logging in, changing a password and leaving.
 import error
 import settings
 import server/account
@@ -23,6 +23,7 @@ pub fn add_routes(edit router: http.Router<Text>) {
   router.with(members.slow, group => {
     group.write("POST /join", join)
     group.write("POST /login", log_in)
+    group.write("POST /password", change_password)
     group.write("DELETE /me", leave)
   })
 
@@ -45,6 +46,16 @@ fn log_in(_: Anyone<NoLimit>, request: Request) -> Response {
 
 fn log_out(caller: SignedIn<Text>, request: Request) -> Response {
   members.log_out(request, caller, database)
+}
+
+// The library ends all of the member's sessions and keys, and adds a new session's token to the
+// response.
+fn change_password(caller: SignedIn<Text>, request: Request) -> Response {
+  old_password = account.password_if_sent(request)
+  new_password = account.password_in(request, "new_password")
+  members.new_password(request, caller, old_password, new_password, database, (_, member) => {
+    member.to_response()
+  })
 }
 
 // Ten minutes after logging in, a member has to send their password to do this.

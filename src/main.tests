@@ -1,5 +1,6 @@
 // These tests run the real server on a simulated network, disk and clock.
 import codec
+import json
 import multipart
 import sha256
 import sim
@@ -916,7 +917,8 @@ test "the server agrees with a plain list of entries" (actions: Actions) with sc
 // The tests below find each route by themselves. If one can't make a request work, send that route
 // one here.
 fn set_up_customer(name: Str) -> Customer {
-  (owner, spare) = (sign_up(name), log_in(name))
+  _ = change_password(sign_up(name), "{name} password", "{name} password")
+  (owner, spare) = (log_in(name), log_in(name))
   _ = upload(owner, "{name}-web", bootable("title {name}'s kernel\nrelease 6.1"))
   (script, _) = new_script(owner)
   (old_script, old_key_id) = new_script(owner)
@@ -967,7 +969,7 @@ test "no route logs a secret, wherever in the request it is" with scenarios {
       for index, (method, pattern) in served_routes() {
         steps = pattern.split('/').map(step => if step.starts_with(":") { secret } else { step })
         path = "{steps.join("/")}?key={secret}"
-        body = "name={secret}&label={secret}&password={secret}"
+        body = "name={secret}&label={secret}&password={secret}&new_password={secret}"
 
         // Each route gets a new member, since some of them end the session or the account.
         for client in [sign_up("ann{number}-{index}"), anonymous()] {
@@ -1030,5 +1032,157 @@ test "any other value of SIGNUP stops the server from starting" with scenarios {
   scenarios.run(main, autostart: false, () => {
     outcome = run_command("SIGNUP={value}")
     expect outcome.exit_code == 2 and outcome.stderr.contains("SIGNUP")
+  })
+}
+
+fn change_password(client: TestClient, from: Str, to: Str) -> Reply {
+  client.post("/password", json.object().put("password", from).put("new_password", to).finish())
+}
+
+fn try_login(name: Str, password: Str) -> Reply {
+  anonymous().post("/login", json.object().put("name", name).put("password", password).finish())
+}
+
+test "a new password ends the old one, and every session and key of that account" with scenarios {
+  stop = each(Stop.all)
+  with_server(() => {
+    since = checkpoint()
+    (ann, bob) = (sign_up("ann"), sign_up("bob"))
+    (anns, bobs) = ([ann, log_in("ann"), new_script(ann).0], [bob, new_script(bob).0])
+    id = upload(ann, "web", bootable("release 6.1")).text_at("id")
+
+    reply = change_password(ann, "ann password", "a better secret")
+    expect reply.status() == 200
+    renewed = as_user("ann").with_login(reply)
+    for is_restarted in [false, true] {
+      if is_restarted {
+        stop_server(stop)
+        move_clock(-1h)
+        start([])
+      }
+
+      expect listed(renewed, "web", "id") == [id] and renewed.get("/keys").int_at("keys.size") == 0
+      for client in anns { expect client.get("/groups").status() == 401 }
+      for client in bobs { expect client.get("/groups").status() == 200 }
+      expect try_login("ann", "ann password").status() == 401
+      expect try_login("ann", "a better secret").status() == 200
+    }
+
+    wait(5s)
+    for secret in ["ann password", "a better secret", reply.text_at("token")] {
+      expect since.places_reached(secret) == []
+    }
+  })
+}
+
+test "choosing the same password again still ends the sessions and keys" with scenarios {
+  with_server(() => {
+    ann = sign_up("ann")
+    (script, _) = new_script(ann)
+    expect change_password(ann, "ann password", "ann password").status() == 200
+    for client in [ann, script] { expect client.get("/groups").status() == 401 }
+    expect try_login("ann", "ann password").status() == 200
+  })
+}
+
+test "a refused change of password changes nothing" with scenarios {
+  with_server(() => {
+    ann = sign_up("ann")
+    (other_session, (script, _)) = (log_in("ann"), new_script(ann))
+
+    by_key = change_password(script, "ann password", "a better secret")
+    expect (by_key.status(), by_key.body) == (401, script.get("/keys").body)
+
+    // The old password is needed even just after logging in.
+    for old_password in ["&password=a+wrong+guess", ""] {
+      reply = ann.post("/password", "new_password=a+better+secret{old_password}", :form)
+      for_key = ann.post("/keys", "label=build{old_password}", :form)
+      expect (reply.status(), reply.body) == (403, for_key.body)
+    }
+
+    for weak in ["", "short", "password", "a".repeat(4_097)] {
+      reply = change_password(ann, "ann password", weak)
+      for_joining = anonymous().post("/join", "name=bob&password={weak}", :form)
+      expect (reply.status(), reply.body) == (400, for_joining.body)
+    }
+
+    expect ann.post("/password", `{"password":"ann password"}`).status() == 400
+    for client in [ann, other_session, script] { expect client.get("/groups").status() == 200 }
+    expect try_login("ann", "ann password").status() == 200
+  })
+}
+
+test "a thief keeps nothing that they get while the password is being changed" with scenarios {
+  with_server(() => {
+    (ann, thief) = (sign_up("ann"), log_in("ann"))
+    (change, login, key) = simulate(
+      only: [],
+      () => tasks.all(
+        () => change_password(ann, "ann password", "a better secret"),
+        () => try_login("ann", "ann password"),
+        () => thief.post("/keys", "label=stolen&password=ann+password", :form),
+      ),
+    )
+
+    expect change.status() == 200
+      and login.status() is 200 | 401
+      and key.status() is 201 | 401 | 403
+    if login.status() == 200 {
+      expect as_user("thief").with_login(login).get("/groups").status() == 401
+    }
+
+    if key.status() == 201 {
+      expect as_user("thief").with_login(key, token_at: "key").get("/groups").status() == 401
+    }
+  })
+}
+
+test "of two changes of password at once, only one succeeds" with scenarios {
+  with_server(() => {
+    sessions = [sign_up("ann"), log_in("ann")]
+    replies = simulate(only: [], () => {
+      tasks.map_index(2, i => change_password(sessions[i], "ann password", "new secret {i}"))
+    })
+
+    expect replies.count(reply => reply.status() == 200) == 1
+    for i, reply in replies {
+      expect (try_login("ann", "new secret {i}").status() == 200) == (reply.status() == 200)
+    }
+  })
+}
+
+test "an upload is refused if the password is changed while the file is on its way" with scenarios {
+  with_server(() => {
+    ann = sign_up("ann")
+    senders = [log_in("ann"), new_script(ann).0]
+    file = bootable("release 6.1")
+    (statuses, change) = tasks.all(
+      () => tasks.map_index(2, i => upload(senders[i].with_slow_body(1s), "web", file).status()),
+      () => {
+        wait(500ms)
+        change_password(ann, "ann password", "a better secret")
+      },
+    )
+
+    expect statuses == [401, 401] and change.status() == 200
+    expect stored_rows("entries").is_empty()
+  })
+}
+
+test "whatever fails, a password changes along with its sessions and keys, or not at all"
+    with scenarios {
+  set_time_limit(5m)
+  with_server(() => {
+    ann = sign_up("ann")
+    (script, _) = new_script(ann)
+    reply = simulate(() => change_password(ann, "ann password", "a better secret"))
+
+    power_loss()
+    start([])
+    is_changed = try_login("ann", "a better secret").status() == 200
+    if reply.end is :status(200) { expect is_changed }
+    for earlier in [try_login("ann", "ann password"), ann.get("/groups"), script.get("/groups")] {
+      expect earlier.status() == if is_changed { 401 } else { 200 }
+    }
   })
 }
