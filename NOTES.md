@@ -2,6 +2,10 @@
 
 ## Open questions about the spec
 
+- **May a repeated upload replace a copy that's sound?** The ticket says that it changes nothing.
+  The entry, its place and its bytes don't change, but the copy is swapped for a new one, so its
+  name on disk and its download's `ETag` do. Telling a sound copy from a bad one takes
+  `server/blobs`, which this toolchain leaves out, and a 200 must mean that the file can be fetched.
 - **Can an old entry be mended if its file would now be refused?** No. The ticket gives that file
   the refusal, so if its copy is damaged, it can only be removed.
 - **May the new password be the old one?** Yes, since the rules for signing up allow it. The
@@ -46,12 +50,12 @@
 - A group may have one release twice, if the files differ. The later upload is listed first.
 - Uploading a file that the group already has doesn't change its place, even among entries of the
   same release. To go back to an earlier entry, remove the later ones.
-- An upload mends only its own group's copy, and takes any copy that it can't read for a bad one.
+- An upload mends only its own group's copy of the file.
 - A group's name has 1 to 100 ASCII letters, digits, `.`, `-` or `_`, doesn't start with a dot, and
   is case-sensitive. A group begins with its first entry, and gets 404 once it has none.
-- A file is deleted with its entry, and none is kept for a refused or repeated upload. If a fault
-  gets in the way of that, it's deleted at the next start. But if the power fails in the middle of
-  an upload, its file may stay on disk for good, with no entry.
+- A file is deleted with its entry, and no extra one is kept for a refused or repeated upload. If a
+  fault gets in the way of that, it's deleted at the next start. But if the power fails in the
+  middle of an upload, its file may stay on disk for good, with no entry.
 - An upload to a full group or account gets 409, and nothing is dropped to make room.
 - Each account is one fleet, with groups of its own.
 - `SIGNUP` takes just the words `open` and `closed`, so `Closed` or an empty value stops the server

@@ -56,10 +56,11 @@ It has the `key` and the `line`, where there is one:
 
 If an entry's stored copy is damaged or lost, its download gets 503. Send the same file to the same
 group again, even a full one, and it gets 200 and replaces the bad copy. The entry keeps its id,
-fields, upload time and place. If the copy is sound, sending the file again changes nothing.
+fields, upload time and place. A sound copy is replaced too, which changes nothing for a client but
+the download's `ETag`.
 
-An entry that was stored under earlier rules keeps its fields, its file and its place, so it may have
-a null kernel, or a release such as v6.3. Sending its file again gets the refusal.
+An entry that was stored under earlier rules keeps its fields, its file and its place, so it may
+have a null kernel, or a release such as v6.3. Sending its file again gets the refusal.
 
 A group should spell its releases one way. 6.1 isn't taken for 6.1.0, so a group that has both 6.1
 and 6.1.0-rc3 gets the candidate as its default.
@@ -107,9 +108,9 @@ The catalog:
   only read, added, mended or removed for the member who owns it. That doesn't stop a new route from
   showing others' group names or ids, which is left to tests. The rules on changes are also checked
   at run time, and so is the hash of a copy that mends an entry.
-- Storing an upload adds that one entry, unless the group has a file with its hash. Mending changes
-  just one entry, and only if it still has the copy that was found to be bad. A removal takes just
-  the entry that was named, and a download finds just that one.
+- Storing an upload adds that one entry, unless the group has a file with its hash. Replacing a copy
+  changes just that one entry. A removal takes just the entry that was named, and a download finds
+  just that one.
 - A group's listing has each of its stored entries once, with the stored fields, and nothing else.
   It's newest first, then by the higher id, and the first is its only default. It's refused exactly
   when the group has no entry.
@@ -130,10 +131,10 @@ stop at what those return.
 - That a later upload gets a higher id, even across a restart or with the clock set back.
 - That an accepted upload and its file survive crashes, power cuts and a full disk, and that the
   file comes back byte for byte.
-- That a damaged or lost copy is noticed when its file is sent again, that a sound one is left
-  alone, and that a bad one is deleted once it's replaced.
-- That a download that races the removal of its entry gets the whole file or 404.
-- That no file is left in the data folder for a removed entry or account, or for a refused or
+- That sending a file again brings back a damaged or lost copy, and that the old copy is deleted.
+- That a download that races the removal of its entry gets the whole file or 404, and one that races
+  a repeated upload gets the whole file.
+- That no spare file is left in the data folder for a removed entry or account, or for a refused or
   repeated upload. After a fault, that's tested once the server has restarted. NOTES.md gives the
   one known exception, which is a power cut during an upload.
 - That entries stored under the earlier rules for files can still be listed, downloaded and removed.

@@ -1,12 +1,9 @@
 // The routes that upload, download and remove one boot entry.
-import codec
 import error
 import json { Json }
 import multipart
-import sha256
 import streams
 import server/attachments { File }
-import server/blobs
 import server/http { Created, Reply, Request, Response, SignedIn }
 import server/private_rows { Private }
 import server/rules
@@ -28,11 +25,10 @@ pub fn add_routes(edit router: http.Router<Text>) {
 
 data Uploaded is Json { id: Text, group: Text, release: Text }
 
-fn upload(caller: SignedIn<Text>, request: Request, form: multipart.Form) -> Response {
+fn upload(caller: SignedIn<Text>, form: multipart.Form) -> Response {
   group = group_in(form)
   content = file_in(form)
   description = entry_file.parse(content) catch refusal { return refuse(refusal) }
-  bad_copy = find_bad_copy(request, access.viewer_for(caller), group, content)
   var at: Size = 0
   attachments.create(
     rules.caller(caller),
@@ -42,33 +38,18 @@ fn upload(caller: SignedIn<Text>, request: Request, form: multipart.Form) -> Res
     () => streams.next_from(content, edit at),
     database,
     (state, tx, file) => {
-      store(edit state, edit tx, group, Entry(content, description, file, tx.now), bad_copy)
+      store(edit state, edit tx, group, Entry(content, description, file, tx.now))
     },
   )
 }
 
-// If the group has this file already, returns its stored copy unless that reads back whole. A read
-// may also fail for a passing reason, but it does no harm to replace a sound copy.
-fn find_bad_copy(request: Request, viewer: Viewer, group: Str, content: [u8]) -> File? {
-  hash = codec.hex(sha256.sha256(content))
-  file = try database.read(request, state => {
-    (_, stored) = try state.entries.find(it => it.content, (viewer.owner(), group, hash))
-    some(access.read_entry(viewer, stored).file)
-  })
-
-  var read_back = List<u8>()
-  folder = database.upload_folder()
-  blobs.read(folder, file.blob, 0, file.blob.size, chunk => read_back.extend(chunk)) catch _ {
-    return file
-  }
-
-  if read_back == content { none } else { file }
-}
-
-fn store(edit state: State, edit tx: Tx, group: Str, entry: Entry, bad_copy: File?) -> Response {
+fn store(edit state: State, edit tx: Tx, group: Str, entry: Entry) -> Response {
   viewer = access.writer_for(tx)
   (id, is_new) = add_once(edit state, edit tx, viewer, group, entry)
-  if bad_copy is some(bad) { replace_copy(edit state, viewer, group, id, bad, entry.file) }
+
+  // The stored copy may be damaged or lost, and server/attachments only finds that out as it sends
+  // one. This upload's copy has just been written, so it's the one to keep.
+  if not is_new { replace_copy(edit state, viewer, group, id, entry.file) }
 
   uploaded = Uploaded { id, group, release: entry.description.release }
   if is_new { Created(uploaded).respond() } else { http.json_of(200, uploaded) }
@@ -112,22 +93,19 @@ fn add_once(
   (id, true)
 }
 
-// Does nothing unless the entry still has the bad copy, since another upload may have mended it.
-// The library deletes whichever copy no entry holds.
-fn replace_copy(edit state: State, viewer: Viewer, group: Str, id: Str, bad: File, sound: File) {
+// The library deletes the old copy, since no entry holds it any longer.
+fn replace_copy(edit state: State, viewer: Viewer, group: Str, id: Str, file: File) {
   claim succeeds == viewer.has(old state, group, id)
-  claim if viewer.stored(old state, group, id) is some(before) and before.file == bad {
+  claim if viewer.stored(old state, group, id) is some(before) {
     viewer.stored(state, group, id) is some(after)
-      and identical(after.file, sound)
+      and identical(after.file, file)
       and after.is_same_as(before)
-      and state.entries.differs_only_at((old state).entries, (viewer.owner(), group, id))
-  } else {
-    identical(state, old state)
   }
 
+  claim state.entries.differs_only_at((old state).entries, (viewer.owner(), group, id))
+
   entry = access.entry(state, viewer, group, id)
-  if entry.file != bad { return }
-  state.entries.put(viewer.key(group, id), Private(viewer.owner(), entry.with_copy(sound)))
+  state.entries.put(viewer.key(group, id), Private(viewer.owner(), entry.with_copy(file)))
 }
 
 fn group_in(form: multipart.Form) -> GroupName {
@@ -214,14 +192,23 @@ fn refuse(refusal: Refusal) -> Response {
 }
 
 fn download(caller: SignedIn<Text>, edit out: http.Stream, request: Request, group: Str, id: Str) {
-  viewer = access.viewer_for(caller)
-  file = database.read(request, state => access.entry(state, viewer, group, id).file)
   (folder, name) = (database.upload_folder(), "{id}.conf")
-  attachments.send(request, folder, file, "text/plain; charset=utf-8", name, edit out) catch e {
-    // If the entry has been removed since it was found, this fails with 404.
-    _ = database.read(request, state => access.entry(state, viewer, group, id))
-    fail e
+  var file = current_copy(caller, request, group, id)
+  loop {
+    attachments.send(request, folder, file, "text/plain; charset=utf-8", name, edit out) catch e {
+      // The copy may have been deleted since it was found. If its entry was removed, this fails
+      // with 404, and if it was replaced, the new one is sent.
+      tried = replace(edit file, current_copy(caller, request, group, id))
+      if file == tried { fail e }
+      continue
+    }
+
+    return
   }
+}
+
+fn current_copy(caller: SignedIn<Text>, request: Request, group: Str, id: Str) -> File {
+  database.read(request, state => access.entry(state, access.viewer_for(caller), group, id).file)
 }
 
 fn remove(caller: SignedIn<Text>, request: Request, group: Str, id: Str) -> Response {

@@ -323,6 +323,7 @@ table Deletion   | refusals: List<Int> {
   entry_replaced | [404]
   account        | [401, 404]
   repeated_file  | []
+  damaged_copy   | [503]
   other_group    | []
 }
 
@@ -336,6 +337,10 @@ test "no change that deletes a file makes a download look like an outage" with s
       "/groups/{group}/entries/{upload(ann, group, file).text_at("id")}"
     })
 
+    if deletion is :damaged_copy {
+      for path in stored_copies() { Damage.change_byte(0).apply(path) }
+    }
+
     (status, replies) = simulate(
       only: [],
       () => tasks.all(
@@ -346,7 +351,7 @@ test "no change that deletes a file makes a download look like an outage" with s
             upload(ann, "web", file).status()
           }
           :account => ann.delete("/me").status()
-          :repeated_file => upload(ann, "web", file).status()
+          :repeated_file | :damaged_copy => upload(ann, "web", file).status()
           :other_group => ann.delete(paths[1]).status()
         },
         () => tasks.map_index(12, max_tasks: 4, _ => ann.get("{paths[0]}/file")),
@@ -664,11 +669,12 @@ test "sending a file again mends its damaged or lost copy" with scenarios {
   })
 }
 
-test "a copy is mended wherever it's damaged, and a sound one is left alone" with scenarios {
+test "a copy is mended wherever it's damaged, and the listing never changes" with scenarios {
   with_server(() => {
     ann = sign_up("ann")
     file = bootable("release 6.1")
     id = upload(ann, "web", file).text_at("id")
+    listing = ann.get("/groups/web/entries").body
     for at in 0..(read_file_bytes(stored_copies()[0]) else panic("there's no copy")).size {
       for damage in [Damage.change_byte(u8(at)), Damage.cut_short(u8(at))] {
         damage.apply(stored_copies()[0])
@@ -677,9 +683,9 @@ test "a copy is mended wherever it's damaged, and a sound one is left alone" wit
       }
     }
 
-    (copies, rows) = (stored_copies(), stored_rows("entries"))
+    // This time the copy is sound.
     expect upload(ann, "web", file).status() == 200
-    expect copies.size == 1 and stored_copies() == copies and stored_rows("entries") == rows
+    expect stored_copies().size == 1 and ann.get("/groups/web/entries").body == listing
   })
 }
 
@@ -699,28 +705,29 @@ test "when several uploads mend a copy at once, each gets the file back" with sc
   })
 }
 
-test "whatever fails, an upload that mends a copy gets 200 only if the file is back"
+test "whatever fails, a repeated upload loses no file, and gets 200 only if the file is there"
     with scenarios {
   set_time_limit(5m)
-  (damage, may_tear) = each((Damage.change_byte(0), true), (Damage.lose, false))
+  (damage, may_tear) = each<(Damage?, Bool)>((:change_byte(0), true), (:lose, false), (none, true))
   left_out: List<sim.FaultKind> = if may_tear { [] } else { [:torn_power_loss] }
   with_server(() => {
     ann = sign_up("ann")
     file = bootable("release 6.1")
     path = "/groups/web/entries/{upload(ann, "web", file).text_at("id")}/file"
     listing = ann.get("/groups/web/entries").body
-    bad_copy = stored_copies()[0]
-    damage.apply(bad_copy)
+    old_copy = stored_copies()[0]
+    if damage is some(it) { it.apply(old_copy) }
     replies = simulate(except: left_out, () => tasks.map_index(2, _ => upload(ann, "web", file)))
 
     power_loss()
     start([])
+    if damage is none { expect ann.get(path).body == file }
     if not replies.any(reply => reply.end is :status(200)) {
       expect upload(ann, "web", file).status() == 200
     }
 
     wait(5s)
-    expect ann.get(path).body == file and not stored_copies().has(bad_copy)
+    expect ann.get(path).body == file and not stored_copies().has(old_copy)
     expect ann.get("/groups/web/entries").body == listing
 
     // A torn power loss can make the library forget an unsaved upload's file, and so keep it.
@@ -784,9 +791,7 @@ fn Model.send(edit self, sent: Upload) {
   new_copies = stored_copies().filter(path => not earlier_copies.has(path))
   if @entries.find_where(entry => entry.upload == sent and not entry.is_removed) is some(at) {
     expect (reply.status(), id) == (200, @entries[at].id)
-    if @entries[at].damage is not none {
-      @entries[at] = ModelEntry { id, upload: sent, stored_copy: new_copies[0] }
-    }
+    @entries[at] = ModelEntry { id, upload: sent, stored_copy: new_copies[0] }
   } else {
     expect reply.status() == 201 and not @entries.any(entry => entry.id == id)
     @entries.push(ModelEntry { id, upload: sent, stored_copy: new_copies[0] })
