@@ -2,20 +2,13 @@
 
 ## Open questions about the spec
 
-- **May a repeated upload replace a copy that's sound?** The ticket says that it changes nothing.
-  The entry, its place and its bytes don't change, but the copy is swapped for a new one, so its
-  name on disk and its download's `ETag` do. Telling a sound copy from a bad one takes
-  `server/blobs`, which this toolchain leaves out, and a 200 must mean that the file can be fetched.
-- **Can an old entry be mended if its file would now be refused?** No. The ticket gives that file
-  the refusal, so if its copy is damaged, it can only be removed.
-- **May the new password be the old one?** Yes, since the rules for signing up allow it. The
-  sessions and keys end, but that password still works. The alternative is to refuse it.
+None.
 
 ## Rules that must always hold
 
 1. Any two releases have one order, which never goes in a circle, and only identical ones tie.
 2. 5.10 is newer than 5.9, however long the numbers are, and 6.1-rc3 is older than 6.1.
-3. A group's listing shows each of my entries once, newest first, and only the newest is the default.
+3. A group's listing shows each of my entries once, newest first, whatever I've chosen.
 4. No upload is accepted unless it has a kernel path and a release that starts with a digit, and
    gives no key twice, and I'm told which line is wrong.
 5. Whenever my upload gets 200 or 201, I can get that same file back, even after a crash, and an
@@ -24,6 +17,10 @@
 7. My password, sessions and keys never reach the log, even if I send one in the wrong place.
 8. Once I've changed my password, no password, session or key from before can do anything, even
    after a restart.
+9. Every group has exactly one default, the same whichever route I ask, and its release is never one
+   that I've blocked.
+10. An entry that I've pinned stays stored and stays the default, even after a crash, until I move
+    or lift the pin, or delete my account.
 
 ## Other rules
 
@@ -49,8 +46,16 @@
 - A missing title or options is listed as null.
 - A group may have one release twice, if the files differ. The later upload is listed first.
 - Uploading a file that the group already has doesn't change its place, even among entries of the
-  same release. To go back to an earlier entry, remove the later ones.
-- An upload mends only its own group's copy of the file.
+  same release. To go back to an earlier entry, pin it or remove the later ones.
+- An upload mends only its own group's copy of the file. An old entry whose file would now be
+  refused can't be mended.
+- Where candidates aren't allowed, a mark anywhere in a release counts, as in 6.1.0-0.rc3.fc38.
+- A block is on a release's exact text, so one on 6.1 doesn't cover 6.01, 6.1.0 or 6.1-1.
+- Unblocking a release that isn't blocked gets 200, even if the group never had it.
+- A release that's blocked in two groups counts as two of the account's blocks, and a block still
+  counts once its entries are removed.
+- The body of a choice is JSON, and any other field in it is ignored.
+- The default's file is sent under its entry's own name, which is the id and `.conf`.
 - A group's name has 1 to 100 ASCII letters, digits, `.`, `-` or `_`, doesn't start with a dot, and
   is case-sensitive. A group begins with its first entry, and gets 404 once it has none.
 - A file is deleted with its entry, and no extra one is kept for a refused or repeated upload. If a
@@ -60,6 +65,7 @@
 - Each account is one fleet, with groups of its own.
 - `SIGNUP` takes just the words `open` and `closed`, so `Closed` or an empty value stops the server
   from starting.
+- A new password may be the old one, which then still works. The sessions and keys end all the same.
 - Making a key needs the password. A key works for all of its account's groups, and the entries that
   it uploaded stay when it's revoked.
 - An account has at most 100 keys, which don't expire, and 20 sessions, which last 30 days.
