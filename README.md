@@ -34,6 +34,7 @@ Sign up, make a key for a build script, and upload an entry with it:
 | `GET /groups` | key or session | Lists the groups, each with its `entry_count` and `default_entry` |
 | `GET /groups/:group/entries` | key or session | Lists the entries newest first, and the first has `is_default` |
 | `GET /groups/:group/entries/:id/file` | key or session | Sends the original file. If the entry is being removed, it sends all of it or 404 |
+| `GET /groups/:group/default/file` | key or session | Sends the default's original file. If the default changes meanwhile, it sends all of one that was the default |
 | `DELETE /groups/:group/entries/:id` | session | Removes an entry and its file |
 | `POST /keys`, `GET /keys`, `DELETE /keys/:id` | session | Makes, lists and revokes keys |
 | `POST /password` | session | Changes the password, and returns a new `token` |

@@ -11,6 +11,7 @@ import server/saved_state { Tx }
 import server/verbs { Verbs }
 import ./access { Viewer }
 import ./entry_file { Refusal }
+import ./groups
 import ./keys
 import ./state { database, Entry, GroupName, max_file_bytes, State }
 
@@ -18,6 +19,7 @@ pub fn add_routes(edit router: http.Router<Text>) {
   router.with(keys.accepted, routes => {
     routes.write("POST /entries", upload)
     routes.stream("GET /groups/:group/entries/:id/file", download)
+    routes.stream("GET /groups/:group/default/file", download_default)
   })
 
   router.write("DELETE /groups/:group/entries/:id", remove)
@@ -192,23 +194,36 @@ fn refuse(refusal: Refusal) -> Response {
 }
 
 fn download(caller: SignedIn<Text>, edit out: http.Stream, request: Request, group: Str, id: Str) {
-  (folder, name) = (database.upload_folder(), "{id}.conf")
-  var file = current_copy(caller, request, group, id)
+  viewer = access.viewer_for(caller)
+  send_file(edit out, request, state => (id, access.entry(state, viewer, group, id).file))
+}
+
+fn download_default(caller: SignedIn<Text>, edit out: http.Stream, request: Request, group: Str) {
+  viewer = access.viewer_for(caller)
+  send_file(edit out, request, state => groups.default_file(state, viewer, group))
+}
+
+// `find` returns an entry's id and its stored copy.
+fn send_file(
+  edit out: http.Stream,
+  request: Request,
+  find: pure fn(State) -> (Text, File) fails error.Error,
+) {
+  folder = database.upload_folder()
+  var found = database.read(request, state => find(state))
   loop {
+    (id, file) = found
+    name = "{id}.conf"
     attachments.send(request, folder, file, "text/plain; charset=utf-8", name, edit out) catch e {
-      // The copy may have been deleted since it was found. If its entry was removed, this fails
-      // with 404, and if it was replaced, the new one is sent.
-      tried = replace(edit file, current_copy(caller, request, group, id))
-      if file == tried { fail e }
+      // The copy may have been deleted since it was found, so this looks again. That fails with
+      // 404, or finds what has taken its place. If it finds the same copy, that copy is bad.
+      tried = replace(edit found, database.read(request, state => find(state)))
+      if found == tried { fail e }
       continue
     }
 
     return
   }
-}
-
-fn current_copy(caller: SignedIn<Text>, request: Request, group: Str, id: Str) -> File {
-  database.read(request, state => access.entry(state, access.viewer_for(caller), group, id).file)
 }
 
 fn remove(caller: SignedIn<Text>, request: Request, group: Str, id: Str) -> Response {

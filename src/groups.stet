@@ -3,6 +3,7 @@ part proofs/groups_privacy
 
 import error
 import json { Json }
+import server/attachments { File }
 import server/http { Request, Response, SignedIn }
 import server/verbs { Verbs }
 import ./access { Viewer }
@@ -71,6 +72,19 @@ fn summarize(state: State, viewer: Viewer, name: Str) -> Group {
 
   entries = entries_in(state, viewer, name)
   Group { name, entry_count: entries.size, default_entry: listing.default_of(entries) }
+}
+
+// Returns the id of the group's default, and the stored copy of its file.
+pub fn default_file(state: State, viewer: Viewer, group: Str) -> (Text, File) {
+  claim succeeds == has_group(state, viewer, group)
+  claim if succeeds {
+    viewer.stored(state, group, result.0) is some(entry) and identical(entry.file, result.1)
+  }
+
+  entries = entries_in(state, viewer, group)
+  if entries.is_empty() { fail error.not_found() }
+  id = listing.default_of(entries).id
+  (id, access.entry(state, viewer, group, id).file)
 }
 
 data Listing is Json { group: Text, entries: List<Listed> }

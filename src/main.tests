@@ -735,6 +735,105 @@ test "whatever fails, a repeated upload loses no file, and gets 200 only if the 
   })
 }
 
+fn file_of(release: Str) -> Text { "release {release}\nkernel /k\n" }
+
+// Uploads a new entry for each release, and returns their ids.
+fn add(client: TestClient, group: Str, releases: [Str]) -> List<Text> {
+  releases.map(release => {
+    reply = upload(client, group, file_of(release))
+    expect reply.status() == 201
+    reply.text_at("id")
+  })
+}
+
+fn default_file(client: TestClient, group: Str) -> Reply {
+  client.get("/groups/{group}/default/file")
+}
+
+test "a group's address sends its default's file, as that entry's own download does"
+    with scenarios {
+  with_server(() => {
+    ann = sign_up("ann")
+    (script, _) = new_script(ann)
+    ids = add(ann, "web", ["6.10", "6.9"])
+    own = ann.get("/groups/web/entries/{ids[0]}/file")
+    for client in [ann, script] {
+      reply = default_file(client, "web")
+      expect (reply.status(), reply.body) == (200, file_of("6.10"))
+      for name in ["content-type", "content-disposition", "cache-control", "etag"] {
+        expect reply.header(name) == own.header(name)
+      }
+    }
+
+    expect default_file(script, "nope").status() == 404
+    expect default_file(sign_up("bob"), "web").status() == 404
+    expect default_file(anonymous(), "web").status() == 401
+  })
+}
+
+test "a default whose copy is bad gets 503, and never another entry's file" with scenarios {
+  damage = each(Damage.change_byte(8), Damage.lose)
+  with_server(() => {
+    ann = sign_up("ann")
+    _ = add(ann, "web", ["6.2"])
+    damage.apply(stored_copies()[0])
+    _ = add(ann, "web", ["6.1"])
+    expect default_file(ann, "web").status() == 503
+
+    expect upload(ann, "web", file_of("6.2")).status() == 200
+    reply = default_file(ann, "web")
+    expect (reply.status(), reply.body) == (200, file_of("6.2"))
+  })
+}
+
+// The default is 6.N, where N is at least `oldest` and at most `newest`.
+type Progress { accepted: Int = 0, sent: Int = 0 }
+shared port Rollout = Progress { begin_upload, end_upload, oldest, newest }
+
+fn Progress.begin_upload(edit self) { @sent += 1 }
+fn Progress.end_upload(edit self) { @accepted += 1 }
+fn Progress.oldest(self) -> Int { @accepted }
+fn Progress.newest(self) -> Int { @sent }
+
+test "while its default is replaced, a group's address sends one that was the default"
+    with scenarios, Rollout = Progress {} {
+  set_time_limit(2m)
+  with_server(() => {
+    ann = sign_up("ann")
+    var ids = add(ann, "web", ["6.0"])
+    (_, fetches) = simulate(
+      only: [],
+      () => tasks.all(
+        () => for minor in 1..=6 {
+          Rollout.begin_upload()
+          ids += add(ann, "web", ["6.{minor}"])
+          Rollout.end_upload()
+          expect ann.delete("/groups/web/entries/{ids[minor - 1]}").status() == 204
+        },
+        () => tasks.map_index(4, _ => {
+          var seen = List<(Int, Reply)>()
+          while Rollout.oldest() < 6 {
+            oldest = Rollout.oldest()
+            reply = default_file(ann, "web")
+            expect reply.status() == 200
+            minor = List.filled_by(7, minor => file_of("6.{minor}")).find(reply.body) else -1
+            expect oldest <= minor <= Rollout.newest()
+            seen.push((minor, reply))
+          }
+
+          seen
+        }),
+      ),
+    )
+
+    for seen in fetches {
+      for (minor, reply) in seen {
+        expect reply.header("content-disposition").contains(ids[minor])
+      }
+    }
+  })
+}
+
 // A plain model of the catalog. It has few values, so that actions often meet the same entry.
 type Member = ann | bo
 type Group = web | web2
