@@ -45,6 +45,22 @@ pub fn compare(a: [u8], b: [u8]) -> Order {
   compare_bytes(a, b)
 }
 
+// True if any of the release's parts is a candidate's mark.
+pub fn is_candidate(release: [u8]) -> Bool {
+  claim result == has_mark(release)
+
+  var rest = release
+  while not rest.is_empty() {
+    invariant has_mark(release) == has_mark(rest)
+
+    part = first_part(rest)
+    if part.kind == :candidate { return true }
+    rest = rest[part.text.size..]
+  }
+
+  false
+}
+
 // A part is a run of digits, a candidate's mark, a run of letters or any one other byte.
 fn first_part(text: [u8]) -> Part {
   claim result.kind == head_kind(text) and result.text == head(text)

@@ -31,6 +31,16 @@ test "a longer word with rc in it isn't a candidate's mark" {
   expect_oldest_first(["6.1", "6.1-arc", "6.1-rcu1", "6.1-src1"])
 }
 
+test "a release is a candidate if it has a mark anywhere" {
+  for release in ["6.10-rc1", "6.10~RC2", "6.10.0-rc3-amd64", "6.1rc", "6.1.0-0.rc3.fc38", "6+Rc"] {
+    expect is_candidate(release)
+  }
+
+  for release in ["", "6.10", "6.9.12-rcu", "6.1-arc", "6.1-src1", "6.1-r-c", "6.1-rcrc"] {
+    expect not is_candidate(release)
+  }
+}
+
 test "distributions' releases are in the order that they came out" {
   expect_oldest_first(["5.14.0-70.el9", "5.14.0-70.13.1.el9_0", "5.14.0-162.6.1.el9_1"])
   expect_oldest_first(["6.1.0-060100rc3-generic", "6.1.0-060100-generic", "6.1.1-060101-generic"])

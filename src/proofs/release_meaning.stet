@@ -57,6 +57,29 @@ pub proof fn other_suffix_is_newer(start: [u8], suffix: [u8]) {
   shared_start_is_ignored(start, [], suffix)
 }
 
+// A release is a candidate exactly when it has the whole word "rc" somewhere, in either case.
+pub proof fn candidates_have_the_word_rc(text: [u8]) {
+  claim has_mark(text) == any at in 0..text.size { is_word_rc(text, at) }
+  decreases text.size
+
+  if text.size > 0 {
+    size = head_size(text)
+    candidates_have_the_word_rc(tail(text))
+    prove (head_kind(text) == :candidate) == any at in 0..size { is_word_rc(text, at) }
+    prove every at in 0..tail(text).size {
+      is_word_rc(tail(text), at) == is_word_rc(text, size + at)
+    }
+
+    prove every at in size..text.size { is_word_rc(text, at) == is_word_rc(tail(text), at - size) }
+  }
+}
+
+spec fn is_word_rc(text: [u8], at: Int) -> Bool {
+  0 <= at <= text.size
+    and not ends_in_letter(text[..at])
+    and starts_with_mark_of_size(text[at..], 2)
+}
+
 // These are NOTES.md's spellings. They're kept apart from the model's, so that each checks the
 // other.
 spec fn is_mark(text: [u8]) -> Bool {

@@ -13,6 +13,12 @@ spec fn has_older_parts(a: [u8], b: [u8]) -> Bool {
   has_older_head(a, b) or (not has_older_head(b, a) and has_older_parts(tail(a), tail(b)))
 }
 
+pub spec fn has_mark(text: [u8]) -> Bool {
+  decreases text.size
+
+  text.size > 0 and (head_kind(text) == :candidate or has_mark(tail(text)))
+}
+
 spec fn has_older_head(a: [u8], b: [u8]) -> Bool {
   is_older_part(head_kind(a), head(a), head_kind(b), head(b))
 }
