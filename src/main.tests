@@ -786,6 +786,32 @@ test "a default whose copy is bad gets 503, and never another entry's file" with
   })
 }
 
+// This is short, so that its tasks are run in enough orders for a copy to go just as it's sent.
+test "a fetch that races its default's removal gets that file or the next default's"
+    with scenarios {
+  with_server(() => {
+    ann = sign_up("ann")
+    ids = add(ann, "web", ["6.1", "6.2"])
+    (removal, _) = simulate(
+      only: [],
+      () => tasks.all(
+        () => ann.delete("/groups/web/entries/{ids[1]}"),
+        () => tasks.map_index(
+          4,
+          _ => loop {
+            reply = default_file(ann, "web")
+            at = [file_of("6.1"), file_of("6.2")].find(reply.body) else panic("it got {reply.body}")
+            expect reply.status() == 200 and reply.header("content-disposition").contains(ids[at])
+            if at == 0 { return }
+          },
+        ),
+      ),
+    )
+
+    expect removal.status() == 204
+  })
+}
+
 // The default is 6.N, where N is at least `oldest` and at most `newest`.
 type Progress { accepted: Int = 0, sent: Int = 0 }
 shared port Rollout = Progress { begin_upload, end_upload, oldest, newest }
