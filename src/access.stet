@@ -4,7 +4,7 @@ import error
 import server/http
 import server/private_rows { Private, Reader }
 import server/saved_state { Tx }
-import ./state { Entry, EntryKey, State }
+import ./state { Choices, Entry, EntryKey, GroupKey, State }
 
 // Who is asking. The field is private, so that handlers can't read a row themselves.
 pub check Viewer { reader: Reader }
@@ -28,7 +28,9 @@ pub fn Viewer.owner(self) -> Str { @reader.owner }
 
 pub fn Viewer.key(self, group: Str, id: Str) -> EntryKey { (@owner(), group, id) }
 
-// Claims describe the viewer's catalog with these two.
+pub fn Viewer.group_key(self, group: Str) -> GroupKey { (@owner(), group) }
+
+// Claims describe the viewer's catalog with these.
 pub spec fn Viewer.has(self, state: State, group: Text, id: Text) -> Bool {
   state.entries.row((@reader.owner, group, id)) is not none
 }
@@ -36,6 +38,11 @@ pub spec fn Viewer.has(self, state: State, group: Text, id: Text) -> Bool {
 pub spec fn Viewer.stored(self, state: State, group: Text, id: Text) -> Entry? {
   row = try state.entries.row((@reader.owner, group, id))
   row.read(@reader)
+}
+
+pub spec fn Viewer.chosen(self, state: State, group: Text) -> Choices {
+  row = state.choices.row((@reader.owner, group)) else return Choices {}
+  row.read(@reader) else Choices {}
 }
 
 // Pass a row that was found under the viewer's own key. Skipping any other would hide a bug behind
@@ -59,4 +66,21 @@ pub fn entry(state: State, viewer: Viewer, group: Str, id: Str) -> Entry {
   claim if succeeds { identical(viewer.stored(state, group, id), some(result)) }
 
   read_entry(viewer, error.found(state.entries.get(viewer.key(group, id))))
+}
+
+pub fn choices(state: State, viewer: Viewer, group: Str) -> Choices {
+  claim identical(result, viewer.chosen(state, group))
+
+  stored = state.choices.get(viewer.group_key(group)) else return Choices {}
+  stored.read(viewer.reader) else panic("choices are under a key that isn't their owner's")
+}
+
+// False if the group has choices, and they allow none of its entries, or it has none left.
+pub fn choices_leave_a_default(state: State, viewer: Viewer, group: Str) -> Bool {
+  if not state.choices.has(viewer.group_key(group)) { return true }
+  chosen = choices(state, viewer, group)
+  state.entries.keys_in(:under(viewer.group_key(group))).any(((_, _, id)) => {
+    stored = state.entries.get(viewer.key(group, id)) else panic("a listed key has no row")
+    chosen.allows(read_entry(viewer, stored).description.release)
+  })
 }

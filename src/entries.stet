@@ -10,6 +10,7 @@ import server/rules
 import server/saved_state { Tx }
 import server/verbs { Verbs }
 import ./access { Viewer }
+import ./choices
 import ./entry_file { Refusal }
 import ./groups
 import ./keys
@@ -234,7 +235,7 @@ fn remove(caller: SignedIn<Text>, request: Request, group: Str, id: Str) -> Resp
   })
 }
 
-// The entry's file is deleted along with it.
+// The entry's file is deleted along with it, and a group's choices with its last entry.
 fn remove_entry(edit state: State, viewer: Viewer, group: Str, id: Str) {
   claim succeeds == viewer.has(old state, group, id)
   claim not viewer.has(state, group, id)
@@ -242,4 +243,9 @@ fn remove_entry(edit state: State, viewer: Viewer, group: Str, id: Str) {
 
   _ = access.entry(state, viewer, group, id)  // This fails unless the viewer has such an entry.
   state.entries.remove(viewer.key(group, id))
+  if state.entries.count_under(viewer.group_key(group)) == 0 {
+    state.choices.remove(viewer.group_key(group))
+  }
+
+  choices.refuse_if_no_default(state, viewer, group)
 }

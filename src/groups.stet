@@ -10,7 +10,7 @@ import ./access { Viewer }
 import ./keys
 import ./listing { Listed }
 import ./release
-import ./state { database, Entry, EntryKey, State }
+import ./state { Choices, database, Entry, EntryKey, State }
 
 pub fn add_routes(edit router: http.Router<Text>) {
   router.with(keys.accepted, routes => {
@@ -28,7 +28,9 @@ fn read_as_json<T: Json>(
   database.read(request, state => http.json_of(200, list(state)))
 }
 
-data Group { name: Text, entry_count: Int, default_entry: Listed }
+pub data Group { name: Text, entry_count: Int, default_entry: Listed, candidates: Bool }
+pub Group is Json
+
 data Groups is Json { groups: List<Group> }
 
 fn list_groups(caller: SignedIn<Text>, request: Request) -> Response {
@@ -67,11 +69,21 @@ fn group_names(state: State, viewer: Viewer) -> List<Text> {
   names
 }
 
-fn summarize(state: State, viewer: Viewer, name: Str) -> Group {
+pub fn summarize(state: State, viewer: Viewer, name: Str) -> Group {
   claim result.name == name and is_true_summary(result, state, viewer)
 
   entries = entries_in(state, viewer, name)
-  Group { name, entry_count: entries.size, default_entry: listing.default_of(entries) }
+  choices = access.choices(state, viewer, name)
+  Group {
+    name,
+    entry_count: entries.size,
+    default_entry: default_among(entries, choices),
+    candidates: choices.allows_candidates,
+  }
+}
+
+fn default_among(entries: [Listed], choices: Choices) -> Listed {
+  listing.default_of(entries, choices) else panic("the rules leave every group a default")
 }
 
 // Returns the id of the group's default, and the stored copy of its file.
@@ -83,7 +95,7 @@ pub fn default_file(state: State, viewer: Viewer, group: Str) -> (Text, File) {
 
   entries = entries_in(state, viewer, group)
   if entries.is_empty() { fail error.not_found() }
-  id = listing.default_of(entries).id
+  id = default_among(entries, access.choices(state, viewer, group)).id
   (id, access.entry(state, viewer, group, id).file)
 }
 
@@ -109,7 +121,7 @@ fn listing_of(state: State, viewer: Viewer, group: Str) -> Listing {
 
   entries = entries_in(state, viewer, group)
   if entries.is_empty() { fail error.not_found() }
-  Listing { group, entries: listing.arrange(entries) }
+  Listing { group, entries: listing.arrange(entries, access.choices(state, viewer, group)) }
 }
 
 fn entries_in(state: State, viewer: Viewer, group: Str) -> List<Listed> {

@@ -1,7 +1,7 @@
 // Puts a group's entries in order, and marks its default.
 import json { Json }
 import ./release
-import ./state { Entry }
+import ./state { Choices, Entry }
 
 // An entry as a client sees it.
 pub data Listed {
@@ -29,8 +29,8 @@ pub fn Listed.new(id: Str, entry: Entry) -> Listed {
   }
 }
 
-// Returns the entries newest first, with the first marked as the default.
-pub fn arrange(take entries: List<Listed>) -> List<Listed> {
+// Returns the entries newest first, and marks the first that the choices allow as the default.
+pub fn arrange(take entries: List<Listed>, choices: Choices) -> List<Listed> {
   claim is_permutation(
     result.map(entry => unmarked(entry)),
     (old entries).map(entry => unmarked(entry)),
@@ -39,35 +39,49 @@ pub fn arrange(take entries: List<Listed>) -> List<Listed> {
     every j in 0..i { not belongs_before(result[i], result[j]) }
   }
 
-  claim every i, entry in result { entry.is_default == (i == 0) }
+  claim every i, entry in result {
+    entry.is_default
+      == (is_allowed(entry, choices) and every j in 0..i { not is_allowed(result[j], choices) })
+  }
 
-  // No machine is told to boot an older kernel than one that its group has.
+  // No machine is told to boot an older kernel than one that its owner allows.
   claim every chosen in result {
     every entry in old entries {
-      not (chosen.is_default and release.is_older(chosen.release, entry.release))
+      if chosen.is_default and is_allowed(entry, choices) {
+        not release.is_older(chosen.release, entry.release)
+      }
     }
   }
 
   proof listing_order_is_valid(entries)
   entries.sort_with((a, b) => is_listed_before(a, b))
-  for index, edit entry in entries { entry.is_default = index == 0 }
+  first = entries.find_where(entry => is_allowed(entry, choices))
+  for index, edit entry in entries { entry.is_default = first == index }
   entries
 }
 
-// Returns the entry that `arrange` puts first, without sorting the rest.
-pub fn default_of(entries: [Listed]) -> Listed {
-  require not entries.is_empty()
-  claim result.is_default and any entry in entries { unmarked(entry) == unmarked(result) }
-  claim every entry in entries { not belongs_before(entry, result) }
+// Returns the entry that `arrange` marks, without sorting the rest.
+pub fn default_of(entries: [Listed], choices: Choices) -> Listed? {
+  claim (result is not none) == any entry in entries { is_allowed(entry, choices) }
+  claim if result is some(chosen) {
+    chosen.is_default
+      and is_allowed(chosen, choices)
+      and (any entry in entries { unmarked(entry) == unmarked(chosen) })
+      and every entry in entries {
+        not (is_allowed(entry, choices) and belongs_before(entry, chosen))
+      }
+  }
 
   proof listing_order_is_valid(entries)
-  var newest = 0
+  var newest = try entries.find_where(entry => is_allowed(entry, choices))
   for index, entry in entries {
-    if is_listed_before(entry, entries[newest]) { newest = index }
+    if is_allowed(entry, choices) and is_listed_before(entry, entries[newest]) { newest = index }
   }
 
   Listed { ..entries[newest], is_default: true }
 }
+
+pub fn is_allowed(entry: Listed, choices: Choices) -> Bool { choices.allows(entry.release) }
 
 // Of two entries with one release, the later upload comes first, since it may be a correction.
 fn is_listed_before(a: Listed, b: Listed) -> Bool {

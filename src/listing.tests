@@ -11,10 +11,10 @@ fn uploaded(releases: [Text]) -> List<Listed> {
   })
 }
 
-expect arrange([]) == []
+expect arrange([], Choices {}) == []
 
 test "the newest entry is first, and is the only default" {
-  listed = arrange(uploaded(["6.1-rc3", "5.9", "6.1", "5.10"]))
+  listed = arrange(uploaded(["6.1-rc3", "5.9", "6.1", "5.10"]), Choices {})
   expect listed.map(entry => entry.release) == ["6.1", "6.1-rc3", "5.10", "5.9"]
   expect listed.map(entry => entry.is_default) == [true, false, false, false]
 }
@@ -23,10 +23,11 @@ test "entries are listed by release, and then by the later upload" (minors: List
   entries = uploaded(minors.map(minor => "5.{minor % 12}"))
   positions = List.filled_by(minors.size, index => index)
   expected = positions.sorted_by(index => minors[index] % 12).reversed()
-  expect arrange(entries).map(entry => entry.id) == expected.map(index => entries[index].id)
+  expect arrange(entries, Choices {}).map(entry => entry.id)
+    == expected.map(index => entries[index].id)
 }
 
 test "the default is the first entry of the listing" (first: u8, others: List<u8>) {
   entries = uploaded([first].map(minor => "5.{minor % 4}") + others.map(minor => "5.{minor % 4}"))
-  expect default_of(entries) == arrange(entries)[0]
+  expect default_of(entries, Choices {}) == arrange(entries, Choices {})[0]
 }

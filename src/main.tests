@@ -860,6 +860,81 @@ test "while its default is replaced, a group's address sends one that was the de
   })
 }
 
+fn allow_candidates(client: TestClient, group: Str, allowed: Bool) -> Reply {
+  client.put("/groups/{group}/candidates", json.object().put("allowed", allowed).finish())
+}
+
+fn remove(client: TestClient, group: Str, id: Str) -> Reply {
+  client.delete("/groups/{group}/entries/{id}")
+}
+
+// Returns the group's JSON from `GET /groups`.
+fn shown(client: TestClient, group: Str) -> Text {
+  reply = client.get("/groups")
+  for at in 0..reply.int_at("groups.size") {
+    if reply.text_at("groups.{at}.name") == group { return reply.json_at("groups.{at}") }
+  }
+
+  panic("there's no group {group}")
+}
+
+// Asks for the group's default by each of the three routes.
+fn expect_default(client: TestClient, group: Str, id: Str) {
+  marks = listed(client, group, "id").map(listed_id => "{listed_id == id}")
+  expect listed(client, group, "is_default") == marks
+  expect json.parse(shown(client, group)).at("default_entry").at("id").text() == id
+
+  reply = default_file(client, group)
+  expect (reply.status(), reply.body) == (200, client.get("/groups/{group}/entries/{id}/file").body)
+}
+
+// A choice is answered with its group, whose default is now `id`.
+fn expect_chosen(client: TestClient, reply: Reply, id: Str) {
+  expect reply.status() == 200 and reply.body == shown(client, reply.text_at("name"))
+  expect_default(client, reply.text_at("name"), id)
+}
+
+fn expect_conflict(client: TestClient, code: Str, request: fn() -> Reply) {
+  before = client.get("/groups").body
+  reply = request()
+  expect (reply.status(), reply.text_at("error")) == (409, code)
+  expect client.get("/groups").body == before
+}
+
+test "where candidates aren't allowed, the default is the newest release with no mark"
+    with scenarios {
+  with_server(() => {
+    ann = sign_up("ann")
+    ids = add(ann, "web", ["6.9.11", "6.9.12", "6.10-rc1"])
+    reply = allow_candidates(ann, "web", false)
+    expect reply.json_at("candidates") == "false"
+    expect_chosen(ann, reply, ids[1])
+    expect listed(ann, "web", "release") == ["6.10-rc1", "6.9.12", "6.9.11"]
+
+    candidates = add(ann, "web", ["6.10~RC2", "6.10.0-rc3-amd64"])
+    expect_default(ann, "web", ids[1])
+    for release in ["6.9.12-rcu", "6.10"] {
+      expect_default(ann, "web", add(ann, "web", [release])[0])
+    }
+
+    expect_chosen(ann, allow_candidates(ann, "web", true), candidates[1])
+  })
+}
+
+test "a group can't be left with just candidates that it doesn't allow" with scenarios {
+  with_server(() => {
+    ann = sign_up("ann")
+    candidate = add(ann, "web", ["6.2-rc1"])[0]
+    expect_conflict(ann, "no_default", () => allow_candidates(ann, "web", false))
+
+    stable = add(ann, "web", ["6.1"])[0]
+    expect_chosen(ann, allow_candidates(ann, "web", false), stable)
+    expect_conflict(ann, "no_default", () => remove(ann, "web", stable))
+    for id in [candidate, stable] { expect remove(ann, "web", id).status() == 204 }
+    expect_default(ann, "web", add(ann, "web", ["6.2-rc1"])[0])
+  })
+}
+
 // A plain model of the catalog. It has few values, so that actions often meet the same entry.
 type Member = ann | bo
 type Group = web | web2
@@ -1050,6 +1125,7 @@ fn set_up_customer(name: Str) -> Customer {
   _ = change_password(sign_up(name), "{name} password", "{name} password")
   (owner, spare) = (log_in(name), log_in(name))
   _ = upload(owner, "{name}-web", bootable("title {name}'s kernel\nrelease 6.1"))
+  _ = allow_candidates(owner, "{name}-web", false)
   (script, _) = new_script(owner)
   (old_script, old_key_id) = new_script(owner)
   Customer {

@@ -7,6 +7,7 @@ import server/saved_state { Tx }
 import server/store
 import ./access
 import ./entry_file { Description }
+import ./release { is_candidate }
 
 pub const max_file_bytes = 8_192
 
@@ -75,19 +76,32 @@ pub EntryIndexes is store.Indexes<EntryKey, Private<Entry>> {
   }
 }
 
+// What a member has chosen for one group. A group with no row has these defaults.
+pub data Choices { allows_candidates: Bool = true }
+
+// The group's default is the first entry in its listing that this allows.
+pub fn Choices.allows(self, release: Str) -> Bool {
+  @allows_candidates or not is_candidate(release)
+}
+
+// A group's owner and name.
+pub type GroupKey = (Text, Text)
+
 pub type State {
   pub entries: store.Table<EntryKey, Private<Entry>, store.InMemory, EntryIndexes> = store.Table(),
+  pub choices: store.Table<GroupKey, Private<Choices>> = store.Table(),
 }
 
 pub State is store.Tables
 
 pub const database = saved_state.Database<State>.new()
 
-// Deletes a removed member's entries, and with them their files. The library calls it as that
-// member.
+// Deletes a removed member's choices and entries, and with them their files. The library calls it
+// as that member.
 pub fn State.remove_member(edit self, edit tx: Tx, _member_id: Str) {
-  State { entries: _ } = self  // A new table won't compile until it's listed here.
+  State { entries: _, choices: _ } = self  // A new table won't compile until it's listed here.
   _ = @entries.remove_range(:under(tx.user_id))
+  _ = @choices.remove_range(:under(tx.user_id))
 }
 
 pub State is saved_state.Stored {
@@ -96,7 +110,7 @@ pub State is saved_state.Stored {
 
   // This runs after every change. If a rule is broken, nothing is saved.
   fn rules(before: State, after: State, edit tx: Tx) {
-    State { entries } = after  // A new table won't compile until it's listed here.
+    State { entries, choices } = after  // A new table won't compile until it's listed here.
 
     only_own = entries.all_changes(before.entries, ((owner, _, _), _, _) => owner == tx.user_id)
     kept_only_own = tx.keeps_rule("a member can change only their own entries", only_own)
@@ -118,6 +132,24 @@ pub State is saved_state.Stored {
 
     kept_only_mended = tx.keeps_rule("only an entry's stored copy can be replaced", only_mended)
     proved require kept_only_mended
+
+    own_choices = choices.all_changes(before.choices, ((owner, _), _, row) => {
+      owner == tx.user_id and (row?.owner else owner) == owner
+    })
+
+    kept_own_choices = tx.keeps_rule("a member can change only their own choices", own_choices)
+    proved require kept_own_choices
+
+    // A choice or a removal could take a group's default away, but an upload can't.
+    has_default = choices.all_changes(before.choices, ((_, group), _, _) => {
+      access.choices_leave_a_default(after, writer, group)
+    })
+      and entries.all_changes(before.entries, ((_, group, _), _, row) => {
+        row is not none or access.choices_leave_a_default(after, writer, group)
+      })
+
+    kept_has_default = tx.keeps_rule("a group that has choices has a default", has_default)
+    proved require kept_has_default
 
     // A request may break these two. They have messages, so it then gets 409, and not 500.
     group_has_room = entries.all_changes(before.entries, ((owner, group, _), old_row, _) => {

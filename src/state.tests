@@ -89,9 +89,29 @@ test "a member has at most 10,000 entries" {
   )
 }
 
-test "a removed member's entries are deleted, and nobody else's are" {
+test "a removed member's entries and choices are deleted, and nobody else's are" {
   var state = State {}, tx = saved_state.fake_tx("ann", Moment.epoch())
-  for owner in ["ann", "bo"] { add_entry(edit state, owner, "web", 0) }
+  for owner in ["ann", "bo"] {
+    add_entry(edit state, owner, "web", 0)
+    choose(edit state, owner, "web", Choices {})
+  }
+
   state.remove_member(edit tx, "ann")
   expect state.entries.size() == 1 and state.entries.has(("bo", "web", "0"))
+  expect state.choices.size() == 1 and state.choices.has(("bo", "web"))
+}
+
+fn choose(edit state: State, owner: Str, group: Str, choices: Choices) {
+  state.choices.put((owner, group), Private(owner, choices))
+}
+
+test "a member can change only their own choices" {
+  expect is_allowed("ann", state => choose(edit state, "ann", "web", Choices {}))
+  expect not is_allowed("bo", state => choose(edit state, "ann", "web", Choices {}))
+}
+
+test "a group that has choices has a default" {
+  no_candidates = Choices { allows_candidates: false }
+  expect is_allowed("ann", state => choose(edit state, "ann", "web", no_candidates))
+  expect not is_allowed("ann", state => choose(edit state, "ann", "db", no_candidates))
 }
