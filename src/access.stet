@@ -81,6 +81,6 @@ pub fn choices_leave_a_default(state: State, viewer: Viewer, group: Str) -> Bool
   chosen = choices(state, viewer, group)
   state.entries.keys_in(:under(viewer.group_key(group))).any(((_, _, id)) => {
     stored = state.entries.get(viewer.key(group, id)) else panic("a listed key has no row")
-    chosen.allows(read_entry(viewer, stored).description.release)
+    chosen.allows(id, read_entry(viewer, stored).description.release)
   })
 }

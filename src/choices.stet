@@ -10,8 +10,20 @@ import ./state { Choices, database, State }
 
 pub fn add_routes(edit router: http.Router<Text>) {
   router.with(http.Options { ignores_unknown_names: true }, routes => {
+    routes.write("PUT /groups/:group/pin", pin)
+    routes.write("DELETE /groups/:group/pin", unpin)
     routes.write("PUT /groups/:group/candidates", set_candidates)
   })
+}
+
+data Pin is Json { id: Text }
+
+fn pin(caller: SignedIn<Text>, request: Request, group: Str, body: Pin) -> Response {
+  respond(caller, request, group, :pin(body.id))
+}
+
+fn unpin(caller: SignedIn<Text>, request: Request, group: Str) -> Response {
+  respond(caller, request, group, :unpin)
 }
 
 data Candidates is Json { allowed: Bool }
@@ -25,7 +37,7 @@ fn set_candidates(
   respond(caller, request, group, :allow_candidates(body.allowed))
 }
 
-type Choice = | allow_candidates(Bool)
+type Choice = pin(Text) | unpin | allow_candidates(Bool)
 
 fn respond(caller: SignedIn<Text>, request: Request, group: Str, choice: Choice) -> Response {
   database.write(request, caller, (state, tx) => {
@@ -39,6 +51,11 @@ fn choose(edit state: State, viewer: Viewer, group: Str, choice: Choice) {
   if state.entries.count_under(viewer.group_key(group)) == 0 { fail error.not_found() }
   current = access.choices(state, viewer, group)
   wanted = match choice {
+    :pin(id) => {
+      _ = access.entry(state, viewer, group, id)  // This fails unless the group has that entry.
+      Choices { ..current, pinned: id }
+    }
+    :unpin => Choices { ..current, pinned: none }
     :allow_candidates(allowed) => Choices { ..current, allows_candidates: allowed }
   }
 

@@ -242,6 +242,10 @@ fn remove_entry(edit state: State, viewer: Viewer, group: Str, id: Str) {
   claim state.entries.differs_only_at((old state).entries, (viewer.owner(), group, id))
 
   _ = access.entry(state, viewer, group, id)  // This fails unless the viewer has such an entry.
+  if access.choices(state, viewer, group).pinned == id {
+    fail error.conflict("That entry is pinned. Move or lift the pin first.", code: "pinned")
+  }
+
   state.entries.remove(viewer.key(group, id))
   if state.entries.count_under(viewer.group_key(group)) == 0 {
     state.choices.remove(viewer.group_key(group))

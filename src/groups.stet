@@ -28,8 +28,15 @@ fn read_as_json<T: Json>(
   database.read(request, state => http.json_of(200, list(state)))
 }
 
-pub data Group { name: Text, entry_count: Int, default_entry: Listed, candidates: Bool }
-pub Group is Json
+pub data Group {
+  name: Text,
+  entry_count: Int,
+  default_entry: Listed,
+  pinned: Text?,
+  candidates: Bool,
+}
+
+pub Group is Json { writes_null = true }
 
 data Groups is Json { groups: List<Group> }
 
@@ -78,6 +85,7 @@ pub fn summarize(state: State, viewer: Viewer, name: Str) -> Group {
     name,
     entry_count: entries.size,
     default_entry: default_among(entries, choices),
+    pinned: choices.pinned,
     candidates: choices.allows_candidates,
   }
 }

@@ -81,7 +81,9 @@ pub fn default_of(entries: [Listed], choices: Choices) -> Listed? {
   Listed { ..entries[newest], is_default: true }
 }
 
-pub fn is_allowed(entry: Listed, choices: Choices) -> Bool { choices.allows(entry.release) }
+pub fn is_allowed(entry: Listed, choices: Choices) -> Bool {
+  choices.allows(entry.id, entry.release)
+}
 
 // Of two entries with one release, the later upload comes first, since it may be a correction.
 fn is_listed_before(a: Listed, b: Listed) -> Bool {

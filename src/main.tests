@@ -935,6 +935,77 @@ test "a group can't be left with just candidates that it doesn't allow" with sce
   })
 }
 
+fn pin(client: TestClient, group: Str, id: Str) -> Reply {
+  client.put("/groups/{group}/pin", json.object().put("id", id).finish())
+}
+
+fn unpin(client: TestClient, group: Str) -> Reply { client.delete("/groups/{group}/pin") }
+
+test "a pinned entry stays stored and stays the default, until the pin is moved or lifted"
+    with scenarios {
+  stop = each(Stop.all)
+  with_server(() => {
+    ann = sign_up("ann")
+    (script, _) = new_script(ann)
+    ids = add(ann, "db", ["6.1", "6.2"])
+    pinned = pin(ann, "db", ids[0])
+    expect pinned.text_at("pinned") == ids[0]
+    expect_chosen(ann, pinned, ids[0])
+
+    newest = add(script, "db", ["6.3"])[0]
+    other = upload(script, "db", "release 6.1\nkernel /other\n").text_at("id")
+    for is_restarted in [false, true] {
+      if is_restarted {
+        stop_server(stop)
+        start([])
+      }
+
+      expect listed(ann, "db", "id") == [newest, ids[1], other, ids[0]]
+      expect default_file(script, "db").body == file_of("6.1")
+      expect upload(script, "db", file_of("6.1")).status() == 200
+      expect_default(script, "db", ids[0])
+      expect_conflict(ann, "pinned", () => remove(ann, "db", ids[0]))
+    }
+
+    expect_chosen(ann, pin(ann, "db", ids[1]), ids[1])
+    expect remove(ann, "db", ids[0]).status() == 204
+    for _ in 0..2 {
+      lifted = unpin(ann, "db")
+      expect lifted.json_at("pinned") == "null"
+      expect_chosen(ann, lifted, newest)
+    }
+  })
+}
+
+test "when an entry is pinned and removed at once, just one of the two succeeds" with scenarios {
+  with_server(() => {
+    ann = sign_up("ann")
+    ids = add(ann, "web", ["6.1", "6.2"])
+    statuses = simulate(only: [], () => {
+      tasks.all(() => pin(ann, "web", ids[0]).status(), () => remove(ann, "web", ids[0]).status())
+    })
+
+    expect statuses is (200, 409) | (404, 204)
+    expect_default(ann, "web", if statuses.0 == 200 { ids[0] } else { ids[1] })
+  })
+}
+
+test "whatever fails, an accepted pin is kept along with its entry" with scenarios {
+  set_time_limit(5m)
+  with_server(() => {
+    ann = sign_up("ann")
+    ids = add(ann, "web", ["6.1", "6.2"])
+    (pinned, _) = simulate(() => (pin(ann, "web", ids[0]), remove(ann, "web", ids[0])))
+
+    power_loss()
+    start([])
+    is_pinned = shown(ann, "web").contains("\"pinned\":\"{ids[0]}\"")
+    if pinned.end is :status(200) { expect is_pinned }
+    expect_default(ann, "web", if is_pinned { ids[0] } else { ids[1] })
+    if is_pinned { expect default_file(ann, "web").body == file_of("6.1") }
+  })
+}
+
 // A plain model of the catalog. It has few values, so that actions often meet the same entry.
 type Member = ann | bo
 type Group = web | web2
@@ -1124,8 +1195,11 @@ test "the server agrees with a plain list of entries" (actions: Actions) with sc
 fn set_up_customer(name: Str) -> Customer {
   _ = change_password(sign_up(name), "{name} password", "{name} password")
   (owner, spare) = (log_in(name), log_in(name))
-  _ = upload(owner, "{name}-web", bootable("title {name}'s kernel\nrelease 6.1"))
-  _ = allow_candidates(owner, "{name}-web", false)
+  group = "{name}-web"
+  id = upload(owner, group, bootable("title {name}'s kernel\nrelease 6.1")).text_at("id")
+  _ = allow_candidates(owner, group, false)
+  _ = pin(owner, group, id)
+  _ = unpin(owner, group)
   (script, _) = new_script(owner)
   (old_script, old_key_id) = new_script(owner)
   Customer {

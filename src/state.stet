@@ -77,10 +77,14 @@ pub EntryIndexes is store.Indexes<EntryKey, Private<Entry>> {
 }
 
 // What a member has chosen for one group. A group with no row has these defaults.
-pub data Choices { allows_candidates: Bool = true }
+pub data Choices {
+  pinned: Text? = none,  // An entry's id.
+  allows_candidates: Bool = true,
+}
 
 // The group's default is the first entry in its listing that this allows.
-pub fn Choices.allows(self, release: Str) -> Bool {
+pub fn Choices.allows(self, id: Str, release: Str) -> Bool {
+  if @pinned is some(pinned) { return id == pinned }
   @allows_candidates or not is_candidate(release)
 }
 

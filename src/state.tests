@@ -115,3 +115,19 @@ test "a group that has choices has a default" {
   expect is_allowed("ann", state => choose(edit state, "ann", "web", no_candidates))
   expect not is_allowed("ann", state => choose(edit state, "ann", "db", no_candidates))
 }
+
+test "a pin can't be left without its entry" {
+  expect is_allowed("ann", state => choose(edit state, "ann", "web", Choices { pinned: "0" }))
+  expect not is_allowed("ann", state => choose(edit state, "ann", "web", Choices { pinned: "1" }))
+
+  // Here the choices were saved earlier, and the change only removes an entry.
+  for removed in ["0", "1"] {
+    var before = State {}, tx = saved_state.fake_tx("ann", Moment.epoch())
+    for number in 0..2 { add_entry(edit before, "ann", "web", number) }
+    choose(edit before, "ann", "web", Choices { pinned: "0" })
+    var after = copy before
+    after.entries.remove(("ann", "web", removed))
+    saved_state.run_rules(before, after, edit tx)
+    expect (tx.broken_rule is none) == (removed == "1")
+  }
+}
