@@ -79,8 +79,19 @@ pub fn choices(state: State, viewer: Viewer, group: Str) -> Choices {
 pub fn choices_leave_a_default(state: State, viewer: Viewer, group: Str) -> Bool {
   if not state.choices.has(viewer.group_key(group)) { return true }
   chosen = choices(state, viewer, group)
-  state.entries.keys_in(:under(viewer.group_key(group))).any(((_, _, id)) => {
-    stored = state.entries.get(viewer.key(group, id)) else panic("a listed key has no row")
-    chosen.allows(id, read_entry(viewer, stored).description.release)
-  })
+  keys_of(state, viewer, group)
+    .any(((_, _, id)) => { chosen.allows(id, release_of(state, viewer, group, id)) })
+}
+
+pub fn has_release(state: State, viewer: Viewer, group: Str, release: Str) -> Bool {
+  keys_of(state, viewer, group).any(((_, _, id)) => release_of(state, viewer, group, id) == release)
+}
+
+fn keys_of(state: State, viewer: Viewer, group: Str) -> List<EntryKey> {
+  state.entries.keys_in(:under(viewer.group_key(group)))
+}
+
+fn release_of(state: State, viewer: Viewer, group: Str, id: Str) -> Text {
+  stored = state.entries.get(viewer.key(group, id)) else panic("a listed key has no row")
+  read_entry(viewer, stored).description.release
 }

@@ -6,12 +6,15 @@ import server/private_rows { Private }
 import server/verbs { Verbs }
 import ./access { Viewer }
 import ./groups
+import ./release { compare }
 import ./state { Choices, database, State }
 
 pub fn add_routes(edit router: http.Router<Text>) {
   router.with(http.Options { ignores_unknown_names: true }, routes => {
     routes.write("PUT /groups/:group/pin", pin)
     routes.write("DELETE /groups/:group/pin", unpin)
+    routes.write("POST /groups/:group/block", block)
+    routes.write("POST /groups/:group/unblock", unblock)
     routes.write("PUT /groups/:group/candidates", set_candidates)
   })
 }
@@ -26,6 +29,16 @@ fn unpin(caller: SignedIn<Text>, request: Request, group: Str) -> Response {
   respond(caller, request, group, :unpin)
 }
 
+data Block is Json { release: Text }
+
+fn block(caller: SignedIn<Text>, request: Request, group: Str, body: Block) -> Response {
+  respond(caller, request, group, :block(body.release))
+}
+
+fn unblock(caller: SignedIn<Text>, request: Request, group: Str, body: Block) -> Response {
+  respond(caller, request, group, :unblock(body.release))
+}
+
 data Candidates is Json { allowed: Bool }
 
 fn set_candidates(
@@ -37,7 +50,7 @@ fn set_candidates(
   respond(caller, request, group, :allow_candidates(body.allowed))
 }
 
-type Choice = pin(Text) | unpin | allow_candidates(Bool)
+type Choice = pin(Text) | unpin | block(Text) | unblock(Text) | allow_candidates(Bool)
 
 fn respond(caller: SignedIn<Text>, request: Request, group: Str, choice: Choice) -> Response {
   database.write(request, caller, (state, tx) => {
@@ -52,16 +65,37 @@ fn choose(edit state: State, viewer: Viewer, group: Str, choice: Choice) {
   current = access.choices(state, viewer, group)
   wanted = match choice {
     :pin(id) => {
-      _ = access.entry(state, viewer, group, id)  // This fails unless the group has that entry.
+      if current.blocked.has(access.entry(state, viewer, group, id).description.release) {
+        fail error.conflict("That entry's release is blocked. Unblock it first.", code: "blocked")
+      }
+
       Choices { ..current, pinned: id }
     }
     :unpin => Choices { ..current, pinned: none }
+    :block(release) => {
+      if current.blocked.has(release) { return }  // A block outlasts its release's entries.
+      if not access.has_release(state, viewer, group, release) { fail error.not_found() }
+      if current.pinned is some(id)
+          and access.entry(state, viewer, group, id).description.release == release {
+        fail error.conflict("That release is pinned. Move or lift the pin first.", code: "pinned")
+      }
+
+      Choices { ..current, blocked: with_release(current.blocked, release) }
+    }
+    :unblock(release) => Choices { ..current, blocked: current.blocked.filter(it => it != release) }
     :allow_candidates(allowed) => Choices { ..current, allows_candidates: allowed }
   }
 
   if wanted == current { return }
   state.choices.put(viewer.group_key(group), Private(viewer.owner(), wanted))
   refuse_if_no_default(state, viewer, group)
+}
+
+// Adds a release in its place, among others that are newest first.
+fn with_release(releases: Set<Text>, release: Str) -> Set<Text> {
+  var in_order = releases.keys()
+  in_order.insert(in_order.partition_point(other => compare(other, release) == :newer), release)
+  Set.of(in_order)
 }
 
 // Call this after editing a group. The failure discards the edit.

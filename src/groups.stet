@@ -33,6 +33,7 @@ pub data Group {
   entry_count: Int,
   default_entry: Listed,
   pinned: Text?,
+  blocked: List<Text>,
   candidates: Bool,
 }
 
@@ -86,6 +87,7 @@ pub fn summarize(state: State, viewer: Viewer, name: Str) -> Group {
     entry_count: entries.size,
     default_entry: default_among(entries, choices),
     pinned: choices.pinned,
+    blocked: choices.blocked.keys(),
     candidates: choices.allows_candidates,
   }
 }
@@ -148,7 +150,8 @@ fn entries_in(state: State, viewer: Viewer, group: Str) -> List<Listed> {
     every j in 0..i { rows[j].0.2 != rows[i].0.2 }
   }
 
-  rows.map((((_, _, id), stored)) => Listed(id, access.read_entry(viewer, stored)))
+  choices = access.choices(state, viewer, group)
+  rows.map((((_, _, id), stored)) => Listed(id, access.read_entry(viewer, stored), choices))
 }
 
 spec fn has_group(state: State, viewer: Viewer, group: Text) -> Bool {
@@ -189,4 +192,5 @@ spec fn is_as_stored(listed: Listed, state: State, viewer: Viewer, group: Text) 
     and listed.options == entry.description.options
     and listed.sha256 == entry.file.sha256
     and listed.uploaded_at == entry.uploaded_at
+    and listed.is_blocked == viewer.chosen(state, group).blocked.has(listed.release)
 }

@@ -13,11 +13,12 @@ pub data Listed {
   sha256: Text,
   uploaded_at: Moment,
   is_default: Bool = false,
+  is_blocked: Bool = false,
 }
 
 pub Listed is Json { writes_null = true }
 
-pub fn Listed.new(id: Str, entry: Entry) -> Listed {
+pub fn Listed.new(id: Str, entry: Entry, choices: Choices) -> Listed {
   Listed {
     id,
     release: entry.description.release,
@@ -26,6 +27,7 @@ pub fn Listed.new(id: Str, entry: Entry) -> Listed {
     options: entry.description.options,
     sha256: entry.file.sha256,
     uploaded_at: entry.uploaded_at,
+    is_blocked: choices.blocked.has(entry.description.release),
   }
 }
 

@@ -1006,6 +1006,88 @@ test "whatever fails, an accepted pin is kept along with its entry" with scenari
   })
 }
 
+fn block(client: TestClient, group: Str, release: Str) -> Reply {
+  client.post("/groups/{group}/block", json.object().put("release", release).finish())
+}
+
+fn unblock(client: TestClient, group: Str, release: Str) -> Reply {
+  client.post("/groups/{group}/unblock", json.object().put("release", release).finish())
+}
+
+test "a block covers its group's entries of that release, and outlasts them" with scenarios {
+  with_server(() => {
+    ann = sign_up("ann")
+    (script, _) = new_script(ann)
+    (ci, lab) = (add(ann, "ci", ["6.1", "6.9", "6.10"]), add(ann, "lab", ["6.1", "6.9", "6.10"]))
+    expect_chosen(ann, block(ann, "ci", "6.9"), ci[2])
+    reply = block(ann, "ci", "6.10")
+    expect reply.json_at("blocked") == `["6.10","6.9"]`
+    expect_chosen(ann, reply, ci[0])
+    expect listed(ann, "ci", "id") == ci.reversed()
+    expect listed(ann, "ci", "is_blocked") == ["true", "true", "false"]
+    for (id, release) in [(ci[1], "6.9"), (ci[2], "6.10")] {
+      expect ann.get("/groups/ci/entries/{id}/file").body == file_of(release)
+    }
+
+    expect_default(ann, "lab", lab[2])
+    expect remove(ann, "ci", ci[2]).status() == 204
+    expect_chosen(ann, block(ann, "ci", "6.10"), ci[0])
+
+    _ = add(script, "ci", ["6.10"])
+    later = upload(script, "ci", "release 6.10\nkernel /other\n")
+    expect later.status() == 201
+    expect listed(ann, "ci", "is_blocked") == ["true", "true", "true", "false"]
+    expect_default(ann, "ci", ci[0])
+    expect block(ann, "ci", "6.010").status() == 404
+
+    expect_chosen(ann, unblock(ann, "ci", "6.10"), later.text_at("id"))
+    expect_chosen(ann, block(ann, "ci", "6.10"), ci[0])
+    expect_default(ann, "ci", add(script, "ci", ["6.10-1"])[0])
+  })
+}
+
+test "where the choices meet, the group keeps a default that isn't blocked" with scenarios {
+  with_server(() => {
+    ann = sign_up("ann")
+    ids = add(ann, "edge", ["6.1", "6.2-rc1"])
+    expect_chosen(ann, block(ann, "edge", "6.1"), ids[1])
+    expect_conflict(ann, "blocked", () => pin(ann, "edge", ids[0]))
+    expect_conflict(ann, "no_default", () => block(ann, "edge", "6.2-rc1"))
+    expect_conflict(ann, "no_default", () => remove(ann, "edge", ids[1]))
+    expect_conflict(ann, "no_default", () => allow_candidates(ann, "edge", false))
+
+    expect_chosen(ann, pin(ann, "edge", ids[1]), ids[1])
+    expect_chosen(ann, allow_candidates(ann, "edge", false), ids[1])
+    expect_conflict(ann, "pinned", () => block(ann, "edge", "6.2-rc1"))
+    expect_conflict(ann, "no_default", () => unpin(ann, "edge"))
+
+    expect_chosen(ann, unblock(ann, "edge", "6.1"), ids[1])
+    expect_chosen(ann, unpin(ann, "edge"), ids[0])
+  })
+}
+
+test "a group's choices go with its last entry, or with its account" with scenarios {
+  with_server(() => {
+    ann = sign_up("ann")
+    ids = add(ann, "tmp", ["6.1", "6.2"])
+    expect_chosen(ann, block(ann, "tmp", "6.2"), ids[0])
+    expect_chosen(ann, allow_candidates(ann, "tmp", false), ids[0])
+    expect_conflict(ann, "no_default", () => remove(ann, "tmp", ids[0]))
+    for id in ids.reversed() { expect remove(ann, "tmp", id).status() == 204 }
+    expect ann.get("/groups/tmp/entries").status() == 404
+    expect default_file(ann, "tmp").status() == 404
+
+    id = add(ann, "tmp", ["6.2"])[0]
+    expect_default(ann, "tmp", id)
+    expect shown(ann, "tmp").ends_with(`"pinned":null,"blocked":[],"candidates":true}`)
+
+    expect_chosen(ann, pin(ann, "tmp", id), id)
+    expect ann.delete("/me").status() == 204
+    wait(5s)
+    expect stored_rows("entries").is_empty() and stored_rows("choices").is_empty()
+  })
+}
+
 // A plain model of the catalog. It has few values, so that actions often meet the same entry.
 type Member = ann | bo
 type Group = web | web2
@@ -1200,6 +1282,10 @@ fn set_up_customer(name: Str) -> Customer {
   _ = allow_candidates(owner, group, false)
   _ = pin(owner, group, id)
   _ = unpin(owner, group)
+  _ = add(owner, group, ["6.2-{name}", "6.3-{name}"])
+  _ = block(owner, group, "6.2-{name}")
+  _ = unblock(owner, group, "6.2-{name}")
+  _ = block(owner, group, "6.2-{name}")
   (script, _) = new_script(owner)
   (old_script, old_key_id) = new_script(owner)
   Customer {

@@ -15,6 +15,8 @@ pub const max_file_bytes = 8_192
 const max_group_entries = 2_000
 const max_member_entries = 10_000
 
+const max_member_blocks = 1_000
+
 const group_letters = ascii_set_where(c => c is 'a'..='z' | 'A'..='Z' | '0'..='9' | '-' | '_' | '.')
 
 // A group's name is part of a path, so it can't be "." or "..", or need escaping.
@@ -79,11 +81,14 @@ pub EntryIndexes is store.Indexes<EntryKey, Private<Entry>> {
 // What a member has chosen for one group. A group with no row has these defaults.
 pub data Choices {
   pinned: Text? = none,  // An entry's id.
+  // These releases are kept newest first, since sorting long ones takes too long for a change.
+  blocked: Set<Text> = Set(),
   allows_candidates: Bool = true,
 }
 
 // The group's default is the first entry in its listing that this allows.
 pub fn Choices.allows(self, id: Str, release: Str) -> Bool {
+  if @blocked.has(release) { return false }
   if @pinned is some(pinned) { return id == pinned }
   @allows_candidates or not is_candidate(release)
 }
@@ -91,9 +96,20 @@ pub fn Choices.allows(self, id: Str, release: Str) -> Bool {
 // A group's owner and name.
 pub type GroupKey = (Text, Text)
 
+// `blocks` totals each owner's blocks.
+pub data ChoicesIndexes { blocks: store.Index<Text> }
+
+pub ChoicesIndexes is store.Indexes<GroupKey, Private<Choices>> {
+  fn add_keys(edit self, key: GroupKey, stored: Private<Choices>) {
+    (owner, _) = key
+    @blocks.add_amount(owner, stored.read_for_index(@blocks).blocked.size)
+  }
+}
+
 pub type State {
   pub entries: store.Table<EntryKey, Private<Entry>, store.InMemory, EntryIndexes> = store.Table(),
-  pub choices: store.Table<GroupKey, Private<Choices>> = store.Table(),
+  pub choices: store.Table<GroupKey, Private<Choices>, store.InMemory, ChoicesIndexes> =
+    store.Table(),
 }
 
 pub State is store.Tables
@@ -155,7 +171,7 @@ pub State is saved_state.Stored {
     kept_has_default = tx.keeps_rule("a group that has choices has a default", has_default)
     proved require kept_has_default
 
-    // A request may break these two. They have messages, so it then gets 409, and not 500.
+    // A request may break these three. They have messages, so it then gets 409, and not 500.
     group_has_room = entries.all_changes(before.entries, ((owner, group, _), old_row, _) => {
       old_row is not none or entries.count_under((owner, group)) <= max_group_entries
     })
@@ -171,6 +187,12 @@ pub State is saved_state.Stored {
       "a member's entries are limited",
       count <= max_member_entries or count <= before.entries.count_under(tx.user_id),
       message: "Your catalog is full. Remove some of its entries first.",
+    )
+
+    tx.guard_rule(
+      "a member's blocks are limited",
+      choices.sum_by(it => it.blocks, tx.user_id) <= max_member_blocks,
+      message: "You have as many blocks as an account may. Lift some of them first.",
     )
   }
 }

@@ -131,3 +131,20 @@ test "a pin can't be left without its entry" {
     expect (tx.broken_rule is none) == (removed == "1")
   }
 }
+
+test "neither a pin nor the only entry can be blocked" {
+  for blocked in ["0", "1"] {
+    for pinned in [some("0"), none] {
+      choices = Choices { blocked: Set.of<Text>([blocked]), pinned }
+      expect is_allowed("ann", state => choose(edit state, "ann", "web", choices))
+        == (blocked == "1")
+    }
+  }
+}
+
+test "a member has at most 1,000 blocks" {
+  for count in [1_000, 1_001] {
+    choices = Choices { blocked: Set.of(List.filled_by(count, i => "6.{i}")) }
+    expect is_allowed("ann", state => choose(edit state, "ann", "web", choices)) == (count == 1_000)
+  }
+}
