@@ -1088,6 +1088,150 @@ test "a group's choices go with its last entry, or with its account" with scenar
   })
 }
 
+// This is the data folder of a server that had no choices. Ann signed up there on 2027-01-07, and
+// uploaded 6.9.12 and 6.10-rc1 to the group `old` with this key.
+const data_before_choices = embed "../test/data_before_choices/"
+const key_before_choices = "key_fdb0a2088334905f675e0331fe42abfb"
+const session_before_choices = "s_b998fdceebbf8e078d8f5e89f17a8ec9"
+
+test "a group that was stored before there were choices starts with none" with scenarios {
+  scenarios.run(main, autostart: false, () => {
+    for (name, content) in data_before_choices { write_file("data/{name}", content) }
+    move_clock(day * -50)  // Scenes begin in March, when the session has expired.
+    start([])
+
+    script = as_user("ann-build").with_header("authorization", "Bearer {key_before_choices}")
+    reply = script.get("/groups")
+    fields = [
+      "pinned", "blocked", "candidates", "default_entry.release", "default_entry.is_blocked",
+    ]
+    expect fields.map(field => reply.json_at("groups.0.{field}"))
+      == ["null", "[]", "true", `"6.10-rc1"`, "false"]
+    expect default_file(script, "old").body == file_of("6.10-rc1")
+    expect default_file(script, "nope").status() == 404
+
+    ann = as_user("ann").with_header("authorization", "Bearer {session_before_choices}")
+    expect_chosen(ann, allow_candidates(ann, "old", false), listed(ann, "old", "id")[1])
+  })
+}
+
+fn try_each_choice(client: TestClient, group: Str, id: Str, release: Str) -> List<Reply> {
+  [
+    pin(client, group, id),
+    unpin(client, group),
+    block(client, group, release),
+    unblock(client, group, release),
+    allow_candidates(client, group, false),
+  ]
+}
+
+test "only a session of a group's owner can choose for it" with scenarios {
+  with_server(() => {
+    (ann, bob) = (sign_up("ann"), sign_up("bob"))
+    (script, _) = new_script(ann)
+    ids = add(ann, "prod", ["6.1", "6.2"])
+    elsewhere = add(ann, "lab", ["6.1"])[0]
+    before = ann.get("/groups").body
+
+    removal = remove(script, "prod", ids[0])
+    for reply in try_each_choice(script, "prod", ids[0], "6.2") {
+      expect (reply.status(), reply.body) == (401, removal.body)
+    }
+
+    for reply in try_each_choice(bob, "prod", ids[0], "6.2") { expect reply.status() == 404 }
+    expect default_file(bob, "prod").status() == 404
+
+    bobs = add(bob, "prod", ["6.1", "6.2"])
+    expect pin(bob, "prod", ids[0]).status() == 404 and pin(ann, "prod", elsewhere).status() == 404
+    expect_chosen(bob, pin(bob, "prod", bobs[0]), bobs[0])
+    expect_chosen(bob, block(bob, "prod", "6.2"), bobs[0])
+    expect_chosen(bob, allow_candidates(bob, "prod", false), bobs[0])
+    expect ann.get("/groups").body == before
+  })
+}
+
+test "a choice whose field is missing or of the wrong type gets 400, before any 404"
+    with scenarios {
+  with_server(() => {
+    ann = sign_up("ann")
+    id = add(ann, "prod", ["6.1"])[0]
+    before = ann.get("/groups").body
+    for (method, path, field, wrong) in [
+      ("PUT", "pin", "id", "1"),
+      ("POST", "block", "release", "6.1"),
+      ("POST", "unblock", "release", `["6.1"]`),
+      ("PUT", "candidates", "allowed", `"no"`),
+      ("PUT", "candidates", "allowed", `"false"`),
+      ("PUT", "candidates", "allowed", "0"),
+    ] {
+      for body in ["", "\{}", "[]", "\{\"{field}\":null}", "\{\"{field}\":{wrong}}"] {
+        for group in ["prod", "nope", "no%20name"] {
+          expect ann.call(method, "/groups/{group}/{path}", body).status() == 400
+        }
+      }
+    }
+
+    expect ann.get("/groups").body == before
+    with_more = json.object().put("id", id).put("why", "it boots").finish()
+    expect_chosen(ann, ann.put("/groups/prod/pin", with_more), id)
+  })
+}
+
+test "an account has at most 1,000 blocks, and that refusal comes last" with scenarios {
+  set_time_limit(2m)
+  with_server(() => {
+    (ann, bob) = (sign_up("ann"), sign_up("bob"))
+    for group in 0..20 {
+      _ = add(ann, "{group}", ["6.1", "6.2"])
+      for minor in 0..50 {
+        _ = add(ann, "{group}", ["5.{minor}"])
+        expect block(ann, "{group}", "5.{minor}").status() == 200
+      }
+    }
+
+    kill()
+    start([])
+    expect_conflict(ann, "conflict", () => block(ann, "0", "6.2"))
+    expect block(ann, "0", "5.0").status() == 200 and block(ann, "0", "7.0").status() == 404
+
+    only = add(ann, "small", ["6.1"])[0]
+    expect_conflict(ann, "no_default", () => block(ann, "small", "6.1"))
+    expect_chosen(ann, pin(ann, "small", only), only)
+    expect_conflict(ann, "pinned", () => block(ann, "small", "6.1"))
+
+    bobs = add(bob, "0", ["6.1", "6.2"])
+    expect_chosen(bob, block(bob, "0", "6.2"), bobs[0])
+
+    // Two requests want the one place that this frees.
+    expect unblock(ann, "19", "5.0").status() == 200
+    statuses = tasks.map_index(2, group => block(ann, "{group}", "6.2").status())
+    expect statuses.sorted() == [200, 409]
+  })
+}
+
+test "of two changes at once that would together leave no default, only one succeeds"
+    with scenarios {
+  other = each(0..3)
+  with_server(() => {
+    ann = sign_up("ann")
+    ids = add(ann, "web", ["6.1", "6.2-rc1"])
+    statuses = simulate(
+      only: [],
+      () => tasks.all(
+        () => block(ann, "web", "6.1").status(),
+        () => match other {
+          0 => block(ann, "web", "6.2-rc1").status()
+          1 => allow_candidates(ann, "web", false).status()
+          else => remove(ann, "web", ids[1]).status()
+        },
+      ),
+    )
+
+    expect statuses is (200, 409) | (409, 200 | 204)
+    expect_default(ann, "web", if statuses.0 == 200 { ids[1] } else { ids[0] })
+  })
+}
+
 // A plain model of the catalog. It has few values, so that actions often meet the same entry.
 type Member = ann | bo
 type Group = web | web2
@@ -1321,6 +1465,18 @@ test "nobody else can tell that Ann has an entry" with scenarios {
   })
 }
 
+test "nobody else can tell what Ann has chosen" with scenarios {
+  two_worlds.run(with_server, worlds => {
+    (ann, bo) = (set_up_customer("ann").people[0], set_up_customer("bo").people[0])
+    ids = add(ann, "bo-web", ["6.1", "6.3-bo"])
+    _ = worlds.secretly(owner: ann, outsiders: [bo, anonymous()], () => {
+      _ = block(ann, "bo-web", "6.3-bo")
+      _ = allow_candidates(ann, "bo-web", false)
+      pin(ann, "bo-web", ids[0])
+    })
+  })
+}
+
 // A caller can paste a secret anywhere, so nothing may be logged just because it was sent.
 test "no route logs a secret, wherever in the request it is" with scenarios {
   with_server(() => {
@@ -1344,6 +1500,10 @@ test "no route logs a secret, wherever in the request it is" with scenarios {
       }
 
       _ = upload(bo, secret, "release {secret}\n{secret}\n{secret}")
+      _ = add(bo, secret, ["6.1", "6.2-{secret}"])
+      for release in [secret, "6.2-{secret}"] { _ = try_each_choice(bo, secret, secret, release) }
+      _ = bo.put("/groups/{secret}/candidates", json.object().put("allowed", secret).finish())
+      _ = bo.put("/groups/{secret}/pin", json.object().put(secret, secret).finish())
     }
 
     wait(5s)

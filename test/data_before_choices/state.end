@@ -1,0 +1,2 @@
+
+2278162032 6173 11 2 3687
