@@ -31,3 +31,20 @@ test "the default is the first entry of the listing" (first: u8, others: List<u8
   entries = uploaded([first].map(minor => "5.{minor % 4}") + others.map(minor => "5.{minor % 4}"))
   expect default_of(entries, Choices {}) == arrange(entries, Choices {})[0]
 }
+
+test "the default is the same entry with and without sorting" (
+  minors: List<u8>,
+  blocked: List<u8>,
+  pinned: u8?,
+  allows_candidates: Bool,
+) {
+  releases: List<Text> = ["5.9", "5.10-rc1", "5.10", "6.1-rc3"]
+  entries = uploaded(minors.map(minor => releases[minor % 4]))
+  choices = Choices {
+    pinned: pinned.map(index => Int(index % 4).zero_pad(6)),
+    blocked: Set.of(blocked.first_items(2).map(minor => releases[minor % 4])),
+    allows_candidates,
+  }
+
+  expect default_of(entries, choices) == arrange(entries, choices).first_where(it => it.is_default)
+}

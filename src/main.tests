@@ -1251,6 +1251,9 @@ fn Upload.file(self) -> Text {
   "# drawn\n{title}release {@release.text}\nkernel /vmlinuz-{@release.text}\noptions ro\n"
 }
 
+// Each is about a picked entry, its release or its group.
+type Choice = pin | unpin | block | unblock | allow_candidates | forbid_candidates
+
 // A number picks one of the entries that were ever accepted, even if it has been removed.
 type Action =
   | send(Upload)
@@ -1258,6 +1261,7 @@ type Action =
   | send_with_repeated_key(Upload)
   | remove(u8)
   | remove_as_stranger(u8)
+  | choose(u8, Choice)
   | damage(u8, Damage)
   | restart(Stop)
   | set_clock_back
@@ -1274,8 +1278,29 @@ data ModelEntry {
 
 fn ModelEntry.path(self) -> Text { "/groups/{@upload.group.name}/entries/{@id}" }
 
+data ModelChoices { pinned: Text? = none, blocked: List<Release> = [], candidates: Bool = true }
+
+// Returns the id of the default, among entries that are newest first.
+fn ModelChoices.default_id(self, entries: [ModelEntry]) -> Text? {
+  if @pinned is some(id) { return id }
+  for entry in entries {
+    release = entry.upload.release
+    if not @blocked.has(release) and (@candidates or release != :candidate) { return entry.id }
+  }
+
+  none
+}
+
 // `entries` is in the order of upload, and `clients` has a client for each Member.
-data Model { clients: List<TestClient>, entries: List<ModelEntry> = [] }
+data Model {
+  clients: List<TestClient>,
+  entries: List<ModelEntry> = [],
+  choices: Map<(Member, Group), ModelChoices> = Map(),
+}
+
+fn Model.choices_for(self, member: Member, group: Group) -> ModelChoices {
+  @choices.get((member, group)) else ModelChoices {}
+}
 
 fn Model.send(edit self, sent: Upload) {
   client = @clients[Int(sent.member)]
@@ -1295,6 +1320,78 @@ fn Model.send(edit self, sent: Upload) {
   }
 }
 
+// Returns the status, and for a 409 its code.
+fn outcome_of(reply: Reply) -> Text {
+  if reply.status() == 409 { "409 {reply.text_at("error")}" } else { "{reply.status()}" }
+}
+
+fn Model.remove(edit self, at: Int) {
+  entry = @entries[at]
+  Upload { member, group, .. } = entry.upload
+  choices = @choices_for(member, group)
+  others = @newest_first(member, group).filter(other => other.id != entry.id)
+  expected = if entry.is_removed {
+    "404"
+  } else if choices.pinned == entry.id {
+    "409 pinned"
+  } else if not others.is_empty() and choices.default_id(others) is none {
+    "409 no_default"
+  } else {
+    "204"
+  }
+
+  expect outcome_of(@clients[Int(member)].delete(entry.path())) == expected
+  if expected != "204" { return }
+  @entries[at].is_removed = true
+  if others.is_empty() { @choices[(member, group)] = ModelChoices {} }
+}
+
+fn Model.choose(edit self, entry: ModelEntry, choice: Choice) {
+  Upload { member, group, release, .. } = entry.upload
+  entries = @newest_first(member, group)
+  current = @choices_for(member, group)
+  var wanted = copy current
+  match choice {
+    :pin => wanted.pinned = entry.id
+    :unpin => wanted.pinned = none
+    :block => wanted.blocked.push_unique(release)
+    :unblock => wanted.blocked.retain(other => other != release)
+    :allow_candidates => wanted.candidates = true
+    :forbid_candidates => wanted.candidates = false
+  }
+
+  of_release = entries.filter(other => other.upload.release == release)
+  is_new_block = choice == :block and not current.blocked.has(release)
+  expected = if entries.is_empty()
+      or (choice == :pin and entry.is_removed)
+      or (is_new_block and of_release.is_empty()) {
+    "404"
+  } else if choice == :pin and current.blocked.has(release) {
+    "409 blocked"
+  } else if choice == :block and of_release.any(other => current.pinned == other.id) {
+    "409 pinned"
+  } else if wanted.default_id(entries) is none {
+    "409 no_default"
+  } else {
+    "200"
+  }
+
+  client = @clients[Int(member)]
+  reply = match choice {
+    :pin => pin(client, group.name, entry.id)
+    :unpin => unpin(client, group.name)
+    :block => block(client, group.name, release.text)
+    :unblock => unblock(client, group.name, release.text)
+    :allow_candidates => allow_candidates(client, group.name, true)
+    :forbid_candidates => allow_candidates(client, group.name, false)
+  }
+
+  expect outcome_of(reply) == expected
+  if expected != "200" { return }
+  expect reply.body == shown(client, group.name)
+  @choices[(member, group)] = wanted
+}
+
 fn Model.act(edit self, action: Action) {
   match action {
     :send(sent) => @send(sent)
@@ -1303,11 +1400,9 @@ fn Model.act(edit self, action: Action) {
       reply = upload(@clients[Int(sent.member)], sent.group.name, "{sent.file()}release 7.0")
       expect reply.status() == 400 and reply.int_at("line") == sent.file().lines().size + 1
     }
-    :remove(n) => if not @entries.is_empty() {
-      edit entry = @entries[n % @entries.size]
-      status = @clients[Int(entry.upload.member)].delete(entry.path()).status()
-      expect status == if entry.is_removed { 404 } else { 204 }
-      entry.is_removed = true
+    :remove(n) => if not @entries.is_empty() { @remove(n % @entries.size) }
+    :choose(n, choice) => if not @entries.is_empty() {
+      @choose(@entries[n % @entries.size], choice)
     }
     :remove_as_stranger(n) => if not @entries.is_empty() {
       entry = @entries[n % @entries.size]
@@ -1342,12 +1437,12 @@ fn Model.newest_first(self, member: Member, group: Group) -> List<ModelEntry> {
     .reversed()
 }
 
-fn expect_entry(reply: Reply, path: Str, entry: ModelEntry, is_default: Bool) {
+fn expect_entry(reply: Reply, path: Str, entry: ModelEntry, is_default: Bool, is_blocked: Bool) {
   release = entry.upload.release.text
   hash = codec.hex(sha256.sha256(entry.upload.file()))
-  fields = ["id", "release", "kernel", "options", "sha256", "is_default"]
+  fields = ["id", "release", "kernel", "options", "sha256", "is_default", "is_blocked"]
   expect fields.map(field => reply.text_at("{path}.{field}"))
-    == [entry.id, release, "/vmlinuz-{release}", "ro", hash, "{is_default}"]
+    == [entry.id, release, "/vmlinuz-{release}", "ro", hash, "{is_default}", "{is_blocked}"]
   expect reply.json_at("{path}.title")
     == if entry.upload.is_titled { "\"Linux {release}\"" } else { "null" }
 }
@@ -1360,15 +1455,31 @@ fn Model.expect_listings(self, member: Member) {
     entries = @newest_first(member, group)
     reply = client.get("/groups/{group.name}/entries")
     expect reply.status() == if entries.is_empty() { 404 } else { 200 }
-    if entries.is_empty() { continue }
+    if entries.is_empty() {
+      expect default_file(client, group.name).status() == 404
+      continue
+    }
 
     expect (reply.text_at("group"), reply.int_at("entries.size")) == (group.name, entries.size)
-    for index, entry in entries { expect_entry(reply, "entries.{index}", entry, index == 0) }
+    choices = @choices_for(member, group)
+    chosen = entries.first_where(entry => choices.default_id(entries) == entry.id)
+      else panic("the group has no default")
+    for index, entry in entries {
+      is_blocked = choices.blocked.has(entry.upload.release)
+      expect_entry(reply, "entries.{index}", entry, entry.id == chosen.id, is_blocked)
+    }
+
+    file = default_file(client, group.name)
+    expect file.status() == if chosen.damage is none { 200 } else { 503 }
+    if chosen.damage is none { expect file.body == chosen.upload.file() }
 
     path = "groups.{group_count}"
     expect summary.text_at("{path}.name") == group.name
     expect summary.int_at("{path}.entry_count") == entries.size
-    expect_entry(summary, "{path}.default_entry", entries[0], true)
+    expect_entry(summary, "{path}.default_entry", chosen, true, false)
+    blocked = Release.all.reversed().filter(it => choices.blocked.has(it)).map(it => it.text)
+    expect ["pinned", "blocked", "candidates"].map(field => summary.json_at("{path}.{field}"))
+      == [json.encode(choices.pinned), json.encode(blocked), "{choices.candidates}"]
     group_count += 1
   }
 
@@ -1413,6 +1524,38 @@ test "the server agrees with a plain list of entries" (actions: Actions) with sc
     for entry in model.entries.filter(entry => not entry.is_removed) { model.send(entry.upload) }
     for member in Member.all { model.expect_listings(member) }
     model.expect_files()
+  })
+}
+
+// These runs stay in one group, so that its choices often meet.
+type Step = choose(u8, Choice) | remove(u8) | send_again(u8)
+type Steps = List<Step> where it.size <= 40
+
+test "a group's choices agree with the plain model" (steps: Steps) with scenarios {
+  set_time_limit(2m)
+  with_server(() => {
+    var model = Model { clients: [sign_up("ann")] }
+    for (release, is_titled) in [
+      (Release.recent, false),
+      (Release.candidate, false),
+      (Release.old, false),
+      (Release.recent, true),
+    ] {
+      model.send(Upload { member: :ann, group: :web, release, is_titled })
+    }
+
+    for step in steps {
+      model.act(match step {
+        :choose(n, choice) => :choose(n, choice)
+        :remove(n) => :remove(n)
+        :send_again(n) => :send_again(n)
+      })
+
+      model.expect_listings(:ann)
+    }
+
+    model.act(:restart(:power_cut))
+    model.expect_listings(:ann)
   })
 }
 
