@@ -45,17 +45,22 @@ pub fn compare(a: [u8], b: [u8]) -> Order {
   compare_bytes(a, b)
 }
 
-// True if any of the release's parts is a candidate's mark.
+// True if any of the release's parts is a candidate's mark. A change may ask this of a whole group
+// several times, so it looks for the word, which is much faster than reading each part.
 pub fn is_candidate(release: [u8]) -> Bool {
   claim result == has_mark(release)
 
-  var rest = release
-  while not rest.is_empty() {
-    invariant has_mark(release) == has_mark(rest)
+  proof candidates_have_the_word_rc(release)
+  for at in 0..release.size - 1 {
+    invariant every earlier in 0..at { not is_word_rc(release, earlier) }
 
-    part = first_part(rest)
-    if part.kind == :candidate { return true }
-    rest = rest[part.text.size..]
+    if release[at] is 'r' | 'R'
+        and release[at + 1] is 'c' | 'C'
+        and (at == 0 or not release[at - 1].is_letter())
+        and (at + 2 == release.size or not release[at + 2].is_letter()) {
+      prove is_word_rc(release, at)
+      return true
+    }
   }
 
   false
