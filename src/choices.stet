@@ -10,7 +10,9 @@ import ./release { compare }
 import ./state { Choices, database, State }
 
 pub fn add_routes(edit router: http.Router<Text>) {
-  router.with(http.Options { ignores_unknown_names: true }, routes => {
+  // A choice for the costliest group takes up to half of the second that a change usually gets. On
+  // a slower machine, that would leave its owner unable to choose.
+  router.with(http.Options { ignores_unknown_names: true, cpu: 5s }, routes => {
     routes.write("PUT /groups/:group/pin", pin)
     routes.write("DELETE /groups/:group/pin", unpin)
     routes.write("POST /groups/:group/block", block)

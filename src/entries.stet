@@ -20,7 +20,12 @@ pub fn add_routes(edit router: http.Router<Text>) {
   router.with(keys.accepted, routes => {
     routes.write("POST /entries", upload)
     routes.stream("GET /groups/:group/entries/:id/file", download)
-    routes.stream("GET /groups/:group/default/file", download_default)
+
+    // Finding the default of the costliest group takes about 250 ms, which is the usual limit.
+    // Unlike a list, a stream can't go on past its limit, and this one may have to look again.
+    routes.with(http.Options { cpu: 10s }, patient => {
+      patient.stream("GET /groups/:group/default/file", download_default)
+    })
   })
 
   router.write("DELETE /groups/:group/entries/:id", remove)

@@ -14,8 +14,10 @@ import ./state { Choices, database, Entry, EntryKey, State }
 
 pub fn add_routes(edit router: http.Router<Text>) {
   router.with(keys.accepted, routes => {
-    routes.read("GET /groups", list_groups)
     routes.read("GET /groups/:group/entries", list_entries)
+
+    // The longest list of groups, with every block in it, needs a little over the usual 256 MiB.
+    routes.with(http.Options { memory: 320 << 20 }, roomy => roomy.read("GET /groups", list_groups))
   })
 }
 

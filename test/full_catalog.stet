@@ -1,5 +1,6 @@
 // Whatever the limits let a member store, they can read back and delete. For each costliest way to
-// fill a catalog, this fills one on the built server, kills the server, and uses every read.
+// fill a catalog, this fills one on the built server, kills the server, and uses every read
+// and every choice.
 //
 // It runs in an empty folder, with the program's path in PROGRAM and its address in URL.
 import exec
@@ -14,18 +15,21 @@ data Token is Json { token: Text }
 data NewKey is Json { key: Text }
 data Entry is Json { id: Text, release: Text, is_default: Bool }
 data Listing is Json { entries: List<Entry> }
-data Group is Json { entry_count: Int, default_entry: Entry }
+data Group is Json { entry_count: Int, default_entry: Entry, blocked: List<Text> }
 data Groups is Json { groups: List<Group> }
 
 const catalog_size = 10_000
 const max_group_size = 2_000
+const max_blocks = 1_000
 const file_size = 8_192
 const max_name_size = 100
 
-// The first has the longest listing, and the second the longest list of groups.
-table Shape      | group_size: Int {
-  fullest_groups | max_group_size
-  most_groups    | 1
+// The first has the longest listing, the second the longest list of groups, and the third the
+// costliest choices. The blocks are spread over the first `blocked_groups` groups.
+pub table Shape  | group_size: Int | blocks: Int | blocked_groups: Int {
+  fullest_groups | max_group_size  | 1           | 1
+  most_groups    | 1               | max_blocks  | max_blocks
+  most_blocks    | max_group_size  | max_blocks  | 1
 }
 
 fn Shape.group_count(self) -> Int { catalog_size / @group_size }
@@ -66,15 +70,43 @@ fn upload(api: web.Client, group: Int, file: Str) -> u16? {
   api.send("/entries", post).status()
 }
 
+fn remove(member: web.Client, group: Int, id: Str) {
+  _ = member.request("/groups/{group_name(group)}/entries/{id}", web.Request { method: "DELETE" })
+}
+
+fn choose(member: web.Client, method: Literal, group: Int, choice: Str, body: Str) -> web.Response {
+  request = web.Request { method, body: :json(body), max_body: 32 << 20, timeout: 30s }
+  member.request("/groups/{group_name(group)}/{choice}", request)
+}
+
+fn naming(number: Int) -> Text { json.object().put("release", release_of(number)).finish() }
+
+// A block outlasts its entry, so these add to a full catalog. Each of their groups is begun
+// with its oldest file.
+fn add_blocks(member: web.Client, shape: Shape) {
+  for index in 0..shape.blocks {
+    (group, number) = (index % shape.blocked_groups, max_group_size + 1 + index)
+    if index == group and upload(member, group, file_of(0)) != 201 {
+      panic("an upload was refused")
+    }
+
+    if upload(member, group, file_of(number)) != 201 { panic("an upload was refused") }
+    _ = choose(member, "POST", group, "block", naming(number))
+    remove(member, group, entries_of(member, group)[0].id)
+  }
+}
+
 fn fill(api: web.Client, shape: Shape) {
   size = shape.group_size
   for first in 0..catalog_size by max_group_size {
     // 773 is coprime to the group's size, so this sends each number once, out of order.
-    statuses = tasks.map_index(max_group_size, max_tasks: 16, i => {
-      upload(api, (first + i) / size, file_of(i * 773 % size))
+    are_accepted = tasks.map_index(max_group_size, max_tasks: 16, i => {
+      (group, number) = ((first + i) / size, i * 773 % size)
+      was_sent = number == 0 and group < shape.blocked_groups
+      upload(api, group, file_of(number)) == if was_sent { 200 } else { 201 }
     })
 
-    if statuses.any(status => status != 201) { panic("an upload was refused") }
+    if are_accepted.has(false) { panic("an upload was refused") }
     if upload(api, first / size, file_of(0)) != 200 { panic("a retry was refused") }
     if size == max_group_size and upload(api, first / size, file_of(size)) != 409 {
       panic("a full group took another entry")
@@ -90,9 +122,13 @@ fn get_large(api: web.Client, path: Url) -> web.Response {
   api.request(path, web.Request { max_body: 256 << 20, timeout: 30s })
 }
 
+fn entries_of(api: web.Client, group: Int) -> List<Entry> {
+  get_large(api, "/groups/{group_name(group)}/entries").parse_json<Listing>().entries
+}
+
 fn check_listing(api: web.Client, shape: Shape) {
   group = group_name(0)
-  entries = get_large(api, "/groups/{group}/entries").parse_json<Listing>().entries
+  entries = entries_of(api, 0)
   newest = shape.group_size - 1
   if entries.size != shape.group_size { panic("an entry is lost") }
   for index, entry in entries {
@@ -102,16 +138,39 @@ fn check_listing(api: web.Client, shape: Shape) {
 
   file = api.get("/groups/{group}/entries/{entries[0].id}/file")
   if file.text() != file_of(newest) { panic("a file has changed") }
+  if api.get("/groups/{group}/default/file").text() != file.text() { panic("the default is wrong") }
 }
 
 fn check_groups(api: web.Client, shape: Shape) {
   groups = get_large(api, "/groups").parse_json<Groups>().groups
   newest = release_of(shape.group_size - 1)
   if groups.size != shape.group_count() { panic("a group is lost") }
+  if groups.sum(group => group.blocked.size) != shape.blocks { panic("a block is lost") }
   for group in groups {
     if group.entry_count != shape.group_size { panic("an entry is lost") }
     if group.default_entry.release != newest { panic("the default is wrong") }
   }
+}
+
+// Each of these works out the default of a full group inside its change, where time is short.
+fn check_choices(member: web.Client) {
+  newest = max_group_size - 1
+  _ = check_choice(member, "PUT", "candidates", `{"allowed":false}`, newest)
+  _ = check_choice(member, "POST", "unblock", naming(max_group_size + 1), newest)
+  id = check_choice(member, "POST", "block", naming(newest), newest - 1)
+  _ = check_choice(member, "PUT", "pin", json.object().put("id", id).finish(), newest - 1)
+  _ = check_choice(member, "DELETE", "pin", `{}`, newest - 1)
+  remove(member, 0, id)
+  if member.get("/groups/{group_name(0)}/default/file").text() != file_of(newest - 2) {
+    panic("a removal gave the wrong default")
+  }
+}
+
+// Returns the id of the default, whose release has to have this number.
+fn check_choice(member: web.Client, method: Literal, choice: Str, body: Str, number: Int) -> Text {
+  chosen = choose(member, method, 0, choice, body).parse_json<Group>().default_entry
+  if chosen.release != release_of(number) { panic("a choice gave the wrong default") }
+  chosen.id
 }
 
 // The library's own names in that folder start with a dash.
@@ -150,12 +209,16 @@ fn timed<E>(step: Literal, run: fn() fails E) {
   Console.print("  {step}: {Clock.monotonic() - began}")
 }
 
-fn main() {
+// The other shape takes over a minute, so slow/most_blocks.stet runs it.
+fn main() { check_shapes([:fullest_groups, :most_groups]) }
+
+pub fn check_shapes(shapes: [Shape]) {
   url = settings.url("URL") else panic("URL isn't set")
   var server = start()
-  for shape in Shape.all {
+  for shape in shapes {
     Console.print(shape.name)
     (member, script) = sign_up(url, shape.name)
+    timed("blocks", () => add_blocks(member, shape))
     timed("uploads", () => fill(script, shape))
     if stored_copies().size != catalog_size { panic("there isn't one file for each entry") }
     if shape is :fullest_groups { check_mending(script, shape) }
@@ -164,6 +227,7 @@ fn main() {
     server = start()
     timed("one listing", () => check_listing(script, shape))
     timed("all groups", () => check_groups(script, shape))
+    if shape.group_size == max_group_size { timed("choices", () => check_choices(member)) }
     timed("deletion", () => delete_account(member))
   }
 
