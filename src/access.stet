@@ -4,6 +4,7 @@ import error
 import server/http
 import server/private_rows { Private, Reader }
 import server/saved_state { Tx }
+import ./release { has_mark, is_older }
 import ./state { Choices, Entry, EntryKey, GroupKey, State }
 
 // Who is asking. The field is private, so that handlers can't read a row themselves.
@@ -45,6 +46,35 @@ pub spec fn Viewer.chosen(self, state: State, group: Text) -> Choices {
   row.read(@reader) else Choices {}
 }
 
+// True if the group has this entry, and its choices would let that be the default.
+pub spec fn Viewer.allows(self, state: State, group: Text, id: Text) -> Bool {
+  entry = @stored(state, group, id) else return false
+  choices = @chosen(state, group)
+  not choices.blocked.has(entry.description.release) and match choices.pinned {
+    some(pinned) => id == pinned
+    none => choices.allows_candidates or not has_mark(entry.description.release)
+  }
+}
+
+// Of the entries that are allowed, the default has the newest release, and then the highest id.
+pub spec fn Viewer.is_default(self, state: State, group: Text, id: Text) -> Bool {
+  @allows(state, group, id) and every other: Text {
+    if other != id and @allows(state, group, other) {
+      is_older(@release_of(state, group, other), @release_of(state, group, id))
+        or (@release_of(state, group, other) == @release_of(state, group, id) and other < id)
+    }
+  }
+}
+
+pub spec fn Viewer.release_of(self, state: State, group: Text, id: Text) -> Text {
+  @stored(state, group, id)?.description.release else ""
+}
+
+// A group with no choices allows all of its entries. One with choices has to allow some entry.
+pub spec fn Viewer.is_sound(self, state: State, group: Text) -> Bool {
+  state.choices.row((@reader.owner, group)) is none or any id: Text { @allows(state, group, id) }
+}
+
 // Pass a row that was found under the viewer's own key. Skipping any other would hide a bug behind
 // a listing that's too short.
 pub fn read_entry(viewer: Viewer, stored: Private<Entry>) -> Entry {
@@ -77,6 +107,8 @@ pub fn choices(state: State, viewer: Viewer, group: Str) -> Choices {
 
 // False if the group has choices, and they allow none of its entries, or it has none left.
 pub fn choices_leave_a_default(state: State, viewer: Viewer, group: Str) -> Bool {
+  claim result == viewer.is_sound(state, group)
+
   if not state.choices.has(viewer.group_key(group)) { return true }
   chosen = choices(state, viewer, group)
   keys_of(state, viewer, group)
@@ -84,6 +116,10 @@ pub fn choices_leave_a_default(state: State, viewer: Viewer, group: Str) -> Bool
 }
 
 pub fn has_release(state: State, viewer: Viewer, group: Str, release: Str) -> Bool {
+  claim result == any id: Text {
+    viewer.stored(state, group, id) is some(entry) and entry.description.release == release
+  }
+
   keys_of(state, viewer, group).any(((_, _, id)) => release_of(state, viewer, group, id) == release)
 }
 

@@ -63,6 +63,12 @@ fn respond(caller: SignedIn<Text>, request: Request, group: Str, choice: Choice)
 }
 
 fn choose(edit state: State, viewer: Viewer, group: Str, choice: Choice) {
+  claim identical(state.entries, (old state).entries)
+  claim state.choices.differs_only_at((old state).choices, (viewer.owner(), group))
+  claim if succeeds {
+    is_carried_out(choice, viewer.chosen(old state, group), viewer.chosen(state, group))
+  }
+
   if state.entries.count_under(viewer.group_key(group)) == 0 { fail error.not_found() }
   current = access.choices(state, viewer, group)
   wanted = match choice {
@@ -95,8 +101,16 @@ fn choose(edit state: State, viewer: Viewer, group: Str, choice: Choice) {
 
 // Adds a release in its place, among others that are newest first.
 fn with_release(releases: Set<Text>, release: Str) -> Set<Text> {
+  claim every other: Text {
+    result.has(other) == (other == release or releases.has(other))
+  }
+
   var in_order = releases.keys()
   in_order.insert(in_order.partition_point(other => compare(other, release) == :newer), release)
+  prove every other: Text {
+    in_order.has(other) == (other == release or releases.has(other))
+  }
+
   Set.of(in_order)
 }
 
@@ -104,5 +118,21 @@ fn with_release(releases: Set<Text>, release: Str) -> Set<Text> {
 pub fn refuse_if_no_default(state: State, viewer: Viewer, group: Str) {
   if not access.choices_leave_a_default(state, viewer, group) {
     fail error.conflict("That would leave the group with no default.", code: "no_default")
+  }
+}
+
+// The choice has taken effect, and the group's others are as they were.
+spec fn is_carried_out(choice: Choice, before: Choices, after: Choices) -> Bool {
+  pinned = match choice {
+    :pin(id) => some(id)
+    :unpin => none
+    else => before.pinned
+  }
+
+  candidates = if choice is :allow_candidates(allowed) { allowed } else { before.allows_candidates }
+  after.pinned == pinned and after.allows_candidates == candidates and every release: Text {
+    after.blocked.has(release)
+      == (choice == :block(release)
+        or (before.blocked.has(release) and choice != :unblock(release)))
   }
 }

@@ -86,6 +86,8 @@ fn add_once(
     identical(state, old state)
   }
 
+  claim identical(state.choices, (old state).choices)
+
   // No file is stored twice in a group.
   claim every id: Text {
     if viewer.stored(old state, group, id) is some(kept) and kept.file.sha256 == entry.file.sha256 {
@@ -111,6 +113,7 @@ fn replace_copy(edit state: State, viewer: Viewer, group: Str, id: Str, file: Fi
   }
 
   claim state.entries.differs_only_at((old state).entries, (viewer.owner(), group, id))
+  claim identical(state.choices, (old state).choices)
 
   entry = access.entry(state, viewer, group, id)
   state.entries.put(viewer.key(group, id), Private(viewer.owner(), entry.with_copy(file)))
@@ -242,9 +245,22 @@ fn remove(caller: SignedIn<Text>, request: Request, group: Str, id: Str) -> Resp
 
 // The entry's file is deleted along with it, and a group's choices with its last entry.
 fn remove_entry(edit state: State, viewer: Viewer, group: Str, id: Str) {
-  claim succeeds == viewer.has(old state, group, id)
-  claim not viewer.has(state, group, id)
+  // It's refused only if there's no such entry, it's pinned, or the rest would have no default.
+  claim succeeds
+    == (viewer.has(old state, group, id)
+      and viewer.chosen(old state, group).pinned != id
+      and ((old state).choices.row((viewer.owner(), group)) is none
+        or (any other: Text { other != id and viewer.allows(old state, group, other) })
+        or every other: Text { other == id or not viewer.has(old state, group, other) }))
+  claim if succeeds {
+    not viewer.has(state, group, id) and viewer.is_sound(state, group)
+  }
+
   claim state.entries.differs_only_at((old state).entries, (viewer.owner(), group, id))
+  claim state.choices.differs_only_at((old state).choices, (viewer.owner(), group))
+  claim every other: Text {
+    if viewer.has(state, group, other) { identical(state.choices, (old state).choices) }
+  }
 
   _ = access.entry(state, viewer, group, id)  // This fails unless the viewer has such an entry.
   if access.choices(state, viewer, group).pinned == id {

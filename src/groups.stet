@@ -1,5 +1,5 @@
 // The routes that list what each group of machines can boot.
-part proofs/groups_privacy
+part proofs/groups_default, proofs/groups_privacy
 
 import error
 import json { Json }
@@ -10,7 +10,7 @@ import ./access { Viewer }
 import ./keys
 import ./listing { Listed }
 import ./release
-import ./state { Choices, database, Entry, EntryKey, State }
+import ./state { database, Entry, EntryKey, GroupKey, State }
 
 pub fn add_routes(edit router: http.Router<Text>) {
   router.with(keys.accepted, routes => {
@@ -87,15 +87,20 @@ pub fn summarize(state: State, viewer: Viewer, name: Str) -> Group {
   Group {
     name,
     entry_count: entries.size,
-    default_entry: default_among(entries, choices),
+    default_entry: default_among(entries, state, viewer, name),
     pinned: choices.pinned,
     blocked: choices.blocked.keys(),
     candidates: choices.allows_candidates,
   }
 }
 
-fn default_among(entries: [Listed], choices: Choices) -> Listed {
-  listing.default_of(entries, choices) else panic("the rules leave every group a default")
+fn default_among(entries: [Listed], state: State, viewer: Viewer, group: Str) -> Listed {
+  proved require lists_each_once(entries, state, viewer, group)
+  claim result.is_default and is_as_stored(result, state, viewer, group)
+  claim viewer.is_default(state, group, result.id)
+
+  listing.default_of(entries, access.choices(state, viewer, group))
+    else panic("the rules leave every group a default")
 }
 
 // Returns the id of the group's default, and the stored copy of its file.
@@ -105,9 +110,11 @@ pub fn default_file(state: State, viewer: Viewer, group: Str) -> (Text, File) {
     viewer.stored(state, group, result.0) is some(entry) and identical(entry.file, result.1)
   }
 
+  claim if succeeds { viewer.is_default(state, group, result.0) }
+
   entries = entries_in(state, viewer, group)
   if entries.is_empty() { fail error.not_found() }
-  id = default_among(entries, access.choices(state, viewer, group)).id
+  id = default_among(entries, state, viewer, group).id
   (id, access.entry(state, viewer, group, id).file)
 }
 
@@ -126,14 +133,28 @@ fn listing_of(state: State, viewer: Viewer, group: Str) -> Listing {
 
   claim if succeeds {
     every i in 0..result.entries.size {
-      result.entries[i].is_default == (i == 0)
-        and every j in 0..i { listing.belongs_before(result.entries[j], result.entries[i]) }
+      every j in 0..i { listing.belongs_before(result.entries[j], result.entries[i]) }
     }
+  }
+
+  claim if succeeds {
+    every entry in result.entries {
+      entry.is_default == viewer.is_default(state, group, entry.id)
+    }
+  }
+
+  claim if succeeds and viewer.is_sound(state, group) {
+    any entry in result.entries { entry.is_default }
   }
 
   entries = entries_in(state, viewer, group)
   if entries.is_empty() { fail error.not_found() }
-  Listing { group, entries: listing.arrange(entries, access.choices(state, viewer, group)) }
+  choices = access.choices(state, viewer, group)
+  prove if viewer.is_sound(state, group) {
+    any entry in entries { listing.is_allowed(entry, choices) }
+  }
+
+  Listing { group, entries: listing.arrange(entries, choices) }
 }
 
 fn entries_in(state: State, viewer: Viewer, group: Str) -> List<Listed> {
@@ -160,19 +181,15 @@ spec fn has_group(state: State, viewer: Viewer, group: Text) -> Bool {
   any id: Text { viewer.has(state, group, id) }
 }
 
-// The count is that of the group's rows, and the default is its entry with the newest release, and
-// of those the highest id.
 spec fn is_true_summary(group: Group, state: State, viewer: Viewer) -> Bool {
-  chosen = group.default_entry
+  choices = viewer.chosen(state, group.name)
   group.entry_count == state.entries.count_in(:under((viewer.owner(), group.name)))
-    and chosen.is_default
-    and is_as_stored(chosen, state, viewer, group.name)
-    and every id: Text {
-      if id != chosen.id and viewer.stored(state, group.name, id) is some(other) {
-        release.is_older(other.description.release, chosen.release)
-          or (other.description.release == chosen.release and id < chosen.id)
-      }
-    }
+    and group.default_entry.is_default
+    and is_as_stored(group.default_entry, state, viewer, group.name)
+    and viewer.is_default(state, group.name, group.default_entry.id)
+    and group.pinned == choices.pinned
+    and group.blocked == choices.blocked.keys()
+    and group.candidates == choices.allows_candidates
 }
 
 // The list has each of the viewer's entries in this group once, and nothing else.

@@ -46,6 +46,10 @@ pub fn arrange(take entries: List<Listed>, choices: Choices) -> List<Listed> {
       == (is_allowed(entry, choices) and every j in 0..i { not is_allowed(result[j], choices) })
   }
 
+  claim if (any entry in old entries { is_allowed(entry, choices) }) {
+    any entry in result { entry.is_default }
+  }
+
   // No machine is told to boot an older kernel than one that its owner allows.
   claim every chosen in result {
     every entry in old entries {

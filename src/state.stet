@@ -171,6 +171,13 @@ pub State is saved_state.Stored {
     kept_has_default = tx.keeps_rule("a group that has choices has a default", has_default)
     proved require kept_has_default
 
+    // That rule only looks at what has changed. This shows that no other group loses its default.
+    if not tx.skips_proof {
+      proved require every group: Text {
+        if writer.is_sound(before, group) { writer.is_sound(after, group) }
+      }
+    }
+
     // A request may break these three. They have messages, so it then gets 409, and not 500.
     group_has_room = entries.all_changes(before.entries, ((owner, group, _), old_row, _) => {
       old_row is not none or entries.count_under((owner, group)) <= max_group_entries

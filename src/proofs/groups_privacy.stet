@@ -1,5 +1,5 @@
-// What a member is sent depends on their own entries alone. `a` and `b` may differ in any number of
-// other members' entries.
+// What a member is sent depends on their own catalog alone. `a` and `b` may differ in any number of
+// other members' entries and choices.
 part of groups
 
 pub proof fn listing_is_private(a: State, b: State, viewer: Viewer, group: Text) {
@@ -36,10 +36,23 @@ pub proof fn entry_is_private(a: State, b: State, viewer: Viewer, group: Text, i
   }
 }
 
-spec fn have_same_catalog(a: State, b: State, viewer: Viewer) -> Bool {
-  every key: EntryKey {
-    if key.0 == viewer.owner() { identical(a.entries.row(key), b.entries.row(key)) }
+pub proof fn default_file_is_private(a: State, b: State, viewer: Viewer, group: Text) {
+  require have_same_catalog(a, b, viewer)
+  claim if default_outcome(a, viewer, group) returns in_a
+      and default_outcome(b, viewer, group) returns in_b {
+    identical(in_a, in_b)
   }
+
+  entries_are_private(a, b, viewer, group)
+}
+
+spec fn have_same_catalog(a: State, b: State, viewer: Viewer) -> Bool {
+  (every key: EntryKey {
+    if key.0 == viewer.owner() { identical(a.entries.row(key), b.entries.row(key)) }
+  })
+    and every key: GroupKey {
+      if key.0 == viewer.owner() { identical(a.choices.row(key), b.choices.row(key)) }
+    }
 }
 
 // A refusal could give something away too, so it's compared like any other reply.
@@ -51,6 +64,10 @@ fn listing_outcome(state: State, viewer: Viewer, group: Str) -> Outcome<Listing>
 
 fn entry_outcome(state: State, viewer: Viewer, group: Str, id: Str) -> Outcome<Entry> {
   :replied(access.entry(state, viewer, group, id) catch refusal { return :refused(refusal) })
+}
+
+fn default_outcome(state: State, viewer: Viewer, group: Str) -> Outcome<(Text, File)> {
+  :replied(default_file(state, viewer, group) catch refusal { return :refused(refusal) })
 }
 
 proof fn entries_are_private(a: State, b: State, viewer: Viewer, group: Text) {
