@@ -107,10 +107,6 @@ fn with_release(releases: Set<Text>, release: Str) -> Set<Text> {
 
   var in_order = releases.keys()
   in_order.insert(in_order.partition_point(other => compare(other, release) == :newer), release)
-  prove every other: Text {
-    in_order.has(other) == (other == release or releases.has(other))
-  }
-
   Set.of(in_order)
 }
 

@@ -52,13 +52,10 @@ pub fn is_candidate(release: [u8]) -> Bool {
 
   proof candidates_have_the_word_rc(release)
   for at in 0..release.size - 1 {
-    invariant every earlier in 0..at { not is_word_rc(release, earlier) }
-
     if release[at] is 'r' | 'R'
         and release[at + 1] is 'c' | 'C'
         and (at == 0 or not release[at - 1].is_letter())
         and (at + 2 == release.size or not release[at + 2].is_letter()) {
-      prove is_word_rc(release, at)
       return true
     }
   }

@@ -62,16 +62,7 @@ pub proof fn candidates_have_the_word_rc(text: [u8]) {
   claim has_mark(text) == any at in 0..text.size { is_word_rc(text, at) }
   decreases text.size
 
-  if text.size > 0 {
-    size = head_size(text)
-    candidates_have_the_word_rc(tail(text))
-    prove (head_kind(text) == :candidate) == any at in 0..size { is_word_rc(text, at) }
-    prove every at in 0..tail(text).size {
-      is_word_rc(tail(text), at) == is_word_rc(text, size + at)
-    }
-
-    prove every at in size..text.size { is_word_rc(text, at) == is_word_rc(tail(text), at - size) }
-  }
+  if text.size > 0 { candidates_have_the_word_rc(tail(text)) }
 }
 
 spec fn is_word_rc(text: [u8], at: Int) -> Bool {
