@@ -2,7 +2,7 @@
 
 An HTTP service that says which kernels each group of machines can boot. Build scripts upload boot
 entry files, and it lists them newest first in natural release order, so 5.10 is newer than 5.9 and
-6.1 is newer than 6.1-rc3. A group's newest entry is its default.
+6.1 is newer than 6.1-rc3. A group's newest entry is its default, unless its owner chooses otherwise.
 
 ## Run it
 
@@ -31,11 +31,14 @@ Sign up, make a key for a build script, and upload an entry with it:
 | Route | Needs | What it does |
 |-|-|-|
 | `POST /entries` | key or session | Stores the form's `file` in its `group`: 201, or 200 if the group has that very file |
-| `GET /groups` | key or session | Lists the groups, each with its `entry_count` and `default_entry` |
-| `GET /groups/:group/entries` | key or session | Lists the entries newest first, and the first has `is_default` |
+| `GET /groups` | key or session | Lists the groups, each with its `entry_count`, `default_entry`, `pinned`, `blocked` and `candidates` |
+| `GET /groups/:group/entries` | key or session | Lists the entries newest first, each with `is_default` and `is_blocked` |
 | `GET /groups/:group/entries/:id/file` | key or session | Sends the original file. If the entry is being removed, it sends all of it or 404 |
 | `GET /groups/:group/default/file` | key or session | Sends the default's original file. If the default changes meanwhile, it sends all of one that was the default |
 | `DELETE /groups/:group/entries/:id` | session | Removes an entry and its file |
+| `PUT /groups/:group/pin`, `DELETE /groups/:group/pin` | session | Pins the entry `{"id": …}`, or lifts the pin |
+| `POST /groups/:group/block`, `POST /groups/:group/unblock` | session | Blocks `{"release": …}`, or lifts that block |
+| `PUT /groups/:group/candidates` | session | Says by `{"allowed": true}` or `false` whether a candidate may become the default |
 | `POST /keys`, `GET /keys`, `DELETE /keys/:id` | session | Makes, lists and revokes keys |
 | `POST /password` | session | Changes the password, and returns a new `token` |
 | `POST /logout`, `DELETE /me` | session | Ends the session, or deletes the account and its catalog |
@@ -55,26 +58,70 @@ It has the `key` and the `line`, where there is one:
 
     {"error":"repeated_key","message":"Line 4 gives 'title' again, after line 1.","key":"title","line":4,"first_line":1}
 
-If an entry's stored copy is damaged or lost, its download gets 503. Send the same file to the same
-group again, even a full one, and it gets 200 and replaces the bad copy. The entry keeps its id,
-fields, upload time and place. A sound copy is replaced too, which changes nothing for a client but
-the download's `ETag`.
+If an entry's stored copy is damaged or lost, its download gets 503, and so does its group's
+`default/file` if it's the default. Send the same file to the same group again, even a full one, and
+it gets 200 and replaces the bad copy. The entry keeps its id, fields, upload time and place. A sound
+copy is replaced too, which changes nothing for a client but the download's `ETag`.
 
 An entry that was stored under earlier rules keeps its fields, its file and its place, so it may
 have a null kernel, or a release such as v6.3. Sending its file again gets the refusal.
 
 A group should spell its releases one way. 6.1 isn't taken for 6.1.0, so a group that has both 6.1
-and 6.1.0-rc3 gets the candidate as its default.
+and 6.1.0-rc3 lists the candidate first.
 
 To change a password, send `{"password": old, "new_password": new}` to `POST /password`. The new one
 follows the rules for signing up. The old password, every earlier session and every key of the
 account stop working, since a thief may have made them, so give your scripts new keys. The catalog
 stays. A wrong old password gets 403 `bad_password`, and changes nothing.
 
-A file has at most 8 KiB, a group 2,000 entries and an account 10,000. NOTES.md has the finer rules.
+A file has at most 8 KiB, a group 2,000 entries, and an account 10,000 entries and 1,000 blocks.
+NOTES.md has the finer rules.
 
-Lists are sent whole. At those limits `GET /groups` can be 170 MB, and needs a server with 1 GB of
+Lists are sent whole. At those limits `GET /groups` can be 190 MB, and needs a server with 1 GB of
 memory, or it gets 503. When many very long lists are asked for at once, some get 429 or a 5xx.
+
+## Choose what a group boots
+
+A machine fetches its file from one address:
+
+    curl -f $url/groups/web/default/file -H "Authorization: Bearer $key"
+
+The default is the pinned entry, even if it's a candidate. With no pin, it's the first in the listing
+that isn't blocked and, where candidates aren't allowed, isn't a candidate. A group starts with no
+pin, no blocks and candidates allowed.
+
+**To get a group off a bad kernel,** block its release. The next newest becomes the default, and the
+bad one stays blocked even if a build uploads it again:
+
+    curl $url/groups/web/block -H "Authorization: Bearer $token" --json '{"release": "6.9.12"}'
+
+If that gets 409 `pinned`, first pin a good entry or lift the pin. If it gets `no_default`, first
+upload a good one. A newer release still becomes the default as soon as it's uploaded, so to stay on
+an entry that you trust, pin it:
+
+    id=$(curl -s $url/groups/web/entries -H "Authorization: Bearer $token" |
+      jq -r 'first(.entries[] | select(.release == "6.9.11")).id')
+    curl -X PUT $url/groups/web/pin -H "Authorization: Bearer $token" --json "{\"id\": \"$id\"}"
+
+To follow new releases again, but not their candidates:
+
+    curl -X PUT $url/groups/web/candidates -H "Authorization: Bearer $token" --json '{"allowed": false}'
+    curl -X DELETE $url/groups/web/pin -H "Authorization: Bearer $token"
+
+Each choice gets 200 with the group as `GET /groups` shows it, even if it was already so. `blocked`
+is newest first. A block outlasts its release's entries, which keep their places and can still be
+downloaded. No choice makes an upload be refused. A group's choices go with its last entry.
+
+A refusal changes nothing, and is the first of these that applies:
+
+| Refusal | For |
+|-|-|
+| 400 | A field that's missing or of the wrong type |
+| 404 | A group that you don't have, or pinning an id or newly blocking a release that it doesn't have |
+| 409 `blocked` | Pinning a blocked entry |
+| 409 `pinned` | Removing the pinned entry, or blocking its release |
+| 409 `no_default` | A choice or a removal that would leave a group with entries but no default |
+| 409 `conflict` | More than 1,000 blocks in the account |
 
 ## What's proved
 
@@ -91,6 +138,7 @@ Releases:
   6.1.0-rc3 is newer than 6.1.
 - Two releases that end in a candidate's number, and differ only in that and in how they spell the
   mark, go by that number.
+- A release counts as a candidate exactly when it has the whole word `rc`, in either case.
 
 Files:
 
@@ -113,22 +161,42 @@ The catalog:
   changes just that one entry. A removal takes just the entry that was named, and a download finds
   just that one.
 - A group's listing has each of its stored entries once, with the stored fields, and nothing else.
-  It's newest first, then by the higher id, and the first is its only default. It's refused exactly
-  when the group has no entry.
-- `GET /groups` has each group that has an entry once, in order of name, with its true count and the
-  same default as its listing.
-- Neither list, nor the entry that a download finds, nor a refusal of those, depends on another
-  member's entries. This says nothing of timing.
+  It's newest first, then by the higher id, whatever has been chosen, and says which are blocked.
+  It's refused exactly when the group has no entry.
+- `GET /groups` has each group that has an entry once, in order of name, with its true count and its
+  stored choices.
+- Neither list, nor the entry that either download finds, nor a refusal of those, depends on another
+  member's entries or choices. This says nothing of timing.
 
-The catalog's proofs trust the server library's store and sign-in, and cover the calls that don't
-panic or run out of time or memory. The last four are about the functions that the routes call, and
-stop at what those return.
+Choices:
+
+- Whichever route asks, a member changes only their own choices, and no change leaves a group with
+  choices but no default. So a pinned entry is always stored and never blocked, and no choices are
+  left after a group's last entry. That's also checked at run time.
+- The listing, `GET /groups` and the group's address all give the same single default. It's the
+  pinned entry, or else the newest that the choices allow, and its release is never blocked. The
+  address is refused exactly when the group has no entry.
+- A choice that's accepted takes effect, and changes no other choice and no entry.
+- Storing an upload changes no choice, and nor does a removal that leaves the group an entry. A
+  removal is refused exactly when the entry isn't there, is pinned, or would leave others with no
+  default.
+
+The proofs of the catalog and of choices trust the server library's store and sign-in, and cover the
+calls that don't panic or run out of time or memory. Those that don't say "whichever route" or "a
+route" are about the functions that the routes call, and stop at what those return.
 
 ## What's only tested
 
 - That each route passes those functions the request's caller, group, id and file, and sends their
   answer, with its status, JSON and wording. Drawn runs of uploads, retries, refusals, removals,
-  damage and restarts are compared with a plain model.
+  choices, damage and restarts are compared with a plain model.
+- That a choice is refused only for the reasons above, that each refusal has the right code and
+  changes nothing, and that `blocked` is newest first.
+- That choices survive a restart, and a pin any crash or power cut. Groups stored before there were
+  choices start with none, and a deleted account's are deleted.
+- That a group's address sends the whole of one default while that's being replaced, and 503 if the
+  default's copy is bad.
+- That of two changes at once that would clash, such as a pin and a removal, just one succeeds.
 - That a later upload gets a higher id, even across a restart or with the clock set back.
 - That an accepted upload and its file survive crashes, power cuts and a full disk, and that the
   file comes back byte for byte.
@@ -144,8 +212,9 @@ stop at what those return.
 - That a change of password ends the old one and every earlier session and key, even after a crash,
   and even one that's made or used during the change.
 - That nobody can join while sign-up is closed.
-- That no reply to a write, or about keys, tells one account of another's entries.
+- That no reply to a write, or about keys, tells one account of another's entries or choices.
 - That no route logs a password, a session or a key.
 - How other suffixes rank among themselves, as in 6.1-generic before 6.1.1.
 - The limits on size and count. They're checked at run time, and a script checks that the
-  costliest accounts within them can still be listed and deleted.
+  costliest accounts within them can still be listed, chosen for and deleted. slow/most_blocks.stet,
+  which `stet test` doesn't run, does so for a full group that has all 1,000 blocks.
