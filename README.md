@@ -2,7 +2,8 @@
 
 An HTTP service that says which kernels each group of machines can boot. Build scripts upload boot
 entry files, and it lists them newest first in natural release order, so 5.10 is newer than 5.9 and
-6.1 is newer than 6.1-rc3. A group's newest entry is its default, unless its owner chooses otherwise.
+6.1 is newer than 6.1-rc3. A group's newest entry is its default, unless its owner chooses
+otherwise.
 
 ## Run it
 
@@ -60,8 +61,8 @@ It has the `key` and the `line`, where there is one:
 
 If an entry's stored copy is damaged or lost, its download gets 503, and so does its group's
 `default/file` if it's the default. Send the same file to the same group again, even a full one, and
-it gets 200 and replaces the bad copy. The entry keeps its id, fields, upload time and place. A sound
-copy is replaced too, which changes nothing for a client but the download's `ETag`.
+it gets 200 and replaces the bad copy. The entry keeps its id, fields, upload time and place. A
+sound copy is replaced too, which changes nothing for a client but the download's `ETag`.
 
 An entry that was stored under earlier rules keeps its fields, its file and its place, so it may
 have a null kernel, or a release such as v6.3. Sending its file again gets the refusal.
@@ -86,9 +87,9 @@ A machine fetches its file from one address:
 
     curl -f $url/groups/web/default/file -H "Authorization: Bearer $key"
 
-The default is the pinned entry, even if it's a candidate. With no pin, it's the first in the listing
-that isn't blocked and, where candidates aren't allowed, isn't a candidate. A group starts with no
-pin, no blocks and candidates allowed.
+The default is the pinned entry, even if it's a candidate. With no pin, it's the first in the
+listing that isn't blocked and, where candidates aren't allowed, isn't a candidate. A group starts
+with no pin, no blocks and candidates allowed.
 
 **To get a group off a bad kernel,** block its release. The next newest becomes the default, and the
 bad one stays blocked even if a build uploads it again:
