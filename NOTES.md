@@ -2,7 +2,10 @@
 
 ## Open questions about the spec
 
-None.
+- What should a prune do when the group's default isn't among the first N? The ticket says to remove
+  all the rest, but that would remove a pinned entry (rule 10) or leave no default (rule 9). For now
+  the whole prune is refused, with the 409 `pinned` or `no_default` that a removal gets, since a
+  deleted file can't be brought back. It could instead spare the default, and leave N + 1 entries.
 
 ## Rules that must always hold
 
@@ -21,6 +24,9 @@ None.
    that I've blocked.
 10. An entry that I've pinned stays stored and stays the default, even after a crash, until I move
     or lift the pin, or delete my account.
+11. A prune never removes or changes one of the group's newest N entries, or anything in another
+    group.
+12. A prune happens whole or not at all, even if the server crashes.
 
 ## Other rules
 
@@ -54,7 +60,8 @@ None.
 - Unblocking a release that isn't blocked gets 200, even if the group never had it.
 - A release that's blocked in two groups counts as two of the account's blocks, and a block still
   counts once its entries are removed.
-- The body of a choice is JSON, and any other field in it is ignored.
+- The body of a choice or a prune is JSON, and any other field in it is ignored.
+- Blocked entries and candidates count among the N that a prune keeps, like any others.
 - The default's file is sent under its entry's own name, which is the id and `.conf`.
 - A group's name has 1 to 100 ASCII letters, digits, `.`, `-` or `_`, doesn't start with a dot, and
   is case-sensitive. A group begins with its first entry, and gets 404 once it has none.
@@ -69,6 +76,7 @@ None.
 - Making a key needs the password. A key works for all of its account's groups, and the entries that
   it uploaded stay when it's revoked.
 - An account has at most 100 keys, which don't expire, and 20 sessions, which last 30 days.
-- The log gets the id of each removed entry and revoked key, just after the change is saved.
+- The log gets the id of each removed or pruned entry and each revoked key, just after the change is
+  saved.
 - An upload that's still being sent when its key is revoked isn't stored. It gets 401, or if it took
   some seconds 503, and then its retry gets 401.
