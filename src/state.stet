@@ -124,6 +124,18 @@ pub fn State.remove_member(edit self, edit tx: Tx, _member_id: Str) {
   _ = @choices.remove_range(:under(tx.user_id))
 }
 
+// Looking for a default may read a whole group, so it's done once, however many entries it lost.
+fn groups_with_removals(before: State, after: State) -> Set<Text> {
+  var changed = List<EntryKey>()
+  _ = after.entries.all_changes(before.entries, (key, _, _) => {
+    changed.push(key)
+    true
+  })
+
+  removed = changed.filter(key => before.entries.has(key) and not after.entries.has(key))
+  Set.of(removed.map(((_, group, _)) => group))
+}
+
 pub State is saved_state.Stored {
   keeps_members = true
   keeps_files = true
@@ -164,9 +176,8 @@ pub State is saved_state.Stored {
     has_default = choices.all_changes(before.choices, ((_, group), _, _) => {
       access.choices_leave_a_default(after, writer, group)
     })
-      and entries.all_changes(before.entries, ((_, group, _), _, row) => {
-        row is not none or access.choices_leave_a_default(after, writer, group)
-      })
+      and groups_with_removals(before, after)
+        .all(group => access.choices_leave_a_default(after, writer, group))
 
     kept_has_default = tx.keeps_rule("a group that has choices has a default", has_default)
     proved require kept_has_default

@@ -132,6 +132,25 @@ test "a pin can't be left without its entry" {
   }
 }
 
+test "a change that removes many entries has to leave each of their groups a default" {
+  for emptied in ["a", "b", "c", "none"] {
+    var before = State {}, tx = saved_state.fake_tx("ann", Moment.epoch())
+    for group in ["a", "b", "c"] {
+      for number in 0..4 { add_entry(edit before, "ann", group, number) }
+      choose(edit before, "ann", group, Choices { blocked: Set.of<Text>(["3"]) })
+    }
+
+    var after = copy before
+    for group in ["a", "b", "c"] {
+      for number in 0..2 { after.entries.remove(("ann", group, "{number}")) }
+    }
+
+    after.entries.remove(("ann", emptied, "2"))
+    saved_state.run_rules(before, after, edit tx)
+    expect (tx.broken_rule is none) == (emptied == "none")
+  }
+}
+
 test "neither a pin nor the only entry can be blocked" {
   for blocked in ["0", "1"] {
     for pinned in [some("0"), none] {
