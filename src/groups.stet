@@ -118,14 +118,14 @@ pub fn default_file(state: State, viewer: Viewer, group: Str) -> (Text, File) {
   (id, access.entry(state, viewer, group, id).file)
 }
 
-data Listing is Json { group: Text, entries: List<Listed> }
+pub data Listing is Json { group: Text, entries: List<Listed> }
 
 fn list_entries(caller: SignedIn<Text>, request: Request, group: Str) -> Response {
   read_as_json(request, state => listing_of(state, access.viewer_for(caller), group))
 }
 
 // A group exists for as long as it has an entry.
-fn listing_of(state: State, viewer: Viewer, group: Str) -> Listing {
+pub fn listing_of(state: State, viewer: Viewer, group: Str) -> Listing {
   claim succeeds == has_group(state, viewer, group)
   claim if succeeds {
     result.group == group and lists_each_once(result.entries, state, viewer, group)

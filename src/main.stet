@@ -17,6 +17,7 @@ import ./choices
 import ./entries
 import ./groups
 import ./keys
+import ./pruning
 import ./state { database }
 
 // A saved entry can only be read for its owner. That takes this claim and those in access.stet. It
@@ -29,6 +30,7 @@ fn add_routes(edit router: http.Router<Text>) {
   entries.add_routes(edit router)
   groups.add_routes(edit router)
   keys.add_routes(edit router)
+  pruning.add_routes(edit router)
   router.health("/healthz", () => true)
 }
 

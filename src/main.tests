@@ -1232,6 +1232,175 @@ test "of two changes at once that would together leave no default, only one succ
   })
 }
 
+fn prune(client: TestClient, group: Str, keep: Int) -> Reply {
+  client.post("/groups/{group}/prune", json.object().put("keep", keep).finish())
+}
+
+fn removed_by(reply: Reply) -> List<Text> {
+  json.decode<List<Text>>(reply.json_at("removed")) catch e { panic("`removed` is wrong: {e}") }
+}
+
+// A prune is answered with the ids that it removed, and its group as that is now.
+fn expect_pruned(client: TestClient, reply: Reply, ids: [Text]) {
+  expect reply.status() == 200 and removed_by(reply) == ids
+  expect reply.json_at("group") == shown(client, reply.text_at("group.name"))
+}
+
+const five_releases: List<Str> = ["5.10", "6.1", "5.9", "6.1-rc3", "5.4"]
+
+test "a prune keeps the first entries of the listing, and removes the rest" with scenarios {
+  with_server(() => {
+    ann = sign_up("ann")
+    (web, lab) = (add(ann, "web", five_releases), add(ann, "lab", five_releases))
+    (before, lab_before) = (ann.get("/groups/web/entries"), ann.get("/groups/lab/entries"))
+    since = checkpoint()
+
+    reply = prune(ann, "web", 3)
+    expect_pruned(ann, reply, [web[2], web[4]])
+    expect reply.int_at("group.entry_count") == 3
+    expect reply.text_at("group.default_entry.release") == "6.1"
+    wait(5s)
+    expect web.map(id => since.was_logged(id)) == [false, false, true, false, true]
+
+    for is_restarted in [false, true] {
+      if is_restarted {
+        kill()
+        start([])
+      }
+
+      expect listed(ann, "web", "release") == ["6.1", "6.1-rc3", "5.10"]
+      after = ann.get("/groups/web/entries")
+      for at in 0..3 {
+        expect after.json_at("entries.{at}") == before.json_at("entries.{at}")
+      }
+
+      expect ann.get("/groups/lab/entries").body == lab_before.body
+
+      for at, release in five_releases {
+        file = ann.get("/groups/web/entries/{web[at]}/file")
+        is_kept = at is 0 | 1 | 3
+        expect if is_kept { file.body == file_of(release) } else { file.status() == 404 }
+        expect count_files_containing(file_of(release)) == if is_kept { 2 } else { 1 }
+        expect ann.get("/groups/lab/entries/{lab[at]}/file").body == file_of(release)
+      }
+    }
+  })
+}
+
+test "a prune may have nothing to remove, and sets no limit for later uploads" with scenarios {
+  with_server(() => {
+    ann = sign_up("ann")
+    _ = add(ann, "web", five_releases)
+    group = prune(ann, "web", 3).json_at("group")
+    for body in [`{"keep": 3}`, `{"keep": 2000, "note": "x"}`] {
+      reply = ann.post("/groups/web/prune", body)
+      expect_pruned(ann, reply, [])
+      expect reply.json_at("group") == group
+    }
+
+    _ = add(ann, "web", ["4.19"])
+    expect listed(ann, "web", "release") == ["6.1", "6.1-rc3", "5.10", "4.19"]
+  })
+}
+
+test "a prune counts two files of one release as two" with scenarios {
+  with_server(() => {
+    ann = sign_up("ann")
+    ids = add(ann, "db", ["6.2", "6.1"])
+    other = upload(ann, "db", "release 6.1\nkernel /other\n").text_at("id")
+    expect_pruned(ann, prune(ann, "db", 2), [ids[1]])
+
+    again = add(ann, "db", ["6.1"])[0]
+    expect again != ids[1]
+    expect_pruned(ann, prune(ann, "db", 1), [again, other])
+    expect listed(ann, "db", "id") == [ids[0]]
+  })
+}
+
+test "a block outlasts a prune of its entries" with scenarios {
+  with_server(() => {
+    ann = sign_up("ann")
+    ids = add(ann, "ci", ["6.1", "6.2", "6.3", "6.4"])
+    expect_chosen(ann, block(ann, "ci", "6.1"), ids[3])
+    reply = prune(ann, "ci", 2)
+    expect_pruned(ann, reply, [ids[1], ids[0]])
+    expect reply.json_at("group.blocked") == `["6.1"]`
+    expect_default(ann, "ci", ids[3])
+
+    _ = add(ann, "ci", ["6.1"])
+    expect listed(ann, "ci", "is_blocked") == ["false", "false", "true"]
+  })
+}
+
+test "a prune that would remove the default is refused" with scenarios {
+  with_server(() => {
+    ann = sign_up("ann")
+    ids = add(ann, "web", ["6.0", "6.1", "6.2", "6.3-rc1"])
+    expect_chosen(ann, block(ann, "web", "6.2"), ids[3])
+    expect_chosen(ann, allow_candidates(ann, "web", false), ids[1])
+    since = checkpoint()
+    for keep in [1, 2] {
+      expect_conflict(ann, "no_default", () => prune(ann, "web", keep))
+    }
+
+    expect_chosen(ann, pin(ann, "web", ids[0]), ids[0])
+    for keep in [1, 3] {
+      expect_conflict(ann, "pinned", () => prune(ann, "web", keep))
+    }
+
+    expect_pruned(ann, prune(ann, "web", 4), [])
+    wait(5s)
+    expect stored_copies().size == 4 and not ids.any(id => since.was_logged(id))
+
+    expect_chosen(ann, unpin(ann, "web"), ids[1])
+    expect_pruned(ann, prune(ann, "web", 3), [ids[0]])
+    expect_default(ann, "web", ids[1])
+
+    expect_chosen(ann, pin(ann, "web", ids[3]), ids[3])
+    expect_pruned(ann, prune(ann, "web", 1), [ids[2], ids[1]])
+    expect_default(ann, "web", ids[3])
+  })
+}
+
+test "a prune needs a session, then a number from 1 to 2,000, then a group of one's own"
+    with scenarios {
+  with_server(() => {
+    (ann, bob) = (sign_up("ann"), sign_up("bob"))
+    (script, _) = new_script(ann)
+    ids = add(ann, "lab", five_releases)
+    before = ann.get("/groups/lab/entries").body
+
+    wrong = [
+      "0",
+      "-1",
+      "2001",
+      "1.5",
+      `"2"`,
+      "null",
+      "true",
+      "[2]",
+      "1e400",
+      "18446744073709551617",
+    ]
+    for body in wrong.map(keep => "\{\"keep\": {keep}}") + ["\{}", "[]", ""] {
+      for group in ["lab", "nope", "no%20name"] {
+        expect ann.post("/groups/{group}/prune", body).status() == 400
+      }
+    }
+
+    for group in ["nope", "la", "no%20name"] { expect prune(ann, group, 1).status() == 404 }
+    for client in [script, anonymous()] {
+      reply = prune(client, "lab", 1)
+      expect (reply.status(), reply.body) == (401, remove(client, "lab", ids[0]).body)
+    }
+
+    expect prune(bob, "lab", 1).status() == 404
+    bobs = add(bob, "lab", ["7.1", "7.2"])
+    expect_pruned(bob, prune(bob, "lab", 1), [bobs[0]])
+    expect ann.get("/groups/lab/entries").body == before
+  })
+}
+
 // A plain model of the catalog. It has few values, so that actions often meet the same entry.
 type Member = ann | bo
 type Group = web | web2
@@ -1573,6 +1742,8 @@ fn set_up_customer(name: Str) -> Customer {
   _ = block(owner, group, "6.2-{name}")
   _ = unblock(owner, group, "6.2-{name}")
   _ = block(owner, group, "6.2-{name}")
+  _ = add(owner, group, ["5.9-{name}"])
+  _ = prune(owner, group, 3)
   (script, _) = new_script(owner)
   (old_script, old_key_id) = new_script(owner)
   Customer {
@@ -1647,6 +1818,8 @@ test "no route logs a secret, wherever in the request it is" with scenarios {
       for release in [secret, "6.2-{secret}"] { _ = try_each_choice(bo, secret, secret, release) }
       _ = bo.put("/groups/{secret}/candidates", json.object().put("allowed", secret).finish())
       _ = bo.put("/groups/{secret}/pin", json.object().put(secret, secret).finish())
+      _ = bo.post("/groups/{secret}/prune", json.object().put("keep", secret).finish())
+      expect removed_by(prune(bo, secret, 1)).size == 1
     }
 
     wait(5s)

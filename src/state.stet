@@ -12,7 +12,7 @@ import ./release { is_candidate }
 pub const max_file_bytes = 8_192
 
 // A listing is sent whole, and a member's entries are removed in one change, so both are limited.
-const max_group_entries = 2_000
+pub const max_group_entries = 2_000
 const max_member_entries = 10_000
 
 const max_member_blocks = 1_000
