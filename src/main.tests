@@ -1423,6 +1423,9 @@ fn Upload.file(self) -> Text {
 // Each is about a picked entry, its release or its group.
 type Choice = pin | unpin | block | unblock | allow_candidates | forbid_candidates
 
+// These are the sizes that a group of the model can have, and one that's refused.
+type Keep = Int where 0 <= it <= 8
+
 // A number picks one of the entries that were ever accepted, even if it has been removed.
 type Action =
   | send(Upload)
@@ -1431,6 +1434,7 @@ type Action =
   | remove(u8)
   | remove_as_stranger(u8)
   | choose(u8, Choice)
+  | prune(u8, Keep)
   | damage(u8, Damage)
   | restart(Stop)
   | set_clock_back
@@ -1561,6 +1565,34 @@ fn Model.choose(edit self, entry: ModelEntry, choice: Choice) {
   @choices[(member, group)] = wanted
 }
 
+fn Model.prune(edit self, member: Member, group: Group, keep: Keep) {
+  entries = @newest_first(member, group)
+  kept = entries.first_items(keep)
+  removed = entries[kept.size..].map(entry => entry.id)
+  choices = @choices_for(member, group)
+  expected = if keep == 0 {
+    "400"
+  } else if entries.is_empty() {
+    "404"
+  } else if removed.any(id => choices.pinned == id) {
+    "409 pinned"
+  } else if choices.default_id(kept) is none {
+    "409 no_default"
+  } else {
+    "200"
+  }
+
+  client = @clients[Int(member)]
+  reply = prune(client, group.name, keep)
+  expect outcome_of(reply) == expected
+  if expected != "200" { return }
+  expect reply.text_at("group.name") == group.name
+  expect_pruned(client, reply, removed)
+  for edit entry in @entries {
+    if removed.has(entry.id) { entry.is_removed = true }
+  }
+}
+
 fn Model.act(edit self, action: Action) {
   match action {
     :send(sent) => @send(sent)
@@ -1572,6 +1604,10 @@ fn Model.act(edit self, action: Action) {
     :remove(n) => if not @entries.is_empty() { @remove(n % @entries.size) }
     :choose(n, choice) => if not @entries.is_empty() {
       @choose(@entries[n % @entries.size], choice)
+    }
+    :prune(n, keep) => if not @entries.is_empty() {
+      Upload { member, group, .. } = @entries[n % @entries.size].upload
+      @prune(member, group, keep)
     }
     :remove_as_stranger(n) => if not @entries.is_empty() {
       entry = @entries[n % @entries.size]
@@ -1697,7 +1733,7 @@ test "the server agrees with a plain list of entries" (actions: Actions) with sc
 }
 
 // These runs stay in one group, so that its choices often meet.
-type Step = choose(u8, Choice) | remove(u8) | send_again(u8)
+type Step = choose(u8, Choice) | remove(u8) | send_again(u8) | prune(Keep)
 type Steps = List<Step> where it.size <= 40
 
 test "a group's choices agree with the plain model" (steps: Steps) with scenarios {
@@ -1718,6 +1754,7 @@ test "a group's choices agree with the plain model" (steps: Steps) with scenario
         :choose(n, choice) => :choose(n, choice)
         :remove(n) => :remove(n)
         :send_again(n) => :send_again(n)
+        :prune(keep) => :prune(0, keep)
       })
 
       model.expect_listings(:ann)
