@@ -1401,6 +1401,150 @@ test "a prune needs a session, then a number from 1 to 2,000, then a group of on
   })
 }
 
+test "whatever fails, a prune happens whole or not at all" with scenarios {
+  set_time_limit(5m)
+  with_server(() => {
+    ann = sign_up("ann")
+    releases: List<Str> = ["6.4", "6.3", "6.2", "6.1"]
+    ids = add(ann, "web", releases)
+    reply = simulate(() => prune(ann, "web", 1))
+
+    power_loss()
+    start([])
+    wait(5s)
+    kept = listed(ann, "web", "id")
+    expect kept == ids[..1] or (kept == ids and reply.end is not :status(200))
+    expect stored_copies().size == kept.size
+    for at, id in kept {
+      expect ann.get("/groups/web/entries/{id}/file").body == file_of(releases[at])
+    }
+
+    expect_pruned(ann, prune(ann, "web", 1), kept[1..])
+  })
+}
+
+test "two prunes at once remove each entry once, and readers see all of that or none"
+    with scenarios {
+  with_server(() => {
+    ann = sign_up("ann")
+    ids = add(ann, "web", ["6.4", "6.3", "6.2", "6.1"])
+    (replies, seen, _) = simulate(
+      only: [],
+      () => tasks.all(
+        () => tasks.map_index(2, _ => prune(ann, "web", 1)),
+        () => List.filled_by(3, _ => listed(ann, "web", "id")),
+        () => download_until_gone(ann, "/groups/web/entries/{ids[2]}/file", file_of("6.2")),
+      ),
+    )
+
+    for reply in replies { expect reply.status() == 200 }
+    expect replies.flat_map(reply => removed_by(reply)) == ids[1..]
+    for listing in seen { expect listing == ids or listing == ids[..1] }
+  })
+}
+
+test "a prune goes by the group as it is when it takes effect" with scenarios {
+  other = each(0..4)
+  with_server(() => {
+    ann = sign_up("ann")
+    ids = add(ann, "web", ["6.2", "6.4", "6.6"])
+    (pruned, status) = simulate(
+      only: [],
+      () => tasks.all(
+        () => prune(ann, "web", 2),
+        () => match other {
+          0 => upload(ann, "web", file_of("6.5")).status()
+          1 => upload(ann, "web", file_of("6.3")).status()
+          2 => remove(ann, "web", ids[2]).status()
+          else => pin(ann, "web", ids[0]).status()
+        },
+      ),
+    )
+
+    // In each pair, the prune comes first and then second.
+    outcomes: List<(Text, Int, Text)> = match other {
+      0 => [("200", 201, "6.6 6.5 6.4"), ("200", 201, "6.6 6.5")]
+      1 => [("200", 201, "6.6 6.4 6.3"), ("200", 201, "6.6 6.4")]
+      2 => [("200", 204, "6.4"), ("200", 204, "6.4 6.2")]
+      else => [("200", 404, "6.6 6.4"), ("409 pinned", 200, "6.6 6.4 6.2")]
+    }
+
+    expect outcomes.has((outcome_of(pruned), status, listed(ann, "web", "release").join(" ")))
+    if pruned.status() == 200 { expect pruned.int_at("group.entry_count") == 2 }
+  })
+}
+
+fn nightly_file(minor: Int) -> Text { file_of("6.{minor}").pad_end(8_192) }
+
+// Returns the ids of 6.2000 down to 6.1.
+fn fill_nightly(client: TestClient) -> List<Text> {
+  ids = tasks.map_index(2_000, max_tasks: 16, at => {
+    upload(client, "nightly", nightly_file(at + 1)).text_at("id")
+  })
+
+  expect upload(client, "nightly", nightly_file(2_001)).status() == 409
+  ids.reversed()
+}
+
+fn nightly_size(client: TestClient) -> Int {
+  client.get("/groups/nightly/entries").int_at("entries.size")
+}
+
+test "a full group is pruned in one step, and has room at once" with scenarios {
+  set_time_limit(5m)
+  with_server(() => {
+    ann = sign_up("ann")
+    ids = fill_nightly(ann)
+    since = checkpoint()
+    (replies, _, _) = tasks.all(
+      () => tasks.map_index(2, _ => prune(ann, "nightly", 10)),
+      () => loop {
+        size = nightly_size(ann)
+        if size == 10 { break }
+        expect size == 2_000
+      },
+      () => download_until_gone(ann, "/groups/nightly/entries/{ids[1_999]}/file", nightly_file(1)),
+    )
+
+    for reply in replies { expect reply.status() == 200 }
+    expect replies.flat_map(reply => removed_by(reply)) == ids[10..]
+    expect listed(ann, "nightly", "release") == List.filled_by(10, at => "6.{2_000 - at}")
+    expect upload(ann, "nightly", nightly_file(2_001)).status() == 201
+
+    wait(5s)
+    expect stored_copies().size == 11
+    for at, id in ids { expect since.was_logged(id) == (at >= 10) }
+  })
+}
+
+test "a full group has all of its entries or just the newest, if it's killed during a prune"
+    with scenarios {
+  set_time_limit(5m)
+  with_server(() => {
+    ann = sign_up("ann")
+    ids = fill_nightly(ann)
+
+    // Each kill comes later than the last, until the prune has taken effect.
+    var delay = 50us
+    while nightly_size(ann) != 10 {
+      expect nightly_size(ann) == 2_000 and stored_copies().size == 2_000
+      _ = tasks.all(
+        () => prune(ann, "nightly", 10),
+        () => {
+          wait(delay)
+          kill()
+        },
+      )
+
+      start([])
+      wait(5s)
+      delay = delay * 2
+    }
+
+    expect listed(ann, "nightly", "id") == ids[..10] and stored_copies().size == 10
+  })
+}
+
 // A plain model of the catalog. It has few values, so that actions often meet the same entry.
 type Member = ann | bo
 type Group = web | web2
