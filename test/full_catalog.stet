@@ -1,6 +1,6 @@
 // Whatever the limits let a member store, they can read back and delete. For each costliest way to
-// fill a catalog, this fills one on the built server, kills the server, and uses every read
-// and every choice.
+// fill a catalog, this fills one on the built server, kills the server, uses every read and
+// every choice, and prunes its groups.
 //
 // It runs in an empty folder, with the program's path in PROGRAM and its address in URL.
 import exec
@@ -17,6 +17,7 @@ data Entry is Json { id: Text, release: Text, is_default: Bool }
 data Listing is Json { entries: List<Entry> }
 data Group is Json { entry_count: Int, default_entry: Entry, blocked: List<Text> }
 data Groups is Json { groups: List<Group> }
+data Pruned is Json { removed: List<Text>, group: Group }
 
 const catalog_size = 10_000
 const max_group_size = 2_000
@@ -173,6 +174,37 @@ fn check_choice(member: web.Client, method: Literal, choice: Str, body: Str, num
   chosen.id
 }
 
+// The first prune leaves the most entries to find a default among, and the second removes nearly
+// all. The others are of the group that has choices, which are checked after a removal.
+fn check_pruning(member: web.Client, script: web.Client, shape: Shape) {
+  new_group = shape.group_count()
+  if upload(script, 0, file_of(max_group_size)) != 201 { panic("a removal made no room") }
+  if upload(script, new_group, file_of(0)) != 409 { panic("a full catalog took another entry") }
+
+  for (group, sizes) in [(1, [max_group_size - 1, 1]), (0, [max_group_size / 2, 2])] {
+    var entries = entries_of(member, group)
+    for keep in sizes {
+      removed = entries.split_off(keep).map(entry => entry.id)
+      timed("a prune to {keep}", () => check_prune(member, group, keep, removed))
+      if upload(script, new_group, file_of(keep)) != 201 { panic("a prune made no room") }
+    }
+
+    if entries_of(member, group) != entries { panic("a prune kept the wrong entries") }
+  }
+
+  wait_for_copies(
+    get_large(member, "/groups").parse_json<Groups>().groups.sum(it => it.entry_count)
+  )
+}
+
+fn check_prune(member: web.Client, group: Int, keep: Int, removed: [Text]) {
+  body = json.object().put("keep", keep).finish()
+  pruned = choose(member, "POST", group, "prune", body).parse_json<Pruned>()
+  if pruned.removed != removed or pruned.group.entry_count != keep {
+    panic("a prune removed the wrong entries")
+  }
+}
+
 // The library's own names in that folder start with a dash.
 fn stored_copies() -> List<Path> {
   names = io.list_names("data/blobs").filter(name => not name.starts_with("-"))
@@ -195,15 +227,19 @@ fn check_mending(api: web.Client, shape: Shape) {
 fn delete_account(member: web.Client) {
   password = `{"password":"a long password"}`
   _ = member.request("/me", web.Request { method: "DELETE", body: :json(password) })
+  wait_for_copies(0)
+}
+
+fn wait_for_copies(count: Int) {
   for _ in 0..600 {
-    if stored_copies().is_empty() { return }
+    if stored_copies().size == count { return }
     _ = tasks.sleep(100ms)
   }
 
-  panic("a deleted account's files are still stored")
+  panic("there still isn't one file for each entry")
 }
 
-fn timed<E>(step: Literal, run: fn() fails E) {
+fn timed<E>(step: Str, run: fn() fails E) {
   began = Clock.monotonic()
   run()
   Console.print("  {step}: {Clock.monotonic() - began}")
@@ -227,7 +263,11 @@ pub fn check_shapes(shapes: [Shape]) {
     server = start()
     timed("one listing", () => check_listing(script, shape))
     timed("all groups", () => check_groups(script, shape))
-    if shape.group_size == max_group_size { timed("choices", () => check_choices(member)) }
+    if shape.group_size == max_group_size {
+      timed("choices", () => check_choices(member))
+      check_pruning(member, script, shape)
+    }
+
     timed("deletion", () => delete_account(member))
   }
 
