@@ -118,14 +118,14 @@ pub fn default_file(state: State, viewer: Viewer, group: Str) -> (Text, File) {
   (id, access.entry(state, viewer, group, id).file)
 }
 
-pub data Listing is Json { group: Text, entries: List<Listed> }
+data Listing is Json { group: Text, entries: List<Listed> }
 
 fn list_entries(caller: SignedIn<Text>, request: Request, group: Str) -> Response {
   read_as_json(request, state => listing_of(state, access.viewer_for(caller), group))
 }
 
 // A group exists for as long as it has an entry.
-pub fn listing_of(state: State, viewer: Viewer, group: Str) -> Listing {
+fn listing_of(state: State, viewer: Viewer, group: Str) -> Listing {
   claim succeeds == has_group(state, viewer, group)
   claim if succeeds {
     result.group == group and lists_each_once(result.entries, state, viewer, group)
@@ -155,6 +155,17 @@ pub fn listing_of(state: State, viewer: Viewer, group: Str) -> Listing {
   }
 
   Listing { group, entries: listing.arrange(entries, choices) }
+}
+
+// Returns the group's ids in the listing's order. `guess` can't change the answer, but the nearer
+// it is to that, the fewer releases are compared.
+pub fn listed_ids(state: State, viewer: Viewer, group: Str, guess: [Text] = []) -> List<Text> {
+  var places = Map<Text, Int>()
+  for place, id in guess { places[id] = place }
+
+  var entries = entries_in(state, viewer, group)
+  entries.sort_by_int(entry => places.get(entry.id) else guess.size)
+  listing.arrange(entries, access.choices(state, viewer, group)).map(entry => entry.id)
 }
 
 fn entries_in(state: State, viewer: Viewer, group: Str) -> List<Listed> {

@@ -21,20 +21,31 @@ data Prune is Json { keep: Keep }
 data Pruned is Json { removed: List<Text>, group: Group }
 
 fn prune(caller: SignedIn<Text>, request: Request, group: Str, body: Prune) -> Response {
+  // Sorting the costliest group takes seconds, and other writers wait for a change. So it's sorted
+  // first, and the change only has to check that order and fit in what was uploaded since.
+  guess =
+    database.read(request, state => groups.listed_ids(state, access.viewer_for(caller), group))
   database.write(request, caller, (state, tx) => {
     viewer = access.writer_for(tx)
-    removed = keep_newest(edit state, viewer, group, body.keep)
+    removed = keep_newest(edit state, viewer, group, body.keep, guess)
     for id in removed { tx.log_after_commit("{tx.caller_id} removed entry {id}") }
     http.json_of(200, Pruned { removed, group: groups.summarize(state, viewer, group) })
   })
 }
 
 // Returns the ids of the entries that it removed, newest first. Their files are deleted with them.
-fn keep_newest(edit state: State, viewer: Viewer, group: Str, keep: Keep) -> List<Text> {
-  entries = groups.listing_of(state, viewer, group).entries
-  if entries.size <= keep { return [] }
+fn keep_newest(
+  edit state: State,
+  viewer: Viewer,
+  group: Str,
+  keep: Keep,
+  guess: [Text],
+) -> List<Text> {
+  ids = groups.listed_ids(state, viewer, group, guess)
+  if ids.is_empty() { fail error.not_found() }
+  if ids.size <= keep { return [] }
 
-  removed = entries[keep..].map(entry => entry.id)
+  removed = ids[keep..]
   if access.choices(state, viewer, group).pinned is some(id) and removed.has(id) {
     fail error.conflict(
       "That would remove the pinned entry. Keep more entries, or move or lift the pin first.",
