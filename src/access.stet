@@ -66,6 +66,16 @@ pub spec fn Viewer.is_default(self, state: State, group: Text, id: Text) -> Bool
   }
 }
 
+// A listing has the newest release first, and of one release, the highest id.
+pub spec fn Viewer.lists_before(self, state: State, group: Text, a: Text, b: Text) -> Bool {
+  is_older(@release_of(state, group, b), @release_of(state, group, a))
+    or (@release_of(state, group, a) == @release_of(state, group, b) and b < a)
+}
+
+pub spec fn Viewer.count(self, state: State, group: Text) -> Int {
+  state.entries.count_in(:under((@reader.owner, group)))
+}
+
 pub spec fn Viewer.release_of(self, state: State, group: Text, id: Text) -> Text {
   @stored(state, group, id)?.description.release else ""
 }

@@ -160,12 +160,41 @@ fn listing_of(state: State, viewer: Viewer, group: Str) -> Listing {
 // Returns the group's ids in the listing's order. `guess` can't change the answer, but the nearer
 // it is to that, the fewer releases are compared.
 pub fn listed_ids(state: State, viewer: Viewer, group: Str, guess: [Text] = []) -> List<Text> {
+  claim result.size == viewer.count(state, group)
+  claim every id in result { viewer.stored(state, group, id) is not none }
+  claim every id: Text {
+    if viewer.stored(state, group, id) is not none { result.has(id) }
+  }
+
+  claim every i in 0..result.size {
+    every j in 0..i {
+      result[j] != result[i] and viewer.lists_before(state, group, result[j], result[i])
+    }
+  }
+
   var places = Map<Text, Int>()
   for place, id in guess { places[id] = place }
 
   var entries = entries_in(state, viewer, group)
   entries.sort_by_int(entry => places.get(entry.id) else guess.size)
-  listing.arrange(entries, access.choices(state, viewer, group)).map(entry => entry.id)
+  in_order = arranged(entries, state, viewer, group)
+  ids = in_order.map(entry => entry.id)
+  prove every entry in in_order { ids.has(entry.id) }
+  prove every i in 0..ids.size {
+    ids[i] == in_order[i].id and in_order[i].release == viewer.release_of(state, group, ids[i])
+  }
+
+  ids
+}
+
+fn arranged(take entries: List<Listed>, state: State, viewer: Viewer, group: Str) -> List<Listed> {
+  proved require lists_each_once(entries, state, viewer, group)
+  claim result.size == (old entries).size and lists_each_once(result, state, viewer, group)
+  claim every i in 0..result.size {
+    every j in 0..i { listing.belongs_before(result[j], result[i]) }
+  }
+
+  listing.arrange(entries, access.choices(state, viewer, group))
 }
 
 fn entries_in(state: State, viewer: Viewer, group: Str) -> List<Listed> {

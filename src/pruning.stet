@@ -6,7 +6,8 @@ import server/verbs { Verbs }
 import ./access { Viewer }
 import ./choices
 import ./groups { Group }
-import ./state { database, max_group_entries, State }
+import ./release
+import ./state { database, EntryKey, max_group_entries, State }
 
 pub fn add_routes(edit router: http.Router<Text>) {
   // It has as much time as a choice, which also has to find the default inside its change.
@@ -41,6 +42,56 @@ fn keep_newest(
   keep: Keep,
   guess: [Text],
 ) -> List<Text> {
+  // It removes the entries that it names, and changes nothing else.
+  claim if succeeds {
+    every id in result {
+      viewer.has(old state, group, id) and not viewer.has(state, group, id)
+    }
+  }
+
+  claim if succeeds {
+    every key: EntryKey {
+      (key.0 == viewer.owner() and key.1 == group and result.has(key.2))
+        or identical(state.entries.row(key), (old state).entries.row(key))
+    }
+  }
+
+  claim identical(state.choices, (old state).choices)
+
+  // What's left is the first `keep` of the listing, and the result is the rest of it, in order.
+  claim if succeeds {
+    viewer.count(state, group) == min(keep, viewer.count(old state, group))
+  }
+
+  claim if succeeds {
+    every id in result {
+      every kept: Text {
+        if viewer.stored(state, group, kept) is not none {
+          viewer.lists_before(old state, group, kept, id)
+        }
+      }
+    }
+  }
+
+  claim if succeeds {
+    every i in 0..result.size {
+      every j in 0..i { viewer.lists_before(old state, group, result[j], result[i]) }
+    }
+  }
+
+  // No machine is told to boot something else because of a prune.
+  claim if succeeds {
+    every id: Text {
+      if viewer.is_default(old state, group, id) { viewer.is_default(state, group, id) }
+    }
+  }
+
+  // A group that has entries and no choices can always be pruned.
+  claim if viewer.count(old state, group) > 0
+      and (old state).choices.row((viewer.owner(), group)) is none {
+    succeeds
+  }
+
   ids = groups.listed_ids(state, viewer, group, guess)
   if ids.is_empty() { fail error.not_found() }
   if ids.size <= keep { return [] }
@@ -53,7 +104,35 @@ fn keep_newest(
     )
   }
 
-  for id in removed { state.entries.remove(viewer.key(group, id)) }
+  for done, id in removed {
+    invariant viewer.count(state, group) == ids.size - done
+    invariant every i in done..removed.size { viewer.has(state, group, removed[i]) }
+
+    state.entries.remove(viewer.key(group, id))
+  }
+
   choices.refuse_if_no_default(state, viewer, group)
+  prove not removed.has(ids[0])
+  prove viewer.stored(old state, group, ids[0]) is not none
+  prove viewer.stored(state, group, ids[0]) is not none
+  prove viewer.is_sound(state, group)
+  prove if state.choices.row((viewer.owner(), group)) is none {
+    viewer.allows(state, group, ids[0])
+  }
+
+  prove any kept: Text { viewer.allows(state, group, kept) }
+  prove every id: Text {
+    every kept: Text {
+      if viewer.is_default(old state, group, id) and viewer.allows(state, group, kept) {
+        not removed.has(id)
+      }
+    }
+  } by {
+    release.older_is_total(
+      viewer.release_of(old state, group, id),
+      viewer.release_of(old state, group, kept),
+    )
+  }
+
   removed
 }
