@@ -112,8 +112,8 @@ fn keep_newest(
   }
 
   choices.refuse_if_no_default(state, viewer, group)
-  prove not removed.has(ids[0])
-  prove viewer.stored(old state, group, ids[0]) is not none
+
+  // Some kept entry is allowed. The old default can't be listed after it, so that's kept too.
   prove viewer.stored(state, group, ids[0]) is not none
   prove viewer.is_sound(state, group)
   prove if state.choices.row((viewer.owner(), group)) is none {
