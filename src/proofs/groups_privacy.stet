@@ -46,6 +46,37 @@ pub proof fn default_file_is_private(a: State, b: State, viewer: Viewer, group: 
   entries_are_private(a, b, viewer, group)
 }
 
+pub proof fn listed_ids_are_private(
+  a: State,
+  b: State,
+  viewer: Viewer,
+  group: Text,
+  guess: [Text],
+) {
+  require have_same_catalog(a, b, viewer)
+  claim if listed_ids(a, viewer, group, guess) returns in_a
+      and listed_ids(b, viewer, group, guess) returns in_b {
+    identical(in_a, in_b)
+  }
+
+  if listed_ids(a, viewer, group, guess) returns in_a
+      and listed_ids(b, viewer, group, guess) returns in_b {
+    prove every x: Text {
+      every y: Text {
+        not (viewer.lists_before(a, group, x, y) and viewer.lists_before(a, group, y, x))
+      }
+    } by {
+      release.older_is_total(viewer.release_of(a, group, x), viewer.release_of(a, group, y))
+    }
+
+    prove every id: Text {
+      viewer.release_of(a, group, id) == viewer.release_of(b, group, id)
+    }
+
+    same_members_sorted(in_a, in_b, (x, y) => viewer.lists_before(a, group, x, y))
+  }
+}
+
 spec fn have_same_catalog(a: State, b: State, viewer: Viewer) -> Bool {
   (every key: EntryKey {
     if key.0 == viewer.owner() { identical(a.entries.row(key), b.entries.row(key)) }
