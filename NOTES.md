@@ -61,6 +61,7 @@
 - A release that's blocked in two groups counts as two of the account's blocks, and a block still
   counts once its entries are removed.
 - The body of a choice or a prune is JSON, and any other field in it is ignored.
+- A prune takes `2.0` for a `keep` of 2, but a number with an exponent, such as `2e0`, gets 400.
 - Blocked entries and candidates count among the N that a prune keeps, like any others.
 - The default's file is sent under its entry's own name, which is the id and `.conf`.
 - A group's name has 1 to 100 ASCII letters, digits, `.`, `-` or `_`, doesn't start with a dot, and

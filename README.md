@@ -37,6 +37,7 @@ Sign up, make a key for a build script, and upload an entry with it:
 | `GET /groups/:group/entries/:id/file` | key or session | Sends the original file. If the entry is being removed, it sends all of it or 404 |
 | `GET /groups/:group/default/file` | key or session | Sends the default's original file. If the default changes meanwhile, it sends all of one that was the default |
 | `DELETE /groups/:group/entries/:id` | session | Removes an entry and its file |
+| `POST /groups/:group/prune` | session | Keeps the first `{"keep": N}` entries of the listing, and removes the rest |
 | `PUT /groups/:group/pin`, `DELETE /groups/:group/pin` | session | Pins the entry `{"id": …}`, or lifts the pin |
 | `POST /groups/:group/block`, `POST /groups/:group/unblock` | session | Blocks `{"release": …}`, or lifts that block |
 | `PUT /groups/:group/candidates` | session | Says by `{"allowed": true}` or `false` whether a candidate may become the default |
@@ -124,6 +125,28 @@ A refusal changes nothing, and is the first of these that applies:
 | 409 `no_default` | A choice or a removal that would leave a group with entries but no default |
 | 409 `conflict` | More than 1,000 blocks in the account |
 
+## Make room in a full group
+
+An upload to a full group or account gets 409. To keep just a group's newest ten entries:
+
+    curl $url/groups/nightly/prune -H "Authorization: Bearer $token" --json '{"keep": 10}'
+
+That keeps the first ten in the listing, whenever they were uploaded, and removes the rest with
+their files, all at once. It gets 200 with `{"removed": […], "group": …}`, which are the removed ids
+in the listing's order and the group as `GET /groups` now shows it. Their room is free at once. The
+group's choices stay, and later uploads get no new limit.
+
+A prune never changes what a group boots. If the default isn't among the entries to keep, it's
+refused, so keep enough to reach the default, or first choose a newer one. A refusal changes
+nothing, and is the first of these that applies:
+
+| Refusal | For |
+|-|-|
+| 400 | A `keep` that isn't a whole number from 1 to 2,000 |
+| 404 | A group that you don't have |
+| 409 `pinned` | A prune that would remove the pinned entry |
+| 409 `no_default` | A prune that would keep only blocked entries, or candidates that aren't allowed |
+
 ## What's proved
 
 Releases:
@@ -182,15 +205,23 @@ Choices:
   removal is refused exactly when the entry isn't there, is pinned, or would leave others with no
   default.
 
-The proofs of the catalog and of choices trust the server library's store and sign-in, and cover the
-calls that don't panic or run out of time or memory. Those that don't say "whichever route" or "a
-route" are about the functions that the routes call, and stop at what those return.
+Pruning:
+
+- A prune that's accepted leaves the group's first N entries as they were, or all of them if it has
+  no more, and removes the rest. It names just those that it removed, in the listing's order.
+- It changes no entry of another group or member, and no choice. The default stays the same.
+- It's never refused for a group that has entries and has never had a choice made.
+- The ids that it goes by, and their order, don't depend on another member's entries or choices.
+
+The proofs of the catalog, of choices and of pruning trust the server library's store and sign-in,
+and cover the calls that don't panic or run out of time or memory. Those that don't say "whichever
+route" or "a route" are about the functions that the routes call, and stop at what those return.
 
 ## What's only tested
 
 - That each route passes those functions the request's caller, group, id and file, and sends their
   answer, with its status, JSON and wording. Drawn runs of uploads, retries, refusals, removals,
-  choices, damage and restarts are compared with a plain model.
+  prunes, choices, damage and restarts are compared with a plain model.
 - That a choice is refused only for the reasons above, that each refusal has the right code and
   changes nothing, and that `blocked` is newest first.
 - That choices survive a restart, and a pin any crash or power cut. Groups stored before there were
@@ -198,6 +229,9 @@ route" are about the functions that the routes call, and stop at what those retu
 - That a group's address sends the whole of one default while that's being replaced, and 503 if the
   default's copy is bad.
 - That of two changes at once that would clash, such as a pin and a removal, just one succeeds.
+- That a prune is refused only for the reasons above, with the right code, and then changes nothing.
+- That a prune happens whole or not at all, through crashes, power cuts and other requests at the
+  same time, and that it deletes the removed entries' files, logs their ids and frees their room.
 - That a later upload gets a higher id, even across a restart or with the clock set back.
 - That an accepted upload and its file survive crashes, power cuts and a full disk, and that the
   file comes back byte for byte.
@@ -217,5 +251,6 @@ route" are about the functions that the routes call, and stop at what those retu
 - That no route logs a password, a session or a key.
 - How other suffixes rank among themselves, as in 6.1-generic before 6.1.1.
 - The limits on size and count. They're checked at run time, and a script checks that the
-  costliest accounts within them can still be listed, chosen for and deleted. slow/most_blocks.stet,
-  which `stet test` doesn't run, does so for a full group that has all 1,000 blocks.
+  costliest accounts within them can still be listed, chosen for, pruned and deleted.
+  slow/most_blocks.stet, which `stet test` doesn't run, does so for a full group that has all 1,000
+  blocks.

@@ -1292,7 +1292,7 @@ test "a prune may have nothing to remove, and sets no limit for later uploads" w
     ann = sign_up("ann")
     _ = add(ann, "web", five_releases)
     group = prune(ann, "web", 3).json_at("group")
-    for body in [`{"keep": 3}`, `{"keep": 2000, "note": "x"}`] {
+    for body in [`{"keep": 3}`, `{"keep": 3.0}`, `{"keep": 2000, "note": "x"}`] {
       reply = ann.post("/groups/web/prune", body)
       expect_pruned(ann, reply, [])
       expect reply.json_at("group") == group
@@ -1379,6 +1379,7 @@ test "a prune needs a session, then a number from 1 to 2,000, then a group of on
       "null",
       "true",
       "[2]",
+      "2e0",
       "1e400",
       "18446744073709551617",
     ]
