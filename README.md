@@ -155,51 +155,52 @@ Releases:
   It always ends, and never overflows or panics.
 - Where two releases first differ in a run of digits, of any length, the smaller number is older. Of
   two equal numbers, the one with more leading zeros is older.
-- In each of NOTES.md's spellings, a candidate is older than a release that's the same up to the
-  mark and has no mark there. So 6.1~RC3 is older than 6.1, and 6.1.0-rc3-amd64 than 6.1.0-amd64.
-  Any other suffix makes a release newer. Both leave out a release that goes on with the number or
-  the word that came before, as 6.10 does after 6.1. The order doesn't take 6.1 for 6.1.0, so
-  6.1.0-rc3 is newer than 6.1.
-- Two releases that end in a candidate's number, and differ only in that and in how they spell the
-  mark, go by that number.
-- A release counts as a candidate exactly when it has the whole word `rc`, in either case.
+- A release counts as a candidate exactly when it has the whole word `rc`, in either case. Its mark
+  is that word, with any `-`, `.`, `_` or `~` just before it.
+- A candidate is older than its final release, if the two are spelled the same up to the mark. So
+  6.1~RC3 is older than 6.1, and 6.1.0-rc3-amd64 than 6.1.0-amd64. But 6.1.0-rc3 and 6.1+rc3 are
+  newer than 6.1.
+- Candidates of one release that end in their numbers go by those, however the mark is spelled. So
+  6.1~rc9 is older than 6.1-rc10.
+- After a whole number or word, a suffix that doesn't start with a mark makes a release newer. So
+  6.1-generic and 6.1-beta1 are newer than 6.1.
 
 Files:
 
-- Any bytes are accepted exactly when each line can be read, no key is repeated, the release starts
-  with a digit and the kernel has a value. The title, release, kernel and options are then the
-  values on the file's own lines.
+- A file's text is accepted exactly when each line can be read, no key is repeated, the release
+  starts with a digit and the kernel has a value. The title, release, kernel and options are then
+  the values on the file's own lines.
 - The lines that a refusal names, counted in the file itself, have the problem that it names.
   Reading a file never panics.
 
 The catalog:
 
-- Every stored entry has a release. A route can only make one that has a kernel path and a release
-  that starts with a digit, and whose fields are what an accepted file says. That this is the file
-  that was stored is checked at run time, by its SHA-256.
+- Every stored entry has a release. Whichever route asks, a newly uploaded one has a kernel path and
+  a release that starts with a digit, and its fields are what an accepted file says. That this is
+  the file that was stored is checked on every upload, by its SHA-256.
 - Whichever route asks, an entry keeps its fields, its upload time and its file's SHA-256, and is
   only read, added, mended or removed for the member who owns it. That doesn't stop a new route from
   showing others' group names or ids, which is left to tests. The rules on changes are also checked
   at run time, and so is the hash of a copy that mends an entry.
-- Storing an upload adds that one entry, unless the group has a file with its hash. Replacing a copy
-  changes just that one entry. A removal takes just the entry that was named, and a download finds
+- An accepted upload adds just its own entry, or none if the group has that file. Mending a stored
+  copy changes just that entry. A removal takes just the entry that was named, and a download finds
   just that one.
 - A group's listing has each of its stored entries once, with the stored fields, and nothing else.
   It's newest first, then by the higher id, whatever has been chosen, and says which are blocked.
   It's refused exactly when the group has no entry.
 - `GET /groups` has each group that has an entry once, in order of name, with its true count and its
   stored choices.
-- Neither list, nor the entry that either download finds, nor a refusal of those, depends on another
-  member's entries or choices. This says nothing of timing.
+- Other members' entries and choices make no difference to your lists, to which file you download,
+  or to whether those are refused. This says nothing of timing.
 
 Choices:
 
 - Whichever route asks, a member changes only their own choices, and no change leaves a group with
   choices but no default. So a pinned entry is always stored and never blocked, and no choices are
   left after a group's last entry. That's also checked at run time.
-- The listing, `GET /groups` and the group's address all give the same single default. It's the
-  pinned entry, or else the newest that the choices allow, and its release is never blocked. The
-  address is refused exactly when the group has no entry.
+- The listing, `GET /groups` and `default/file` all give the same single default. It's the pinned
+  entry, or else the newest that the choices allow, and its release is never blocked. `default/file`
+  finds an entry exactly when the group has one, though a bad stored copy still gets 503.
 - A choice that's accepted takes effect, and changes no other choice and no entry.
 - Storing an upload changes no choice, and nor does a removal that leaves the group an entry. A
   removal is refused exactly when the entry isn't there, is pinned, or would leave others with no
@@ -210,23 +211,25 @@ Pruning:
 - A prune that's accepted leaves the group's first N entries as they were, or all of them if it has
   no more, and removes the rest. It names just those that it removed, in the listing's order.
 - It changes no entry of another group or member, and no choice. The default stays the same.
-- It's never refused for a group that has entries and has never had a choice made.
-- The ids that it goes by, and their order, don't depend on another member's entries or choices.
+- With a valid `keep`, it's never refused for a group that has entries and has never had a choice
+  made.
+- Other members' entries and choices make no difference to which entries it takes for the first N.
 
 The proofs of the catalog, of choices and of pruning trust the server library's store and sign-in,
-and cover the calls that don't panic or run out of time or memory. Those that don't say "whichever
-route" or "a route" are about the functions that the routes call, and stop at what those return.
+and cover the calls that don't panic or run out of time or memory. A rule that says "whichever route
+asks" holds for the whole server. The others are proved of the functions that the routes call, so
+reading the request and sending the answer are only tested.
 
 ## What's only tested
 
-- That each route passes those functions the request's caller, group, id and file, and sends their
-  answer, with its status, JSON and wording. Drawn runs of uploads, retries, refusals, removals,
-  prunes, choices, damage and restarts are compared with a plain model.
+- That each route passes those functions the request's caller, group, id, file, choice and `keep`,
+  and sends their answer, with its status, JSON and wording. Drawn runs of uploads, retries,
+  refusals, removals, prunes, choices, damage and restarts are compared with a plain model.
 - That a choice is refused only for the reasons above, that each refusal has the right code and
   changes nothing, and that `blocked` is newest first.
 - That choices survive a restart, and a pin any crash or power cut. Groups stored before there were
   choices start with none, and a deleted account's are deleted.
-- That a group's address sends the whole of one default while that's being replaced, and 503 if the
+- That `default/file` sends the whole of one default while that's being replaced, and 503 if the
   default's copy is bad.
 - That of two changes at once that would clash, such as a pin and a removal, just one succeeds.
 - That a prune is refused only for the reasons above, with the right code, and then changes nothing.
