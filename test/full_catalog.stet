@@ -1,18 +1,14 @@
 // Whatever the limits let a member store, they can read back and delete. For each costliest way to
 // fill a catalog, this fills one on the built server, kills the server, uses every read and
 // every choice, and prunes its groups.
-//
-// It runs in an empty folder, with the program's path in PROGRAM and its address in URL.
 import exec
 import io
 import json { Json }
-import multipart
 import settings
 import tasks
 import web
+import ./built_server { sign_up, start, stored_copies, timed }
 
-data Token is Json { token: Text }
-data NewKey is Json { key: Text }
 data Entry is Json { id: Text, release: Text, is_default: Bool }
 data Listing is Json { entries: List<Entry> }
 data Group is Json { entry_count: Int, default_entry: Entry, blocked: List<Text> }
@@ -43,32 +39,8 @@ fn file_of(number: Int) -> Text { "kernel /\nrelease {release_of(number)}".pad_e
 
 fn group_name(index: Int) -> Text { index.zero_pad(max_name_size) }
 
-// Starts the server, and waits until it says that it's ready.
-fn start() -> exec.Child {
-  program = settings.program("PROGRAM") else panic("PROGRAM isn't set")
-  options = exec.Start { output: :pipe, error: :discard, overrides: exec.any_environment() }
-  :started(server) = exec.start(program, options) else panic("the server didn't start")
-  if Exec.stream(server, :output)?.next() is none { panic("the server didn't start") }
-  server
-}
-
-// Returns a client with the new member's session, and one with a key of theirs.
-fn sign_up(url: Url, name: Str) -> (web.Client, web.Client) {
-  var member = web.Client { site: web.site(url) }, script = web.Client { site: web.site(url) }
-  login = json.object().put("name", name).put("password", "a long password").finish()
-  member.auth = web.bearer_from_secret(member.post_json<Token>("/join", login).token, url)
-  key = member.post_json<NewKey>("/keys", `{"label":"build","password":"a long password"}`).key
-  script.auth = web.bearer_from_secret(copy key, url)
-  (member, script)
-}
-
 fn upload(api: web.Client, group: Int, file: Str) -> u16? {
-  form = multipart.encode([
-    :field("group", group_name(group)),
-    :file("file", "a.conf", "text/plain", file),
-  ])
-  post = web.Request { method: "POST", body: :bytes(form.content_type, form.body) }
-  api.send("/entries", post).status()
+  built_server.upload(api, group_name(group), file)
 }
 
 fn remove(member: web.Client, group: Int, id: Str) {
@@ -205,12 +177,6 @@ fn check_prune(member: web.Client, group: Int, keep: Int, removed: [Text]) {
   }
 }
 
-// The library's own names in that folder start with a dash.
-fn stored_copies() -> List<Path> {
-  names = io.list_names("data/blobs").filter(name => not name.starts_with("-"))
-  names.map(name => "data/blobs/{name}")
-}
-
 // A copy's name doesn't say which group it's from, so its file is sent again to each of them.
 fn check_mending(api: web.Client, shape: Shape) {
   lost = stored_copies()[0]
@@ -237,12 +203,6 @@ fn wait_for_copies(count: Int) {
   }
 
   panic("there still isn't one file for each entry")
-}
-
-fn timed<E>(step: Str, run: fn() fails E) {
-  began = Clock.monotonic()
-  run()
-  Console.print("  {step}: {Clock.monotonic() - began}")
 }
 
 // The other shape takes over a minute, so slow/most_blocks.stet runs it.

@@ -1,0 +1,53 @@
+// What the scripts share to start the built server and call it.
+//
+// Each runs in an empty folder, with the program's path in PROGRAM, its port in PORT and its
+// address in URL.
+import exec
+import io
+import json { Json }
+import multipart
+import settings
+import web
+
+data Token is Json { token: Text }
+data NewKey is Json { key: Text }
+
+// Starts the server, and waits until it says that it's ready.
+pub fn start() -> exec.Child {
+  program = settings.program("PROGRAM") else panic("PROGRAM isn't set")
+  options = exec.Start { output: :pipe, error: :discard, overrides: exec.any_environment() }
+  :started(server) = exec.start(program, options) else panic("the server didn't start")
+  if Exec.stream(server, :output)?.next() is none { panic("the server didn't start") }
+  server
+}
+
+// Returns a client with the new member's session, and one with a key of theirs.
+pub fn sign_up(url: Url, name: Str) -> (web.Client, web.Client) {
+  var member = web.Client { site: web.site(url) }, script = web.Client { site: web.site(url) }
+  login = json.object().put("name", name).put("password", "a long password").finish()
+  member.auth = web.bearer_from_secret(member.post_json<Token>("/join", login).token, url)
+  script.auth = web.bearer_from_secret(new_key(member), url)
+  (member, script)
+}
+
+pub fn new_key(member: web.Client) -> Text {
+  member.post_json<NewKey>("/keys", `{"label":"build","password":"a long password"}`).key
+}
+
+pub fn upload(api: web.Client, group: Str, file: Str) -> u16? {
+  form = multipart.encode([:field("group", group), :file("file", "a.conf", "text/plain", file)])
+  post = web.Request { method: "POST", body: :bytes(form.content_type, form.body) }
+  api.send("/entries", post).status()
+}
+
+// The library's own names in that folder start with a dash.
+pub fn stored_copies() -> List<Path> {
+  names = io.list_names("data/blobs").filter(name => not name.starts_with("-"))
+  names.map(name => "data/blobs/{name}")
+}
+
+pub fn timed<E>(step: Str, run: fn() fails E) {
+  began = Clock.monotonic()
+  run()
+  Console.print("  {step}: {Clock.monotonic() - began}")
+}
