@@ -1,0 +1,112 @@
+// When a whole fleet boots at once, each machine gets its group's default at the first try.
+import exec
+import json { Json }
+import net
+import settings
+import tasks
+import web
+import ./built_server { new_key, sign_up, start, timed, upload }
+
+data Entry is Json { id: Text }
+data Listing is Json { entries: List<Entry> }
+
+const fleet_size = 1_000
+const group_size = 2_000
+const long_options = "options {"x".repeat(8_000)}\n"
+
+// A full group, whose releases are `prefix` and then a number from 1 up.
+data Group {
+  owner: read web.Client,
+  key: Text,
+  name: Text,
+  prefix: Text = "6.",
+  options: Text = "",
+}
+
+fn Group.file(self, number: Int) -> Text { "release {@prefix}{number}\nkernel /k\n{@options}" }
+
+fn Group.fill(self) {
+  statuses = tasks.map_index(group_size, max_tasks: 16, i => upload(@owner, @name, @file(i + 1)))
+  if statuses.any(status => status != 201) { panic("an upload was refused") }
+}
+
+// Returns the whole reply, with its headers.
+fn read_reply(connection: net.Conn) -> List<u8> {
+  var reply = List<u8>()
+  while connection.next() is some(bytes) { reply.extend(bytes) }
+  reply
+}
+
+// The machines are spread over the groups, and each has to get the file with this number. They all
+// connect before any of them asks, so that their requests come together.
+fn boot(groups: [Group], number: Int) {
+  port = settings.port("PORT") else panic("PORT isn't set")
+  var machines = List<net.Conn>()
+  for _ in 0..fleet_size { machines.push(net.connect("127.0.0.1", port)) }
+
+  for index, machine in machines {
+    group = groups[index % groups.size]
+    headers = "host: 127.0.0.1\r\nauthorization: Bearer {group.key}\r\nconnection: close"
+    machine.add("GET /groups/{group.name}/default/file HTTP/1.1\r\n{headers}\r\n\r\n")
+  }
+
+  var unbooted = 0
+  for index, machine in machines {
+    reply = read_reply(machine)
+    file = groups[index % groups.size].file(number)
+    if not (reply.starts_with("HTTP/1.1 200") and reply.ends_with("\r\n\r\n{file}")) {
+      unbooted += 1
+    }
+  }
+
+  if unbooted > 0 { panic("{unbooted} machines didn't get their default's file") }
+}
+
+fn Group.choose(self, method: Literal, choice: Str, body: Str) {
+  _ = @owner.request("/groups/{@name}/{choice}", web.Request { method, body: :json(body) })
+}
+
+fn Group.set_blocked(self, number: Int, is_blocked: Bool) {
+  body = json.object().put("release", "{@prefix}{number}").finish()
+  @choose("POST", if is_blocked { "block" } else { "unblock" }, body)
+}
+
+fn Group.pin_oldest(self) {
+  listing = @owner.request("/groups/{@name}/entries", web.Request { max_body: 32 << 20 })
+  oldest = listing.parse_json<Listing>().entries[group_size - 1]
+  @choose("PUT", "pin", json.encode(oldest))
+}
+
+fn boot_with_each_choice(group: Group) {
+  boot([group], group_size)
+  group.set_blocked(group_size, true)
+  boot([group], group_size - 1)
+  group.set_blocked(group_size, false)
+  group.pin_oldest()
+  boot([group], 1)
+}
+
+fn main() {
+  url = settings.url("URL") else panic("URL isn't set")
+  var server = start()
+  (owner, _) = sign_up(url, "ann")
+  key = new_key(owner)
+  groups = [
+    Group { owner, key, name: "nightly" },
+    Group { owner, key, name: "wordy", options: long_options },
+  ]
+  for group in groups {
+    group.fill()
+    timed(group.name, () => boot_with_each_choice(group))
+  }
+
+  _ = exec.stop(server, :kill, 0s)
+  server = start()
+  for group in groups {
+    boot([group], 1)
+    group.choose("DELETE", "pin", `{}`)
+    timed("{group.name} after a restart", () => boot_with_each_choice(group))
+  }
+
+  if exec.stop(server, :term, 10s) is not :exited(0) { panic("the server didn't stop cleanly") }
+}
