@@ -5,14 +5,18 @@ import net
 import settings
 import tasks
 import web
-import ./built_server { new_key, sign_up, start, timed, upload }
+import ./built_server { new_key, sign_up, start, stop, timed, upload }
 
 data Entry is Json { id: Text }
 data Listing is Json { entries: List<Entry> }
 
 const fleet_size = 1_000
 const group_size = 2_000
+const max_blocks = 1_000
 const long_options = "options {"x".repeat(8_000)}\n"
+
+// With its number this has up to 100 bytes, and each dot is a part that has to be compared.
+const slowest_prefix = "6{".".repeat(95)}"
 
 // A full group, whose releases are `prefix` and then a number from 1 up.
 data Group {
@@ -86,8 +90,7 @@ fn boot_with_each_choice(group: Group) {
   boot([group], 1)
 }
 
-fn main() {
-  url = settings.url("URL") else panic("URL isn't set")
+fn check_ordinary_groups(url: Url) {
   var server = start()
   (owner, _) = sign_up(url, "ann")
   key = new_key(owner)
@@ -108,5 +111,35 @@ fn main() {
     timed("{group.name} after a restart", () => boot_with_each_choice(group))
   }
 
-  if exec.stop(server, :term, 10s) is not :exited(0) { panic("the server didn't stop cleanly") }
+  stop(server)
+}
+
+// These are the most that README.md promises a fleet, and the server has just one core for them.
+fn check_costliest_groups(url: Url) {
+  server = start([exec.EnvVar { name: "STET_CORES", value: "1" }])
+  owners = List.filled_by(4, index => sign_up(url, "owner{index}").0)
+  var groups = List<Group>()
+  for owner in owners {
+    key = new_key(owner)
+    for index in 0..5 {
+      options = if groups.is_empty() { long_options } else { "" }
+      groups.push(Group { owner, key, name: "{index}", prefix: slowest_prefix, options })
+    }
+  }
+
+  for group in groups { group.fill() }
+  timed("many groups at once", () => boot(groups, group_size))
+
+  groups[0].choose("PUT", "candidates", `{"allowed":false}`)
+  timed("no candidates", () => boot(groups[..1], group_size))
+
+  for number in 1..=max_blocks { groups[0].set_blocked(number, true) }
+  timed("most blocks", () => boot(groups[..1], group_size))
+  stop(server)
+}
+
+fn main() {
+  url = settings.url("URL") else panic("URL isn't set")
+  check_ordinary_groups(url)
+  check_costliest_groups(url)
 }

@@ -7,7 +7,7 @@ import json { Json }
 import settings
 import tasks
 import web
-import ./built_server { sign_up, start, stored_copies, timed }
+import ./built_server { sign_up, start, stop, stored_copies, timed }
 
 data Entry is Json { id: Text, release: Text, is_default: Bool }
 data Listing is Json { entries: List<Entry> }
@@ -231,5 +231,5 @@ pub fn check_shapes(shapes: [Shape]) {
     timed("deletion", () => delete_account(member))
   }
 
-  if exec.stop(server, :term, 10s) is not :exited(0) { panic("the server didn't stop cleanly") }
+  stop(server)
 }
