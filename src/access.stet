@@ -4,7 +4,7 @@ import error
 import server/http
 import server/private_rows { Private, Reader }
 import server/saved_state { Tx }
-import ./release { has_mark, is_older }
+import ./release { compare, has_mark, is_older, older_is_transitive }
 import ./state { Choices, Entry, EntryKey, GroupKey, State }
 
 // Who is asking. The field is private, so that handlers can't read a row themselves.
@@ -87,7 +87,7 @@ pub spec fn Viewer.is_sound(self, state: State, group: Text) -> Bool {
 
 // Pass a row that was found under the viewer's own key. Skipping any other would hide a bug behind
 // a listing that's too short.
-pub fn read_entry(viewer: Viewer, stored: Private<Entry>) -> Entry {
+pub fn read_entry(viewer: Viewer, stored: Private<Entry>) -> read Entry {
   claim stored.owner == viewer.reader.owner
 
   stored.read(viewer.reader) else panic("an entry is under a key that isn't its owner's")
@@ -125,6 +125,50 @@ pub fn choices_leave_a_default(state: State, viewer: Viewer, group: Str) -> Bool
     .any(((_, _, id)) => { chosen.allows(id, release_of(state, viewer, group, id)) })
 }
 
+// Pass a group that has entries. A whole fleet may ask for its default at once, so this neither
+// sorts the entries nor copies them.
+pub fn default_id(state: State, viewer: Viewer, group: Str) -> Text {
+  claim viewer.is_default(state, group, result)
+
+  chosen = choices(state, viewer, group)
+  if chosen.pinned is some(id) and chosen.allows(id, release_of(state, viewer, group, id)) {
+    return id
+  }
+
+  var newest: (Text, Text)? = none  // An id and its release.
+  for row in state.entries.all().under(viewer.group_key(group)) {
+    invariant if newest is some((best, its_release)) {
+      viewer.allows(state, group, best) and its_release == viewer.release_of(state, group, best)
+    }
+
+    invariant every seen: Text {
+      if viewer.allows(state, group, seen)
+          and not _rest.rows_left().has((viewer.owner(), group, seen)) {
+        newest is some((best, _))
+          and (best == seen or viewer.lists_before(state, group, best, seen))
+      }
+    }
+
+    (_, _, id) = row.key()
+    release = row.read(stored => release_in(viewer, stored))
+    if not chosen.allows(id, release) { continue }
+    if newest is some((best, its_release)) {
+      order = compare(release, its_release)
+      if order == :older or (order == :same and id < best) { continue }
+      prove every other: Text {
+        if is_older(other, its_release) { is_older(other, release) }
+      } by {
+        older_is_transitive(other, its_release, release)
+      }
+    }
+
+    newest = (id, release)
+  }
+
+  (id, _) = newest else panic("the rules leave every group a default")
+  id
+}
+
 pub fn has_release(state: State, viewer: Viewer, group: Str, release: Str) -> Bool {
   claim result == any id: Text {
     viewer.stored(state, group, id) is some(entry) and entry.description.release == release
@@ -133,11 +177,15 @@ pub fn has_release(state: State, viewer: Viewer, group: Str, release: Str) -> Bo
   keys_of(state, viewer, group).any(((_, _, id)) => release_of(state, viewer, group, id) == release)
 }
 
-fn keys_of(state: State, viewer: Viewer, group: Str) -> List<EntryKey> {
+pub fn keys_of(state: State, viewer: Viewer, group: Str) -> List<EntryKey> {
   state.entries.keys_in(:under(viewer.group_key(group)))
 }
 
 fn release_of(state: State, viewer: Viewer, group: Str, id: Str) -> Text {
-  stored = state.entries.get(viewer.key(group, id)) else panic("a listed key has no row")
+  state.entries.read(viewer.key(group, id), stored => release_in(viewer, stored))
+    else panic("a listed or pinned id has no row")
+}
+
+fn release_in(viewer: Viewer, stored: Private<Entry>) -> Text {
   read_entry(viewer, stored).description.release
 }

@@ -82,25 +82,20 @@ fn group_names(state: State, viewer: Viewer) -> List<Text> {
 pub fn summarize(state: State, viewer: Viewer, name: Str) -> Group {
   claim result.name == name and is_true_summary(result, state, viewer)
 
-  entries = entries_in(state, viewer, name)
+  id = access.default_id(state, viewer, name)
+  stored = state.entries.get(viewer.key(name, id)) else panic("the default has no row")
   choices = access.choices(state, viewer, name)
   Group {
     name,
-    entry_count: entries.size,
-    default_entry: default_among(entries, state, viewer, name),
+    entry_count: access.keys_of(state, viewer, name).size,
+    default_entry: Listed {
+      ..Listed(id, access.read_entry(viewer, stored), choices),
+      is_default: true,
+    },
     pinned: choices.pinned,
     blocked: choices.blocked.keys(),
     candidates: choices.allows_candidates,
   }
-}
-
-fn default_among(entries: [Listed], state: State, viewer: Viewer, group: Str) -> Listed {
-  proved require lists_each_once(entries, state, viewer, group)
-  claim result.is_default and is_as_stored(result, state, viewer, group)
-  claim viewer.is_default(state, group, result.id)
-
-  listing.default_of(entries, access.choices(state, viewer, group))
-    else panic("the rules leave every group a default")
 }
 
 // Returns the id of the group's default, and the stored copy of its file.
@@ -111,10 +106,10 @@ pub fn default_file(state: State, viewer: Viewer, group: Str) -> (Text, File) {
   }
 
   claim if succeeds { viewer.is_default(state, group, result.0) }
+  claim if fails refusal { identical(refusal, error.not_found()) }
 
-  entries = entries_in(state, viewer, group)
-  if entries.is_empty() { fail error.not_found() }
-  id = default_among(entries, state, viewer, group).id
+  if state.entries.count_under(viewer.group_key(group)) == 0 { fail error.not_found() }
+  id = access.default_id(state, viewer, group)
   (id, access.entry(state, viewer, group, id).file)
 }
 

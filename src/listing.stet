@@ -66,27 +66,6 @@ pub fn arrange(take entries: List<Listed>, choices: Choices) -> List<Listed> {
   entries
 }
 
-// Returns the entry that `arrange` marks, without sorting the rest.
-pub fn default_of(entries: [Listed], choices: Choices) -> Listed? {
-  claim (result is not none) == any entry in entries { is_allowed(entry, choices) }
-  claim if result is some(chosen) {
-    chosen.is_default
-      and is_allowed(chosen, choices)
-      and (any entry in entries { unmarked(entry) == unmarked(chosen) })
-      and every entry in entries {
-        not (is_allowed(entry, choices) and belongs_before(entry, chosen))
-      }
-  }
-
-  proof listing_order_is_valid(entries)
-  var newest = try entries.find_where(entry => is_allowed(entry, choices))
-  for index, entry in entries {
-    if is_allowed(entry, choices) and is_listed_before(entry, entries[newest]) { newest = index }
-  }
-
-  Listed { ..entries[newest], is_default: true }
-}
-
 pub fn is_allowed(entry: Listed, choices: Choices) -> Bool {
   choices.allows(entry.id, entry.release)
 }

@@ -1,3 +1,10 @@
+import server/attachments { fake_file }
+import server/private_rows { Private }
+import server/saved_state
+import ./access
+import ./entry_file
+import ./state { State }
+
 // Ids rise in the order given, as they do in the store.
 fn uploaded(releases: [Text]) -> List<Listed> {
   List.filled_by(releases.size, index => Listed {
@@ -25,6 +32,22 @@ test "entries are listed by release, and then by the later upload" (minors: List
   expected = positions.sorted_by(index => minors[index] % 12).reversed()
   expect arrange(entries, Choices {}).map(entry => entry.id)
     == expected.map(index => entries[index].id)
+}
+
+// Stores the entries as a group, and returns the one that `access.default_id` finds there.
+fn default_of(entries: [Listed], choices: Choices) -> Listed? {
+  var state = State {}
+  state.choices.put(("ann", "web"), Private("ann", choices))
+  for listed in entries {
+    text = "release {listed.release}\nkernel /{listed.id}"
+    entry = Entry(text, entry_file.parse(text), fake_file(text), listed.uploaded_at)
+    state.entries.put(("ann", "web", listed.id), Private("ann", entry))
+  }
+
+  viewer = access.writer_for(saved_state.fake_tx("ann", Moment.epoch()))
+  if not access.choices_leave_a_default(state, viewer, "web") { return none }
+  id = access.default_id(state, viewer, "web")
+  Listed { ..try entries.first_where(listed => listed.id == id), is_default: true }
 }
 
 test "the default is the first entry of the listing" (first: u8, others: List<u8>) {

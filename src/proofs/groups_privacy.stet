@@ -24,7 +24,8 @@ pub proof fn groups_are_private(a: State, b: State, viewer: Viewer) {
       identical(in_a, in_b)
     }
   } by {
-    entries_are_private(a, b, viewer, name)
+    default_is_private(a, b, viewer, name)
+    keys_are_private(a, b, viewer, name)
   }
 }
 
@@ -43,7 +44,7 @@ pub proof fn default_file_is_private(a: State, b: State, viewer: Viewer, group: 
     identical(in_a, in_b)
   }
 
-  entries_are_private(a, b, viewer, group)
+  default_is_private(a, b, viewer, group)
 }
 
 pub proof fn listed_ids_are_private(
@@ -109,6 +110,36 @@ proof fn entries_are_private(a: State, b: State, viewer: Viewer, group: Text) {
 
   if entries_in(a, viewer, group) returns in_a and entries_in(b, viewer, group) returns in_b {
     same_members_sorted(in_a, in_b, (x, y) => x.id < y.id)
+  }
+}
+
+proof fn default_is_private(a: State, b: State, viewer: Viewer, group: Text) {
+  require have_same_catalog(a, b, viewer)
+  claim every in_a: Text {
+    every in_b: Text {
+      if viewer.is_default(a, group, in_a) and viewer.is_default(b, group, in_b) { in_a == in_b }
+    }
+  }
+
+  prove every in_a: Text {
+    every in_b: Text {
+      if viewer.is_default(a, group, in_a) and viewer.is_default(b, group, in_b) { in_a == in_b }
+    }
+  } by {
+    release.older_is_total(viewer.release_of(a, group, in_a), viewer.release_of(a, group, in_b))
+  }
+}
+
+proof fn keys_are_private(a: State, b: State, viewer: Viewer, group: Text) {
+  require have_same_catalog(a, b, viewer)
+  claim if access.keys_of(a, viewer, group) returns in_a
+      and access.keys_of(b, viewer, group) returns in_b {
+    identical(in_a, in_b)
+  }
+
+  if access.keys_of(a, viewer, group) returns in_a
+      and access.keys_of(b, viewer, group) returns in_b {
+    same_members_sorted(in_a, in_b, (x, y) => x < y)
   }
 }
 
