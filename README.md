@@ -86,7 +86,13 @@ memory, or it gets 503. When many very long lists are asked for at once, some ge
 
 A machine fetches its file from one address:
 
-    curl -f $url/groups/web/default/file -H "Authorization: Bearer $key"
+    curl -f --retry 5 --retry-connrefused -o entry.conf $url/groups/web/default/file \
+      -H "Authorization: Bearer $key"
+
+A fleet of 1,000 machines was tried, all asking at the same instant, from full groups with releases
+of up to 100 bytes. Each got its file at the first try, even from a server with one core. Fetches
+take turns, and one that has waited 30 s for a turn gets 503, which can happen if releases are
+thousands of bytes long.
 
 The default is the pinned entry, even if it's a candidate. With no pin, it's the first in the
 listing that isn't blocked and, where candidates aren't allowed, isn't a candidate. A group starts
@@ -231,6 +237,7 @@ reading the request and sending the answer are only tested.
   choices start with none, and a deleted account's are deleted.
 - That `default/file` sends the whole of one default while that's being replaced, and 503 if the
   default's copy is bad.
+- That 1,000 machines that ask at once all get their group's default.
 - That of two changes at once that would clash, such as a pin and a removal, just one succeeds.
 - That a prune is refused only for the reasons above, with the right code, and then changes nothing.
 - That a prune happens whole or not at all, through crashes, power cuts and other requests at the

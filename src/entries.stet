@@ -8,6 +8,7 @@ import server/http { Created, Reply, Request, Response, SignedIn }
 import server/private_rows { Private }
 import server/rules
 import server/saved_state { Tx }
+import server/slots
 import server/verbs { Verbs }
 import ./access { Viewer }
 import ./choices
@@ -15,6 +16,12 @@ import ./entry_file { Refusal }
 import ./groups
 import ./keys
 import ./state { database, Entry, GroupName, max_file_bytes, State }
+
+// How many fetches may look for a default at once, in all and in one group, and how long others
+// wait.
+const max_lookups = 32
+const max_group_lookups = 4
+const max_lookup_wait = 30s
 
 pub fn add_routes(edit router: http.Router<Text>) {
   router.with(keys.accepted, routes => {
@@ -204,29 +211,45 @@ fn refuse(refusal: Refusal) -> Response {
 
 fn download(caller: SignedIn<Text>, edit out: http.Stream, request: Request, group: Str, id: Str) {
   viewer = access.viewer_for(caller)
-  send_file(edit out, request, state => (id, access.entry(state, viewer, group, id).file))
+  send_file(edit out, request, () => {
+    database.read(request, state => (copy id, access.entry(state, viewer, group, id).file))
+  })
 }
 
 fn download_default(caller: SignedIn<Text>, edit out: http.Stream, request: Request, group: Str) {
   viewer = access.viewer_for(caller)
-  send_file(edit out, request, state => groups.default_file(state, viewer, group))
+
+  // The library cancels long reads when too many run at once, so a fleet's lookups wait in line.
+  // One group gets just a few of the places, so that a slow one doesn't hold up the others.
+  send_file(edit out, request, () => {
+    in_turn("defaults/{caller.id}/{group}", max_group_lookups, () => {
+      in_turn("defaults", max_lookups, () => {
+        database.read(request, state => groups.default_file(state, viewer, group))
+      })
+    })
+  })
+}
+
+fn in_turn<T>(line: Str, places: Int, work: fn() -> T fails error.Error) -> T {
+  slots.run_when_free(line, () => places, max_lookup_wait, () => work())
+    else fail error.with_retry_after(error.unavailable("too many fetches are waiting"), 1s)
 }
 
 // `find` returns an entry's id and its stored copy.
 fn send_file(
   edit out: http.Stream,
   request: Request,
-  find: pure fn(State) -> (Text, File) fails error.Error,
+  find: fn() -> (Text, File) fails error.Error,
 ) {
   folder = database.upload_folder()
-  var found = database.read(request, state => find(state))
+  var found = find()
   loop {
     (id, file) = found
     name = "{id}.conf"
     attachments.send(request, folder, file, "text/plain; charset=utf-8", name, edit out) catch e {
       // The copy may have been deleted since it was found, so this looks again. That fails with
       // 404, or finds what has taken its place. If it finds the same copy, that copy is bad.
-      tried = replace(edit found, database.read(request, state => find(state)))
+      tried = replace(edit found, find())
       if found == tried { fail e }
       continue
     }
