@@ -2032,6 +2032,26 @@ test "an old session needs the password to delete the account" with scenarios {
   })
 }
 
+fn leave(client: TestClient) -> Reply {
+  client.call("DELETE", "/me", json.object().put("password", "{client.name} password").finish())
+}
+
+test "a new session needs the password to delete the account" with scenarios {
+  with_server(() => {
+    bob = sign_up("bob")
+    (script, _) = new_script(bob)
+    _ = add(script, "web", ["6.1"])
+    for body in [`{"password": "not my password"}`, `{}`, ""] {
+      reply = bob.call("DELETE", "/me", body)
+      expect reply.status() == 403 and reply.text_at("error") == "bad_password"
+    }
+
+    for client in [bob, script] { expect default_file(client, "web").body == file_of("6.1") }
+    expect leave(bob).status() == 204
+    for client in [bob, script] { expect default_file(client, "web").status() == 401 }
+  })
+}
+
 test "when sign-up is closed nobody can join, and members carry on" with scenarios {
   with_server(() => {
     earlier_session = sign_up("ann")
