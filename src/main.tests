@@ -2052,6 +2052,34 @@ test "a new session needs the password to delete the account" with scenarios {
   })
 }
 
+// A negative age is a clock that was set back after the login.
+test "no route deletes an account without its password, however old the session is" with scenarios {
+  set_time_limit(2m)
+  age = each(-1h, -1s, 0s, 1m, day)
+  body = each(
+    "",
+    `{}`,
+    `{"password":null}`,
+    `{"password":""}`,
+    `{"password":"ann passwor"}`,
+    `{"password":"bob password"}`,
+  )
+  with_server(() => {
+    (ann, _) = (sign_up("ann"), sign_up("bob"))
+    _ = add(ann, "web", ["6.1"])
+    for (method, pattern) in served_routes() {
+      thief = log_in("ann")
+      move_clock(age)
+      reply = thief.call(method, pattern.replace(":", ""), body)
+      if pattern == "/me" {
+        expect reply.status() == 403 and reply.text_at("error") == "bad_password"
+      }
+
+      expect default_file(log_in("ann"), "web").body == file_of("6.1")
+    }
+  })
+}
+
 test "when sign-up is closed nobody can join, and members carry on" with scenarios {
   with_server(() => {
     earlier_session = sign_up("ann")
