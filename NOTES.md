@@ -27,6 +27,7 @@
 11. A prune never removes or changes one of the group's newest N entries, or anything in another
     group.
 12. A prune happens whole or not at all, even if the server crashes.
+13. My account is never deleted without my password.
 
 ## Other rules
 

@@ -76,6 +76,9 @@ follows the rules for signing up. The old password, every earlier session and ev
 account stop working, since a thief may have made them, so give your scripts new keys. The catalog
 stays. A wrong old password gets 403 `bad_password`, and changes nothing.
 
+To delete an account and its catalog, send `{"password": …}` to `DELETE /me`. A wrong or missing
+password gets 403 `bad_password`, however new the session is, and changes nothing.
+
 A file has at most 8 KiB, a group 2,000 entries, and an account 10,000 entries and 1,000 blocks.
 NOTES.md has the finer rules.
 
@@ -256,6 +259,7 @@ reading the request and sending the answer are only tested.
   an upload.
 - That a change of password ends the old one and every earlier session and key, even after a crash,
   and even one that's made or used during the change.
+- That no route deletes an account without its password.
 - That nobody can join while sign-up is closed.
 - That no reply to a write, or about keys, tells one account of another's entries or choices.
 - That no route logs a password, a session or a key.

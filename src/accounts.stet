@@ -58,8 +58,9 @@ fn change_password(caller: SignedIn<Text>, request: Request) -> Response {
   })
 }
 
-// Ten minutes after logging in, a member has to send their password to do this.
+// This needs the password however new the session is, since a deleted catalog can't be brought
+// back.
 fn leave(caller: SignedIn<Text>, request: Request) -> Response {
   password = account.password_if_sent(request)
-  members.delete_account(request, caller, password, database, password_grace: 600s)
+  members.delete_account(request, caller, password, database, password_grace: 0s)
 }

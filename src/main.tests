@@ -25,6 +25,10 @@ fn log_in(name: Str) -> TestClient {
     .with_login(anonymous().post("/login", "name={name}&password={name}+password", :form))
 }
 
+fn leave(client: TestClient) -> Reply {
+  client.call("DELETE", "/me", json.object().put("password", "{client.name} password").finish())
+}
+
 // Returns a client that signs in with a new key of the owner's, and that key's id.
 fn new_script(owner: TestClient) -> (TestClient, Text) {
   reply = owner.post("/keys", "label={owner.name}-build&password={owner.name}+password", :form)
@@ -350,7 +354,7 @@ test "no change that deletes a file makes a download look like an outage" with s
             _ = ann.delete(paths[0])
             upload(ann, "web", file).status()
           }
-          :account => ann.delete("/me").status()
+          :account => leave(ann).status()
           :repeated_file | :damaged_copy => upload(ann, "web", file).status()
           :other_group => ann.delete(paths[1]).status()
         },
@@ -494,7 +498,7 @@ test "an account and its key end, even while the key is uploading" with scenario
     (script, _) = new_script(ann)
     statuses = simulate(only: [], () => tasks.map_index(2, i => {
       if i == 0 {
-        ann.delete("/me").status()
+        leave(ann).status()
       } else {
         upload(script, "web", bootable("release 6.1")).status()
       }
@@ -565,7 +569,7 @@ test "a file is deleted with its entry or its account, and its copies aren't" wi
     expect copies_on_disk("shared") == 2
     expect ann.get("/groups/db/entries/{ids[1]}/file").body == file
 
-    expect ann.delete("/me").status() == 204
+    expect leave(ann).status() == 204
     wait(5s)
     expect copies_on_disk("shared") == 1 and stored_rows("entries").size == 1
     expect bo.get("/groups/web/entries/{ids[2]}/file").body == file
@@ -581,7 +585,7 @@ test "an upload leaves nothing behind if its account is deleted while it's on it
       () => upload(script.with_slow_body(1s), "web", bootable("# late\nrelease 6.1")).status(),
       () => {
         wait(500ms)
-        ann.delete("/me").status()
+        leave(ann).status()
       },
     )
 
@@ -1082,7 +1086,7 @@ test "a group's choices go with its last entry, or with its account" with scenar
     expect shown(ann, "tmp").ends_with(`"pinned":null,"blocked":[],"candidates":true}`)
 
     expect_chosen(ann, pin(ann, "tmp", id), id)
-    expect ann.delete("/me").status() == 204
+    expect leave(ann).status() == 204
     wait(5s)
     expect stored_rows("entries").is_empty() and stored_rows("choices").is_empty()
   })
@@ -1913,6 +1917,7 @@ test "a group's choices agree with the plain model" (steps: Steps) with scenario
 // The tests below find each route by themselves. If one can't make a request work, send that route
 // one here.
 fn set_up_customer(name: Str) -> Customer {
+  _ = leave(sign_up(name))
   _ = change_password(sign_up(name), "{name} password", "{name} password")
   (owner, spare) = (log_in(name), log_in(name))
   group = "{name}-web"
@@ -1926,6 +1931,7 @@ fn set_up_customer(name: Str) -> Customer {
   _ = block(owner, group, "6.2-{name}")
   _ = add(owner, group, ["5.9-{name}"])
   _ = prune(owner, group, 3)
+  _ = remove(owner, group, add(owner, group, ["5.8-{name}"])[0])
   (script, _) = new_script(owner)
   (old_script, old_key_id) = new_script(owner)
   Customer {
@@ -1951,6 +1957,7 @@ test "no sequence of requests breaks a rule" (seed: request_search.Seed) with sc
 // This runs in two worlds, and Ann uploads in only one. Then Bo and a guest try every route, and
 // the test fails if they're sent anything different.
 test "nobody else can tell that Ann has an entry" with scenarios {
+  set_time_limit(2m)
   two_worlds.run(with_server, worlds => {
     (ann, bo) = (set_up_customer("ann").people[0], set_up_customer("bo").people[0])
     _ = worlds.secretly(
@@ -1962,6 +1969,7 @@ test "nobody else can tell that Ann has an entry" with scenarios {
 }
 
 test "nobody else can tell what Ann has chosen" with scenarios {
+  set_time_limit(2m)
   two_worlds.run(with_server, worlds => {
     (ann, bo) = (set_up_customer("ann").people[0], set_up_customer("bo").people[0])
     ids = add(ann, "bo-web", ["6.1", "6.3-bo"])
@@ -2030,10 +2038,6 @@ test "an old session needs the password to delete the account" with scenarios {
     expect ann.delete("/me").status() == 403
     expect ann.call("DELETE", "/me", `{"password":"ann password"}`).status() == 204
   })
-}
-
-fn leave(client: TestClient) -> Reply {
-  client.call("DELETE", "/me", json.object().put("password", "{client.name} password").finish())
 }
 
 test "a new session needs the password to delete the account" with scenarios {
