@@ -1050,6 +1050,46 @@ test "a block covers its group's entries of that release, and outlasts them" wit
   })
 }
 
+test "a blocked release can't come back with a comment or a hidden character" with scenarios {
+  with_server(() => {
+    ann = sign_up("ann")
+    ids = add(ann, "web", ["6.1", "6.2"])
+    expect_chosen(ann, block(ann, "web", "6.2"), ids[0])
+    for release in [
+      "6.2 # rebuilt",
+      "6.2#x",
+      "6.2 x",
+      "6.2é",
+      "6.2\tx",
+      "6.2\u{a0}",
+      "6.2\u{200b}",
+    ] {
+      reply = upload(ann, "web", "title x\n{file_of(release)}")
+      expect reply.status() == 400 and reply.text_at("error") == "bad_release"
+      expect (reply.text_at("key"), reply.int_at("line")) == ("release", 2)
+      expect reply.text_at("message").contains("from '!' to '~', other than '#'")
+    }
+
+    expect upload(ann, "web", "release 6.2 x\n").text_at("error") == "bad_release"
+    expect upload(ann, "web", file_of("6.2\u{2028}")).text_at("error") == "not_text"
+    expect listed(ann, "web", "id") == ids.reversed()
+    expect_default(ann, "web", ids[0])
+
+    _ = add(ann, "web", ["6.2 \t"])
+    expect listed(ann, "web", "release") == ["6.2", "6.2", "6.1"]
+    expect listed(ann, "web", "is_blocked") == ["true", "true", "false"]
+  })
+}
+
+test "distributions' releases are taken, and other values may have any text" with scenarios {
+  with_server(() => {
+    ann = sign_up("ann")
+    _ = add(ann, "lab", ["6.8.5-301.fc40.x86_64", "6.6.20+rpt-rpi-v8", "6.1~rc3", "6.1^git2"])
+    expect upload(ann, "web", "title Café # one\n{file_of("6.1")}").status() == 201
+    expect listed(ann, "web", "title") == ["Café # one"]
+  })
+}
+
 test "where the choices meet, the group keeps a default that isn't blocked" with scenarios {
   with_server(() => {
     ann = sign_up("ann")
