@@ -37,6 +37,10 @@ pub fn parse(content: [u8]) -> Description {
 // True if the file is one that's accepted, and the description is what it says.
 pub spec fn says(content: [u8], description: Description) -> Bool {
   claim if result { description.release.bytes is ['0'..='9', ..] }
+  claim if result {
+    every byte in description.release.bytes { ' ' < byte < 0x7f and byte != '#' }
+  }
+
   claim if result { description.kernel is some(path) and path != "" }
 
   is_acceptable(lines_in(content)) and is_described_by(lines_in(content), description)

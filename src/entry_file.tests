@@ -36,6 +36,21 @@ test "a release starts with a digit" {
   }
 }
 
+test "after its digit, a release may have any visible ASCII character but #, and no other" {
+  allowed = "!\"$%&'()*+,-./:;<=>?@[\\]^_`\{|}~"
+  for code in 0x20..0x3100 {
+    character = Char.of(u32(code)) else panic("these are all characters")
+    file = "kernel /k\nrelease 6{character}2"
+    if character is '0'..='9' | 'a'..='z' | 'A'..='Z' or allowed.contains("{character}") {
+      expect parse(file).release == "6{character}2"
+    } else if code is 0x7f..=0x9f | 0x2028 | 0x2029 {
+      expect parse(file) fails :not_text(2)
+    } else {
+      expect parse(file) fails :bad_release(2)
+    }
+  }
+}
+
 test "a file needs a kernel path" {
   expect parse("release 6.1\n{each("", "linux /k", "# kernel /k", "kernels /k")}") fails :no_kernel
   expect parse("release 6.1\n\nkernel \t\r\n") fails :empty_kernel(3)

@@ -49,6 +49,10 @@ pub fn Entry.new(
   proved require description.kernel is some(path) and path != ""
   proved require description.release.bytes is ['0'..='9', ..]
 
+  // A block goes by a release's exact text, so a comment or a character that can't be seen would
+  // get past it.
+  proved require every byte in description.release.bytes { ' ' < byte < 0x7f and byte != '#' }
+
   Entry { description, file, uploaded_at }
 }
 

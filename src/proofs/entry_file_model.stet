@@ -2,16 +2,20 @@
 // shares none of its code.
 part of entry_file
 
-// Every line can be read, no key is given twice, the release starts with a digit, and the kernel
-// has a value.
+// Every line can be read, no key is given twice, the release is a valid one, and the kernel has a
+// value.
 spec fn is_acceptable(lines: [[u8]]) -> Bool {
   is_well_formed(lines) and has_release(lines) and has_kernel(lines)
 }
 
 spec fn has_release(lines: [[u8]]) -> Bool {
   any number in 1..=lines.size {
-    gives(lines, number, "release") and value_in(lines[number - 1]) is ['0'..='9', ..]
+    gives(lines, number, "release") and is_release(value_in(lines[number - 1]))
   }
+}
+
+spec fn is_release(value: [u8]) -> Bool {
+  value is ['0'..='9', ..] and every byte in value { byte is '!'..='~' and byte != '#' }
 }
 
 spec fn has_kernel(lines: [[u8]]) -> Bool {
@@ -45,7 +49,7 @@ spec fn is_refused_for(lines: [[u8]], refusal: Refusal) -> Bool {
     :bad_release(number) => is_well_formed(lines)
       and gives(lines, number, "release")
       and value_in(lines[number - 1]).size > 0
-      and value_in(lines[number - 1])[0] is not '0'..='9'
+      and not is_release(value_in(lines[number - 1]))
     :no_release => is_well_formed(lines) and has_value(lines, "release", none)
     :empty_kernel(number) => is_well_formed(lines)
       and has_release(lines)
