@@ -28,6 +28,7 @@
     group.
 12. A prune happens whole or not at all, even if the server crashes.
 13. My account is never deleted without my password.
+14. No upload is accepted whose release has a `#`, or anything but visible ASCII.
 
 ## Other rules
 
@@ -41,13 +42,12 @@
   spelled go by their bytes.
 - Any other suffix makes a release newer, but not as new as a further number: 6.1, then
   6.1-generic, then 6.1.1. Other text goes by its bytes.
-- A release is the whole value of its line, and after its first digit it needn't look like a
-  version.
+- After its first digit, a release needn't look like a version.
 - A kernel path is any value that isn't empty.
 - A missing release or kernel has no line number, so its refusal names the line by its key.
 - A file is UTF-8 with no control characters but tabs, and U+0080 to U+009F count as those.
   U+2028 and U+2029 are refused too, even in a comment. Its lines end in LF or CR LF. A `#` after a
-  key is part of the value.
+  key is part of the value, so a release's line can't end in a comment.
 - A key has only a-z, 0-9, `-` and `_`, so `Release 6.1` and `release=6.1` are refused. Unknown
   keys, such as `initrd`, are kept only in the original file, and can't be repeated either.
 - A missing title or options is listed as null.

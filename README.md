@@ -53,7 +53,7 @@ skipped. A file that's refused gets 400, which names just one problem, in this o
 |-|-|
 | A line isn't UTF-8, has a control character, U+2028 or U+2029, or doesn't start with a key | `not_text`, `bad_key` |
 | A key is given twice | `repeated_key` |
-| `release` is missing, has no value, or doesn't start with a digit from 0 to 9 | `no_release`, `empty_release`, `bad_release` |
+| `release` is missing, has no value, doesn't start with a digit from 0 to 9, or has a `#` or anything but ASCII from `!` to `~` | `no_release`, `empty_release`, `bad_release` |
 | `kernel` is missing or has no value | `no_kernel`, `empty_kernel` |
 
 It has the `key` and the `line`, where there is one:
@@ -66,7 +66,8 @@ it gets 200 and replaces the bad copy. The entry keeps its id, fields, upload ti
 sound copy is replaced too, which changes nothing for a client but the download's `ETag`.
 
 An entry that was stored under earlier rules keeps its fields, its file and its place, so it may
-have a null kernel, or a release such as v6.3. Sending its file again gets the refusal.
+have a null kernel, or a release such as `v6.3` or `6.2 # rebuilt`. It can be pinned or blocked,
+but sending its file again gets the refusal.
 
 A group should spell its releases one way. 6.1 isn't taken for 6.1.0, so a group that has both 6.1
 and 6.1.0-rc3 lists the candidate first.
@@ -177,16 +178,17 @@ Releases:
 Files:
 
 - A file's text is accepted exactly when each line can be read, no key is repeated, the release
-  starts with a digit and the kernel has a value. The title, release, kernel and options are then
-  the values on the file's own lines.
+  starts with a digit and is visible ASCII with no `#`, and the kernel has a value. The title,
+  release, kernel and options are then the values on the file's own lines.
 - The lines that a refusal names, counted in the file itself, have the problem that it names.
   Reading a file never panics.
 
 The catalog:
 
 - Every stored entry has a release. Whichever route asks, a newly uploaded one has a kernel path and
-  a release that starts with a digit, and its fields are what an accepted file says. That this is
-  the file that was stored is checked on every upload, by its SHA-256.
+  a release that starts with a digit and is visible ASCII with no `#`, and its fields are what an
+  accepted file says. That this is the file that was stored is checked on every upload, by its
+  SHA-256.
 - Whichever route asks, an entry keeps its fields, its upload time and its file's SHA-256, and is
   only read, added, mended or removed for the member who owns it. That doesn't stop a new route from
   showing others' group names or ids, which is left to tests. The rules on changes are also checked
@@ -254,7 +256,8 @@ reading the request and sending the answer are only tested.
 - That no spare file is left in the data folder for a removed entry or account, or for a refused or
   repeated upload. After a fault, that's tested once the server has restarted. NOTES.md gives the
   one known exception, which is a power cut during an upload.
-- That entries stored under the earlier rules for files can still be listed, downloaded and removed.
+- That entries stored under the earlier rules for files can still be listed, downloaded, pinned,
+  blocked and removed.
 - What a key may do, and that a revoked one stops working, even after a restart or partway through
   an upload.
 - That a change of password ends the old one and every earlier session and key, even after a crash,

@@ -184,7 +184,8 @@ fn refuse(refusal: Refusal) -> Response {
     }
     :bad_release(line) => Refused {
       error: "bad_release",
-      message: "Line {line} must give a release that starts with a digit from 0 to 9.",
+      message: "Line {line} must give a release that starts with a digit from 0 to 9, "
+        + "and has only ASCII characters from '!' to '~', other than '#'.",
       key: "release",
       line,
     }

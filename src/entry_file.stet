@@ -24,6 +24,7 @@ data Setting { line: Int, key: Text, value: Text }
 
 const blanks = ascii_set(" \t")
 const key_letters = ascii_set_where(c => c is 'a'..='z' | '0'..='9' | '-' | '_')
+const release_letters = ascii_set_where(c => c is '!'..='~' and c != '#')
 
 pub fn parse(content: [u8]) -> Description {
   claim succeeds == is_acceptable(lines_in(content))
@@ -116,9 +117,7 @@ fn printable(line: [u8]) -> Str? {
 fn describe(settings: [Setting]) -> Description {
   claim succeeds
     == (has_no_repeat(settings)
-      and any setting in settings {
-        setting.key == "release" and setting.value.bytes is ['0'..='9', ..]
-      }
+      and any setting in settings { setting.key == "release" and is_release(setting.value) }
       and any setting in settings { setting.key == "kernel" and setting.value != "" })
   claim if succeeds {
     any setting in settings { setting.key == "release" and setting.value == result.release }
@@ -151,7 +150,10 @@ fn describe(settings: [Setting]) -> Description {
 
   release = settings.first_where(setting => setting.key == "release") else fail Refusal.no_release
   if release.value.is_empty() { fail Refusal.empty_release(release.line) }
-  if not release.value[0].is_digit() { fail Refusal.bad_release(release.line) }
+  if not release.value[0].is_digit()
+      or release.value.skip(0, release_letters) != release.value.size {
+    fail Refusal.bad_release(release.line)
+  }
 
   kernel = settings.first_where(setting => setting.key == "kernel") else fail Refusal.no_kernel
   if kernel.value.is_empty() { fail Refusal.empty_kernel(kernel.line) }

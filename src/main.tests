@@ -1159,6 +1159,32 @@ test "a group that was stored before there were choices starts with none" with s
   })
 }
 
+// This is the data folder of a server that took any text after a release's first digit. Ann signed
+// up there on 2027-01-07, and uploaded 6.1 and `6.2 # rebuilt` to the group `old`.
+const data_with_any_release = embed "../test/data_with_any_release/"
+const session_with_any_release = "s_39cbfa8d6d6cbc29ccb6104ac53a1886"
+
+test "a stored release that would now be refused can still be booted, pinned and blocked"
+    with scenarios {
+  scenarios.run(main, autostart: false, () => {
+    for (name, content) in data_with_any_release { write_file("data/{name}", content) }
+    move_clock(day * -50)  // Scenes begin in March, when the session has expired.
+    start([])
+
+    ann = as_user("ann").with_header("authorization", "Bearer {session_with_any_release}")
+    expect listed(ann, "old", "release") == ["6.2 # rebuilt", "6.1"]
+    ids = listed(ann, "old", "id")
+    files = ids.map(id => ann.get("/groups/old/entries/{id}/file").body)
+    expect files == [file_of("6.2 # rebuilt"), file_of("6.1")]
+    expect_default(ann, "old", ids[0])
+
+    expect_chosen(ann, pin(ann, "old", ids[0]), ids[0])
+    expect_chosen(ann, unpin(ann, "old"), ids[0])
+    expect_chosen(ann, block(ann, "old", "6.2 # rebuilt"), ids[1])
+    expect upload(ann, "old", files[0]).text_at("error") == "bad_release"
+  })
+}
+
 fn try_each_choice(client: TestClient, group: Str, id: Str, release: Str) -> List<Reply> {
   [
     pin(client, group, id),
