@@ -1432,6 +1432,34 @@ test "a prune that would remove the default is refused" with scenarios {
   })
 }
 
+test "a prune keeps a default that's listed after blocked entries and candidates" with scenarios {
+  with_server(() => {
+    ann = sign_up("ann")
+    ci = add(ann, "ci", ["6.1", "6.2", "6.3", "6.4-rc1", "6.4-rc2"])
+    expect_chosen(ann, block(ann, "ci", "6.3"), ci[4])
+    expect_chosen(ann, allow_candidates(ann, "ci", false), ci[1])
+    since = checkpoint()
+    expect_pruned(ann, prune(ann, "ci", 1), [ci[3], ci[2], ci[0]])
+    expect listed(ann, "ci", "release") == ["6.4-rc2", "6.2"]
+    expect shown(ann, "ci").ends_with(`"pinned":null,"blocked":["6.3"],"candidates":false}`)
+
+    wait(5s)
+    expect_default(ann, "ci", ci[1])
+    expect ci.map(id => since.was_logged(id)) == [true, false, true, true, false]
+    expect stored_copies().size == 2
+  })
+}
+
+test "a prune keeps no extra entry if the default is among the first" with scenarios {
+  with_server(() => {
+    ann = sign_up("ann")
+    ids = add(ann, "db", ["6.1", "6.2", "6.3"])
+    expect_chosen(ann, pin(ann, "db", ids[1]), ids[1])
+    expect_pruned(ann, prune(ann, "db", 2), [ids[0]])
+    expect listed(ann, "db", "release") == ["6.3", "6.2"]
+  })
+}
+
 test "a prune needs a session, then a number from 1 to 2,000, then a group of one's own"
     with scenarios {
   with_server(() => {
@@ -1585,6 +1613,31 @@ test "a full group is pruned in one step, and has room at once" with scenarios {
     wait(5s)
     expect stored_copies().size == 11
     for at, id in ids { expect since.was_logged(id) == (at >= 10) }
+  })
+}
+
+test "a full group that's pinned to its oldest entry can be pruned" with scenarios {
+  set_time_limit(5m)
+  with_server(() => {
+    ann = sign_up("ann")
+    ids = fill_nightly(ann)
+    oldest = ids[1_999]
+    expect pin(ann, "nightly", oldest).status() == 200
+    expect_pruned(ann, prune(ann, "nightly", 1_999), [])
+
+    reply = prune(ann, "nightly", 10)
+    expect_pruned(ann, reply, ids[10..1_999])
+    expect reply.int_at("group.entry_count") == 11
+    expect reply.text_at("group.pinned") == oldest
+      and reply.text_at("group.default_entry.id") == oldest
+    expect listed(ann, "nightly", "id") == ids[..10] + [oldest]
+
+    kill()
+    start([])
+    expect listed(ann, "nightly", "id") == ids[..10] + [oldest]
+    expect_pruned(ann, prune(ann, "nightly", 10), [])
+    expect upload(ann, "nightly", nightly_file(2_001)).status() == 201
+    expect_default(ann, "nightly", oldest)
   })
 }
 
