@@ -1402,36 +1402,6 @@ test "a block outlasts a prune of its entries" with scenarios {
   })
 }
 
-test "a prune that would remove the default is refused" with scenarios {
-  with_server(() => {
-    ann = sign_up("ann")
-    ids = add(ann, "web", ["6.0", "6.1", "6.2", "6.3-rc1"])
-    expect_chosen(ann, block(ann, "web", "6.2"), ids[3])
-    expect_chosen(ann, allow_candidates(ann, "web", false), ids[1])
-    since = checkpoint()
-    for keep in [1, 2] {
-      expect_conflict(ann, "no_default", () => prune(ann, "web", keep))
-    }
-
-    expect_chosen(ann, pin(ann, "web", ids[0]), ids[0])
-    for keep in [1, 3] {
-      expect_conflict(ann, "pinned", () => prune(ann, "web", keep))
-    }
-
-    expect_pruned(ann, prune(ann, "web", 4), [])
-    wait(5s)
-    expect stored_copies().size == 4 and not ids.any(id => since.was_logged(id))
-
-    expect_chosen(ann, unpin(ann, "web"), ids[1])
-    expect_pruned(ann, prune(ann, "web", 3), [ids[0]])
-    expect_default(ann, "web", ids[1])
-
-    expect_chosen(ann, pin(ann, "web", ids[3]), ids[3])
-    expect_pruned(ann, prune(ann, "web", 1), [ids[2], ids[1]])
-    expect_default(ann, "web", ids[3])
-  })
-}
-
 test "a prune keeps a default that's listed after blocked entries and candidates" with scenarios {
   with_server(() => {
     ann = sign_up("ann")
@@ -1565,11 +1535,12 @@ test "a prune goes by the group as it is when it takes effect" with scenarios {
       0 => [("200", 201, "6.6 6.5 6.4"), ("200", 201, "6.6 6.5")]
       1 => [("200", 201, "6.6 6.4 6.3"), ("200", 201, "6.6 6.4")]
       2 => [("200", 204, "6.4"), ("200", 204, "6.4 6.2")]
-      else => [("200", 404, "6.6 6.4"), ("409 pinned", 200, "6.6 6.4 6.2")]
+      else => [("200", 404, "6.6 6.4"), ("200", 200, "6.6 6.4 6.2")]
     }
 
     expect outcomes.has((outcome_of(pruned), status, listed(ann, "web", "release").join(" ")))
-    if pruned.status() == 200 { expect pruned.int_at("group.entry_count") == 2 }
+    is_pinned = other == 3 and status == 200
+    expect pruned.int_at("group.entry_count") == if is_pinned { 3 } else { 2 }
   })
 }
 
@@ -1835,20 +1806,9 @@ fn Model.choose(edit self, entry: ModelEntry, choice: Choice) {
 
 fn Model.prune(edit self, member: Member, group: Group, keep: Keep) {
   entries = @newest_first(member, group)
-  kept = entries.first_items(keep)
-  removed = entries[kept.size..].map(entry => entry.id)
-  choices = @choices_for(member, group)
-  expected = if keep == 0 {
-    "400"
-  } else if entries.is_empty() {
-    "404"
-  } else if removed.any(id => choices.pinned == id) {
-    "409 pinned"
-  } else if choices.default_id(kept) is none {
-    "409 no_default"
-  } else {
-    "200"
-  }
+  default_id = @choices_for(member, group).default_id(entries)
+  removed = entries[min(keep, entries.size)..].map(entry => entry.id).filter(id => default_id != id)
+  expected = if keep == 0 { "400" } else if entries.is_empty() { "404" } else { "200" }
 
   client = @clients[Int(member)]
   reply = prune(client, group.name, keep)
@@ -2030,6 +1990,28 @@ test "a group's choices agree with the plain model" (steps: Steps) with scenario
 
     model.act(:restart(:power_cut))
     model.expect_listings(:ann)
+  })
+}
+
+// Drawn runs seldom prune a group whose default is far down its listing.
+test "each prune agrees with the plain model, wherever the default is" with scenarios {
+  set_time_limit(2m)
+  keep = each<Keep>(1, 2, 3, 4, 5)
+  pinned = each<u8?>(none, 0, 1, 2, 3)
+  blocks = each(0..4)
+  candidates = each(Choice.allow_candidates, Choice.forbid_candidates)
+  with_server(() => {
+    var model = Model { clients: Member.all.map(member => sign_up(member.name)) }
+    for release in Release.all.reversed() {
+      model.send(Upload { member: :ann, group: :web, release, is_titled: false })
+    }
+
+    if pinned is some(place) { model.act(:choose(place, :pin)) }
+    for place in 0..blocks { model.act(:choose(u8(place), :block)) }
+    model.act(:choose(0, candidates))
+    model.prune(:ann, :web, keep)
+    model.expect_listings(:ann)
+    model.expect_files()
   })
 }
 

@@ -58,16 +58,30 @@ fn keep_newest(
 
   claim identical(state.choices, (old state).choices)
 
-  // What's left is the first `keep` of the listing, and the result is the rest of it, in order.
+  // What's left is the first `keep` of the listing and the default. The result is the rest, in
+  // order.
   claim if succeeds {
-    viewer.count(state, group) == min(keep, viewer.count(old state, group))
+    min(keep, viewer.count(old state, group)) <= viewer.count(state, group) <= keep + 1
   }
 
+  // An entry that's left is ahead of each removed one, unless it's the default and is extra.
   claim if succeeds {
     every id in result {
       every kept: Text {
         if viewer.stored(state, group, kept) is not none {
           viewer.lists_before(old state, group, kept, id)
+            or (viewer.is_default(old state, group, kept) and viewer.count(state, group) > keep)
+        }
+      }
+    }
+  }
+
+  // There's an extra entry only if all the others are ahead of the default.
+  claim if succeeds and viewer.count(state, group) > keep {
+    any last: Text {
+      viewer.is_default(old state, group, last) and every kept: Text {
+        if kept != last and viewer.stored(state, group, kept) is not none {
+          viewer.lists_before(old state, group, kept, last)
         }
       }
     }
@@ -86,11 +100,8 @@ fn keep_newest(
     }
   }
 
-  // A group that has entries and no choices can always be pruned.
-  claim if viewer.count(old state, group) > 0
-      and (old state).choices.row((viewer.owner(), group)) is none {
-    succeeds
-  }
+  // No group is stuck, whatever has been chosen for it.
+  claim succeeds == (viewer.count(old state, group) > 0)
 
   ids = groups.listed_ids(state, viewer, group, guess)
   if ids.is_empty() { fail error.not_found() }
