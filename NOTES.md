@@ -2,10 +2,7 @@
 
 ## Open questions about the spec
 
-- What should a prune do when the group's default isn't among the first N? The ticket says to remove
-  all the rest, but that would remove a pinned entry (rule 10) or leave no default (rule 9). For now
-  the whole prune is refused, with the 409 `pinned` or `no_default` that a removal gets, since a
-  deleted file can't be brought back. It could instead spare the default, and leave N + 1 entries.
+None.
 
 ## Rules that must always hold
 
@@ -24,8 +21,8 @@
    that I've blocked.
 10. An entry that I've pinned stays stored and stays the default, even after a crash, until I move
     or lift the pin, or delete my account.
-11. A prune never removes or changes one of the group's newest N entries, or anything in another
-    group.
+11. A prune never removes or changes a group's default or its newest N entries, and leaves no others.
+    It changes nothing in another group.
 12. A prune happens whole or not at all, even if the server crashes.
 13. My account is never deleted without my password.
 14. No upload is accepted whose release has a `#`, or anything but visible ASCII.
@@ -63,7 +60,6 @@
   counts once its entries are removed.
 - The body of a choice or a prune is JSON, and any other field in it is ignored.
 - A prune takes `2.0` for a `keep` of 2, but a number with an exponent, such as `2e0`, gets 400.
-- Blocked entries and candidates count among the N that a prune keeps, like any others.
 - The default's file is sent under its entry's own name, which is the id and `.conf`.
 - A group's name has 1 to 100 ASCII letters, digits, `.`, `-` or `_`, doesn't start with a dot, and
   is case-sensitive. A group begins with its first entry, and gets 404 once it has none.

@@ -37,7 +37,7 @@ Sign up, make a key for a build script, and upload an entry with it:
 | `GET /groups/:group/entries/:id/file` | key or session | Sends the original file. If the entry is being removed, it sends all of it or 404 |
 | `GET /groups/:group/default/file` | key or session | Sends the default's original file. If the default changes meanwhile, it sends all of one that was the default |
 | `DELETE /groups/:group/entries/:id` | session | Removes an entry and its file |
-| `POST /groups/:group/prune` | session | Keeps the first `{"keep": N}` entries of the listing, and removes the rest |
+| `POST /groups/:group/prune` | session | Keeps the first `{"keep": N}` entries of the listing and the default, and removes the rest |
 | `PUT /groups/:group/pin`, `DELETE /groups/:group/pin` | session | Pins the entry `{"id": …}`, or lifts the pin |
 | `POST /groups/:group/block`, `POST /groups/:group/unblock` | session | Blocks `{"release": …}`, or lifts that block |
 | `PUT /groups/:group/candidates` | session | Says by `{"allowed": true}` or `false` whether a candidate may become the default |
@@ -146,16 +146,14 @@ their files, all at once. It gets 200 with `{"removed": […], "group": …}`, w
 in the listing's order and the group as `GET /groups` now shows it. Their room is free at once. The
 group's choices stay, and later uploads get no new limit.
 
-A prune never changes what a group boots. If the default isn't among the entries to keep, it's
-refused, so keep enough to reach the default, or first choose a newer one. A refusal changes
-nothing, and is the first of these that applies:
+A prune never changes what a group boots. It keeps the default too, whether or not that's pinned, so
+it leaves eleven if the default isn't among those ten. Blocked entries and candidates count among
+the ten. A refusal changes nothing, and is the first of these that applies:
 
 | Refusal | For |
 |-|-|
 | 400 | A `keep` that isn't a whole number from 1 to 2,000 |
 | 404 | A group that you don't have |
-| 409 `pinned` | A prune that would remove the pinned entry |
-| 409 `no_default` | A prune that would keep only blocked entries, or candidates that aren't allowed |
 
 ## What's proved
 
@@ -219,11 +217,10 @@ Choices:
 
 Pruning:
 
-- A prune that's accepted leaves the group's first N entries as they were, or all of them if it has
-  no more, and removes the rest. It names just those that it removed, in the listing's order.
+- A prune that's accepted leaves the group's first N entries and its default as they were, and
+  removes the rest. It names just those that it removed, in the listing's order.
 - It changes no entry of another group or member, and no choice. The default stays the same.
-- With a valid `keep`, it's never refused for a group that has entries and has never had a choice
-  made.
+- With a valid `keep`, it's refused exactly when the group has no entry, whatever has been chosen.
 - Other members' entries and choices make no difference to which entries it takes for the first N.
 
 The proofs of the catalog, of choices and of pruning trust the server library's store and sign-in,

@@ -4,7 +4,6 @@ import json { Json }
 import server/http { Request, Response, SignedIn }
 import server/verbs { Verbs }
 import ./access { Viewer }
-import ./choices
 import ./groups { Group }
 import ./release
 import ./state { database, EntryKey, max_group_entries, State }
@@ -107,13 +106,9 @@ fn keep_newest(
   if ids.is_empty() { fail error.not_found() }
   if ids.size <= keep { return [] }
 
-  removed = ids[keep..]
-  if access.choices(state, viewer, group).pinned is some(id) and removed.has(id) {
-    fail error.conflict(
-      "That would remove the pinned entry. Keep more entries, or move or lift the pin first.",
-      code: "pinned",
-    )
-  }
+  default_id = access.default_id(state, viewer, group)
+  var removed = copy ids[keep..]
+  if removed.find(default_id) is some(at) { _ = removed.remove(at) }
 
   for done, id in removed {
     invariant viewer.count(state, group) == ids.size - done
@@ -122,26 +117,14 @@ fn keep_newest(
     state.entries.remove(viewer.key(group, id))
   }
 
-  choices.refuse_if_no_default(state, viewer, group)
-
-  // Some kept entry is allowed. The old default can't be listed after it, so that's kept too.
-  prove viewer.stored(state, group, ids[0]) is not none
-  prove viewer.is_sound(state, group)
-  prove if state.choices.row((viewer.owner(), group)) is none {
-    viewer.allows(state, group, ids[0])
-  }
-
-  prove any kept: Text { viewer.allows(state, group, kept) }
+  prove not removed.has(default_id)
+  prove viewer.allows(state, group, default_id)
   prove every id: Text {
-    every kept: Text {
-      if viewer.is_default(old state, group, id) and viewer.allows(state, group, kept) {
-        not removed.has(id)
-      }
-    }
+    if viewer.is_default(old state, group, id) { id == default_id }
   } by {
     release.older_is_total(
       viewer.release_of(old state, group, id),
-      viewer.release_of(old state, group, kept),
+      viewer.release_of(old state, group, default_id),
     )
   }
 
