@@ -7,6 +7,7 @@ import io
 import json { Json }
 import multipart
 import settings
+import tasks
 import web
 
 data Token is Json { token: Text }
@@ -33,11 +34,18 @@ pub fn stop(take server: exec.Child) {
 
 // Returns a client with the new member's session, and one with a key of theirs.
 pub fn sign_up(url: Url, name: Str) -> (web.Client, web.Client) {
-  var member = web.Client { site: web.site(url) }, script = web.Client { site: web.site(url) }
-  login = json.object().put("name", name).put("password", "a long password").finish()
-  member.auth = web.bearer_from_secret(member.post_json<Token>("/join", login).token, url)
-  script.auth = web.bearer_from_secret(new_key(member), url)
+  member = new_session(url, "/join", name)
+  script = web.Client { site: web.site(url), auth: web.bearer_from_secret(new_key(member), url) }
   (member, script)
+}
+
+pub fn log_in(url: Url, name: Str) -> web.Client { new_session(url, "/login", name) }
+
+fn new_session(url: Url, route: Url, name: Str) -> web.Client {
+  var member = web.Client { site: web.site(url) }
+  login = json.object().put("name", name).put("password", "a long password").finish()
+  member.auth = web.bearer_from_secret(member.post_json<Token>(route, login).token, url)
+  member
 }
 
 pub fn new_key(member: web.Client) -> Text {
@@ -54,6 +62,15 @@ pub fn upload(api: web.Client, group: Str, file: Str) -> u16? {
 pub fn stored_copies() -> List<Path> {
   names = io.list_names("data/blobs").filter(name => not name.starts_with("-"))
   names.map(name => "data/blobs/{name}")
+}
+
+pub fn wait_for_copies(count: Int) {
+  for _ in 0..600 {
+    if stored_copies().size == count { return }
+    _ = tasks.sleep(100ms)
+  }
+
+  panic("there still isn't one file for each entry")
 }
 
 pub fn timed<E>(step: Str, run: fn() fails E) {

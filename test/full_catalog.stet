@@ -7,7 +7,7 @@ import json { Json }
 import settings
 import tasks
 import web
-import ./built_server { sign_up, start, stop, stored_copies, timed }
+import ./built_server { sign_up, start, stop, stored_copies, timed, wait_for_copies }
 
 data Entry is Json { id: Text, release: Text, is_default: Bool }
 data Listing is Json { entries: List<Entry> }
@@ -194,15 +194,6 @@ fn delete_account(member: web.Client) {
   password = `{"password":"a long password"}`
   _ = member.request("/me", web.Request { method: "DELETE", body: :json(password) })
   wait_for_copies(0)
-}
-
-fn wait_for_copies(count: Int) {
-  for _ in 0..600 {
-    if stored_copies().size == count { return }
-    _ = tasks.sleep(100ms)
-  }
-
-  panic("there still isn't one file for each entry")
 }
 
 // The other shape takes over a minute, so slow/most_blocks.stet runs it.
