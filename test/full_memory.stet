@@ -4,7 +4,9 @@ import json { Json }
 import settings
 import tasks
 import web
-import ./built_server { log_in, sign_up, start, stop, stored_copies, upload, wait_for_copies }
+import ./built_server {
+  log_in, new_key, sign_up, start, stop, stored_copies, upload, wait_for_copies,
+}
 
 data Entry is Json { id: Text }
 data Listing is Json { entries: List<Entry> }
@@ -33,7 +35,8 @@ data Upload { account: Text, group: Text, file: Text }
 
 // Returns an upload that got 507.
 fn fill_memory(url: Url) -> Upload {
-  var stored = stored_copies().size
+  earlier = stored_copies().size
+  var stored = 0
   for number in 0..20 {
     account = "filler{number}"
     (_, script) = sign_up(url, account)
@@ -44,9 +47,9 @@ fn fill_memory(url: Url) -> Upload {
       stored += statuses.count(status => status == 201)
       refused = statuses.find_where(status => status == 507) else continue
 
-      Console.print("{stored} entries were stored")
+      Console.print("{stored} uploads were accepted")
       if stored < 50_000 { panic("uploads were refused too soon") }
-      wait_for_copies(stored)
+      wait_for_copies(earlier + stored)
       return Upload { account, group: "{group}", file: file_of(refused + 1) }
     }
   }
@@ -72,6 +75,47 @@ fn prune(member: web.Client, group: Str, keep: Int) -> Int {
   call(member, "POST", "/groups/{group}/prune", body).parse_json<Pruned>().removed.size
 }
 
+// A quote takes two bytes in JSON, so these releases give the longest listing that a group can
+// have.
+fn costliest_release(number: Int) -> Text { "{number.zero_pad(4)}{`"`.repeat(8_171)}" }
+
+fn costliest_file(number: Int) -> Text { "kernel /\nrelease {costliest_release(number)}" }
+
+fn fill_costliest(member: web.Client, group: Str) {
+  statuses =
+    tasks.map_index(group_size, max_tasks: 16, i => upload(member, group, costliest_file(i)))
+  if statuses.any(status => status != 201) { panic("an upload was refused") }
+}
+
+// Does all that README.md says still works, each on the group that needs the most memory for it.
+fn check_everything(url: Url, group: Str) {
+  member = log_in(url, "bob")
+  _ = new_key(member)
+  revoke_a_key(member)
+  _ = member.get("/groups")
+
+  newest = group_size - 1
+  entries = entries_of(member, group)
+  for reply in [
+    member.get("/groups/{group}/default/file"),
+    member.get("/groups/{group}/entries/{entries[0].id}/file"),
+  ] {
+    if reply.text() != costliest_file(newest) { panic("a file has changed") }
+  }
+
+  if upload(member, group, costliest_file(newest)) != 200 { panic("a copy wasn't mended") }
+  release = json.object().put("release", costliest_release(newest)).finish()
+  _ = call(member, "POST", "/groups/{group}/block", release)
+  _ = call(member, "POST", "/groups/{group}/unblock", release)
+  _ = call(member, "PUT", "/groups/{group}/candidates", `{"allowed":false}`)
+  _ = call(member, "PUT", "/groups/{group}/pin", json.encode(entries[1]))
+  _ = call(member, "DELETE", "/groups/{group}/pin")
+  _ = call(member, "DELETE", "/groups/{group}/entries/{entries[1].id}")
+
+  // This removes just one entry, so that the memory stays full for the other checks.
+  if prune(member, group, entries.size - 2) != 1 { panic("a prune removed the wrong entries") }
+}
+
 fn main() {
   url = settings.url("URL") else panic("URL isn't set")
   var server = start_with_1g()
@@ -82,7 +126,9 @@ fn main() {
     }
   }
 
+  fill_costliest(sign_up(url, "bob").0, "costly")
   refused = fill_memory(url)
+  check_everything(url, "costly")
   filler = log_in(url, "filler0")
   check_reads(filler)
   _ = call(ann, "POST", "/groups/web/block", `{"release":"6.2"}`)
@@ -90,6 +136,7 @@ fn main() {
 
   _ = exec.stop(server, :kill, 0s)
   server = start_with_1g()
+  check_everything(url, "costly")
   check_reads(filler)
   for group in 0..groups_per_account {
     if prune(filler, "{group}", 10) != group_size - 10 {
