@@ -67,6 +67,9 @@ None.
   fault gets in the way of that, it's deleted at the next start. But if the power fails in the
   middle of an upload, its file may stay on disk for good, with no entry.
 - An upload to a full group or account gets 409, and nothing is dropped to make room.
+- A new entry gets 507 once the stored data is within 140 MiB of 70% of the memory limit. Below
+  about 1 GB, that margin is a seventh of the limit. A 400, or the 409 for a full group or account,
+  comes first.
 - Each account is one fleet, with groups of its own.
 - `SIGNUP` takes just the words `open` and `closed`, so `Closed` or an empty value stops the server
   from starting.

@@ -11,7 +11,8 @@ otherwise.
     tmp/main
 
 It listens on `HOST`:`PORT` (127.0.0.1:8080), and keeps its data in the folder `DATA` (data/). If it's
-reached by a domain name, list that in `HOSTS`.
+reached by a domain name, list that in `HOSTS`. Stop the server before you move its data, or a change
+that it has accepted may be lost.
 
 Anyone who can reach it may sign up, and strangers' catalogs can fill its memory. So once your
 members have joined, start it with `SIGNUP=closed`. Every sign-up then gets 403 `signup_closed`,
@@ -86,6 +87,20 @@ NOTES.md has the finer rules.
 Lists are sent whole. At those limits `GET /groups` can be 190 MB, and needs a server with 1 GB of
 memory, or it gets 503. When many very long lists are asked for at once, some get 429 or a 5xx.
 
+## When memory is full
+
+Entries are kept in memory, whose limit is `STET_MEMORY`, as in `STET_MEMORY=2G`, or else the
+container's or the machine's. 1 GB holds about 55,000 of the largest entries, or 700,000 of the
+smallest. After that, the upload of a new file gets 507 and stores nothing.
+
+With 1 GB or more, and one request at a time, you can then still log in, revoke a key, list a group,
+fetch and mend its files, make choices, remove and prune, also after a restart. Uploads work again
+once you've made room. That goes by the memory in use, which varies by some megabytes, so removing
+just a few entries, or only small ones, may not be enough.
+
+A very long `GET /groups` may still get 503. Data that's already fuller than this may need more
+memory, as when it was stored with a higher limit or by an earlier version.
+
 ## Choose what a group boots
 
 A machine fetches its file from one address:
@@ -101,6 +116,9 @@ thousands of bytes long.
 The default is the pinned entry, even if it's a candidate. With no pin, it's the first in the
 listing that isn't blocked and, where candidates aren't allowed, isn't a candidate. A group starts
 with no pin, no blocks and candidates allowed.
+
+**Any key can change an unpinned group's default,** even the one that a machine fetches with, since
+it can upload a newer release to any of the account's groups. Pin a group to prevent that.
 
 **To get a group off a bad kernel,** block its release. The next newest becomes the default, and the
 bad one stays blocked even if a build uploads it again:
@@ -264,6 +282,7 @@ reading the request and sending the answer are only tested.
 - That no reply to a write, or about keys, tells one account of another's entries or choices.
 - That no route logs a password, a session or a key.
 - How other suffixes rank among themselves, as in 6.1-generic before 6.1.1.
+- That with 1 GB of memory, uploads get 507 while the rest still works, and work again after prunes.
 - The limits on size and count. They're checked at run time, and a script checks that the
   costliest accounts within them can still be listed, chosen for, pruned and deleted.
   slow/most_blocks.stet, which `stet test` doesn't run, does so for a full group that has all 1,000

@@ -2,8 +2,10 @@
 import error
 import json { Json }
 import multipart
+import runtime
 import streams
 import server/attachments { File }
+import server/config
 import server/http { Created, Reply, Request, Response, SignedIn }
 import server/private_rows { Private }
 import server/rules
@@ -22,6 +24,9 @@ import ./state { database, Entry, GroupName, max_file_bytes, State }
 const max_lookups = 32
 const max_group_lookups = 4
 const max_lookup_wait = 30s
+
+// This is enough to list or prune the costliest group.
+const reserved_memory = 140 << 20
 
 pub fn add_routes(edit router: http.Router<Text>) {
   router.with(keys.accepted, routes => {
@@ -44,8 +49,9 @@ fn upload(caller: SignedIn<Text>, form: multipart.Form) -> Response {
   group = group_in(form)
   content = file_in(form)
   description = entry_file.parse(content) catch refusal { return refuse(refusal) }
+  has_room = has_memory_for_entries()
   var at: Size = 0
-  attachments.create(
+  response = attachments.create(
     rules.caller(caller),
     caller.id,
     database.upload_folder(),
@@ -53,14 +59,34 @@ fn upload(caller: SignedIn<Text>, form: multipart.Form) -> Response {
     () => streams.next_from(content, edit at),
     database,
     (state, tx, file) => {
-      store(edit state, edit tx, group, Entry(content, description, file, tx.now))
+      store(edit state, edit tx, group, Entry(content, description, file, tx.now), has_room)
     },
   )
+
+  response else fail no_room()
 }
 
-fn store(edit state: State, edit tx: Tx, group: Str, entry: Entry) -> Response {
+// The store would take entries until there's no memory for other requests, so they're refused
+// sooner. A small server keeps less in reserve, or it would take none.
+fn has_memory_for_entries() -> Bool {
+  limit = runtime.read(:memory_limit) else return true
+  config.has_memory_for_growth(min(reserved_memory, limit / 7))
+}
+
+// A client gets the same from the store, when that's full.
+fn no_room() -> error.Error {
+  full = error.new(507, "the memory that's left is kept for other requests", code: "memory")
+  error.with_client_message(full, "there's no room to save it")
+}
+
+// Returns none, and saves nothing, if the entry is new and there's no room for it.
+fn store(edit state: State, edit tx: Tx, group: Str, entry: Entry, has_room: Bool) -> Response? {
   viewer = access.writer_for(tx)
   (id, is_new) = add_once(edit state, edit tx, viewer, group, entry)
+  if is_new and not has_room {
+    tx.dry_run()  // The rules still run, so a full group or account gets its 409 first.
+    return none
+  }
 
   // The stored copy may be damaged or lost, and server/attachments only finds that out as it sends
   // one. This upload's copy has just been written, so it's the one to keep.

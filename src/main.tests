@@ -2,6 +2,7 @@
 import codec
 import json
 import multipart
+import runtime
 import sha256
 import sim
 import tasks
@@ -552,6 +553,25 @@ test "a refused or repeated upload leaves no file behind" with scenarios {
 
     wait(5s)
     expect (copies_on_disk("repeated"), copies_on_disk("refused")) == (1, 0)
+  })
+}
+
+test "with memory short, a new file gets 507 and isn't kept" with scenarios {
+  with_server(() => {
+    ann = sign_up("ann")
+    ids = add(ann, "web", ["6.1"])
+
+    runtime.simulate_memory_shortage(true)
+    reply = upload(ann, "web", file_of("6.2"))
+    expect (reply.status(), reply.body)
+      == (507, `{"error":"memory","message":"there's no room to save it"}`)
+    expect upload(ann, "web", file_of("v6.2")).text_at("error") == "bad_release"
+    wait(5s)
+    expect listed(ann, "web", "id") == ids and stored_copies().size == 1
+    expect_default(ann, "web", ids[0])
+
+    runtime.simulate_memory_shortage(false)
+    expect_default(ann, "web", add(ann, "web", ["6.2"])[0])
   })
 }
 

@@ -131,6 +131,7 @@ fn main() {
   check_everything(url, "costly")
   filler = log_in(url, "filler0")
   check_reads(filler)
+  if upload(filler, "0", file_of(0)) != 409 { panic("a full group didn't say so") }
   _ = call(ann, "POST", "/groups/web/block", `{"release":"6.2"}`)
   revoke_a_key(log_in(url, "ann"))
 
