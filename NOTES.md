@@ -21,8 +21,8 @@ None.
    that I've blocked.
 10. An entry that I've pinned stays stored and stays the default, even after a crash, until I move
     or lift the pin, or delete my account.
-11. A prune never removes or changes a group's default or its newest N entries, and leaves no others.
-    It changes nothing in another group.
+11. A prune never removes or changes a group's default or its newest N entries, and leaves no
+    others. It changes nothing in another group.
 12. A prune happens whole or not at all, even if the server crashes.
 13. My account is never deleted without my password.
 14. No upload is accepted whose release has a `#`, or anything but visible ASCII.
@@ -67,7 +67,7 @@ None.
   fault gets in the way of that, it's deleted at the next start. But if the power fails in the
   middle of an upload, its file may stay on disk for good, with no entry.
 - An upload to a full group or account gets 409, and nothing is dropped to make room.
-- A new entry gets 507 once the stored data is within 140 MiB of 70% of the memory limit. Below
+- A new entry gets 507 once the memory in use is within 140 MiB of 70% of the memory limit. Below
   about 1 GB, that margin is a seventh of the limit. A 400, or the 409 for a full group or account,
   comes first.
 - Each account is one fleet, with groups of its own.

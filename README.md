@@ -10,9 +10,9 @@ otherwise.
     stet build
     tmp/main
 
-It listens on `HOST`:`PORT` (127.0.0.1:8080), and keeps its data in the folder `DATA` (data/). If it's
-reached by a domain name, list that in `HOSTS`. Stop the server before you move its data, or a change
-that it has accepted may be lost.
+It listens on `HOST`:`PORT` (127.0.0.1:8080), and keeps its data in the folder `DATA` (data/). If
+it's reached by a domain name, list that in `HOSTS`. Stop the server before you move its data, or a
+change that it has accepted may be lost.
 
 Anyone who can reach it may sign up, and strangers' catalogs can fill its memory. So once your
 members have joined, start it with `SIGNUP=closed`. Every sign-up then gets 403 `signup_closed`,
@@ -95,8 +95,8 @@ smallest. After that, the upload of a new file gets 507 and stores nothing.
 
 With 1 GB or more, and one request at a time, you can then still log in, revoke a key, list a group,
 fetch and mend its files, make choices, remove and prune, also after a restart. Uploads work again
-once you've made room. That goes by the memory in use, which varies by some megabytes, so removing
-just a few entries, or only small ones, may not be enough.
+once you've made room. That goes by the memory in use, which can stay 25 MB higher after a busy
+moment, so removing just a few entries, or only small ones, may not be enough.
 
 A very long `GET /groups` may still get 503. Data that's already fuller than this may need more
 memory, as when it was stored with a higher limit or by an earlier version.
@@ -111,7 +111,8 @@ A machine fetches its file from one address:
 A fleet of 1,000 machines was tried, all asking at the same instant, from full groups with releases
 of up to 100 bytes. Each got its file at the first try, even from a server with one core. Fetches
 take turns, and one that has waited 30 s for a turn gets 503, which can happen if releases are
-thousands of bytes long.
+thousands of bytes long. Once the memory is over half full, up to about 20 of the 1,000 got 503
+with a `Retry-After`, so keep the retries.
 
 The default is the pinned entry, even if it's a candidate. With no pin, it's the first in the
 listing that isn't blocked and, where candidates aren't allowed, isn't a candidate. A group starts

@@ -117,6 +117,7 @@ fn keep_newest(
     state.entries.remove(viewer.key(group, id))
   }
 
+  // The default is still there, and the group had no other.
   prove not removed.has(default_id)
   prove viewer.allows(state, group, default_id)
   prove every id: Text {
