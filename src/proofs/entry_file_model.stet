@@ -1,5 +1,5 @@
-// What a file says, line by line, as NOTES.md defines it. `parse` is proved to follow it, and
-// shares none of its code.
+// What a file says, line by line, as README.md and NOTES.md define it. `parse` is proved to follow
+// it, and shares none of its code.
 part of entry_file
 
 // Every line can be read, no key is given twice, the release is a valid one, and the kernel has a

@@ -71,7 +71,7 @@ spec fn is_word_rc(text: [u8], at: Int) -> Bool {
     and starts_with_mark_of_size(text[at..], 2)
 }
 
-// These are NOTES.md's spellings. They're kept apart from the model's, so that each checks the
+// These are README.md's spellings. They're kept apart from the model's, so that each checks the
 // other.
 spec fn is_mark(text: [u8]) -> Bool {
   text is ['r' | 'R', 'c' | 'C'] or text is ['-' | '.' | '_' | '~', 'r' | 'R', 'c' | 'C']
