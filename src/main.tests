@@ -48,8 +48,8 @@ fn upload(client: TestClient, group: Str, content: [u8]) -> Reply {
   send_form(client, [:field("group", group), file_part(content)])
 }
 
-// Adds a kernel path to a file whose test is about something else.
-fn bootable(lines: Str) -> Text { "{lines}\nkernel /vmlinuz" }
+// A plain file, for a test that's about something else.
+fn file_of(release: Str) -> Text { "release {release}\nkernel /k\n" }
 
 // Returns one field of each of the group's entries, in the order that they're listed.
 fn listed(client: TestClient, group: Str, field: Str) -> List<Text> {
@@ -71,7 +71,7 @@ fn stop_server(stop: Stop) {
 test "an upload needs a member, a group and one small file" with scenarios {
   with_server(() => {
     ann = sign_up("ann")
-    text = bootable("release 6.1")
+    text = file_of("6.1")
     expect upload(ann, "web", text).status() == 201
     expect upload(anonymous(), "web", text).status() == 401
     expect ann.post("/entries", `{}`).status() == 415
@@ -90,12 +90,12 @@ test "a group's name has to fit in a path" with scenarios {
   with_server(() => {
     ann = sign_up("ann")
     for name in ["", "..", "a/b", "a b", "é", "a".repeat(101)] {
-      reply = upload(ann, name, bootable("release 6.1"))
+      reply = upload(ann, name, file_of("6.1"))
       expect reply.status() == 400 and reply.text_at("field") == "group"
     }
 
     for name in ["EU-west_1.db", "a".repeat(100)] {
-      expect upload(ann, name, bootable("release 6.1")).text_at("group") == name
+      expect upload(ann, name, file_of("6.1")).text_at("group") == name
     }
   })
 }
@@ -214,12 +214,9 @@ test "entries that are already stored stay, though their files would now be refu
 test "a group lists its own entries newest first, and marks the default" with scenarios {
   with_server(() => {
     ann = sign_up("ann")
-    for release in ["5.10", "6.1", "5.9", "6.1-rc3"] {
-      _ = upload(ann, "web", bootable("release {release}"))
-    }
-
-    _ = upload(ann, "web2", bootable("release 7.0"))
-    _ = upload(sign_up("bo"), "web", bootable("release 8.0"))
+    _ = add(ann, "web", ["5.10", "6.1", "5.9", "6.1-rc3"])
+    _ = add(ann, "web2", ["7.0"])
+    _ = add(sign_up("bo"), "web", ["8.0"])
     expect listed(ann, "web", "release") == ["6.1", "6.1-rc3", "5.10", "5.9"]
     expect listed(ann, "web", "is_default") == ["true", "false", "false", "false"]
     expect ann.get("/groups/we/entries").status() == 404
@@ -242,7 +239,7 @@ test "the groups are listed by name, each with its default" with scenarios {
     ann = sign_up("ann")
     expect ann.get("/groups").json_at("groups") == "[]"
     for (group, release) in [("web", "5.10"), ("db", "6.1-rc3"), ("web", "5.9"), ("db", "6.1")] {
-      _ = upload(ann, group, bootable("release {release}"))
+      _ = add(ann, group, [release])
     }
 
     reply = ann.get("/groups")
@@ -274,9 +271,7 @@ test "the original file comes back byte for byte, after a crash" with scenarios 
 test "when the default is removed, the next newest takes its place" with scenarios {
   with_server(() => {
     ann = sign_up("ann")
-    ids = ["5.9", "5.10", "6.1"].map(
-      release => upload(ann, "web", bootable("release {release}")).text_at("id")
-    )
+    ids = add(ann, "web", ["5.9", "5.10", "6.1"])
     expect ann.delete("/groups/web/entries/{ids[2]}").status() == 204
     expect listed(ann, "web", "release") == ["5.10", "5.9"]
     expect listed(ann, "web", "is_default") == ["true", "false"]
@@ -288,7 +283,7 @@ test "when the default is removed, the next newest takes its place" with scenari
 test "when two requests remove the same entry, only one succeeds" with scenarios {
   with_server(() => {
     ann = sign_up("ann")
-    id = upload(ann, "web", bootable("release 6.1")).text_at("id")
+    id = add(ann, "web", ["6.1"])[0]
     statuses = simulate(only: [], () => {
       tasks.map_index(2, _ => ann.delete("/groups/web/entries/{id}").status())
     })
@@ -308,7 +303,7 @@ fn download_until_gone(client: TestClient, path: Str, file: Str) {
 test "a download that races its entry's removal gets the whole file or 404" with scenarios {
   with_server(() => {
     ann = sign_up("ann")
-    file = bootable("release 6.1")
+    file = file_of("6.1")
     path = "/groups/web/entries/{upload(ann, "web", file).text_at("id")}"
     (removal, _) = simulate(
       only: [],
@@ -337,7 +332,7 @@ test "no change that deletes a file makes a download look like an outage" with s
   deletion = each(Deletion.all)
   with_server(() => {
     ann = sign_up("ann")
-    file = bootable("release 6.1")
+    file = file_of("6.1")
     paths = ["web", "db"].map(group => {
       "/groups/{group}/entries/{upload(ann, group, file).text_at("id")}"
     })
@@ -375,13 +370,12 @@ test "no change that deletes a file makes a download look like an outage" with s
 test "a file that's sent twice at once is stored once in each group" with scenarios {
   with_server(() => {
     ann = sign_up("ann")
-    replies =
-      simulate(only: [], () => tasks.map_index(2, _ => upload(ann, "web", bootable("release 6.1"))))
+    replies = simulate(only: [], () => tasks.map_index(2, _ => upload(ann, "web", file_of("6.1"))))
     expect replies.map(reply => reply.status()).sorted() == [200, 201]
     for reply in replies { expect listed(ann, "web", "id") == [reply.text_at("id")] }
 
-    expect upload(ann, "db", bootable("release 6.1")).status() == 201
-    expect upload(sign_up("bo"), "web", bootable("release 6.1")).status() == 201
+    expect upload(ann, "db", file_of("6.1")).status() == 201
+    expect upload(sign_up("bo"), "web", file_of("6.1")).status() == 201
   })
 }
 
@@ -392,8 +386,7 @@ test "whatever fails, an accepted upload is kept and a retry doesn't store it tw
   set_time_limit(5m)
   with_server(() => {
     ann = sign_up("ann")
-    replies =
-      simulate(() => tasks.map_index(3, i => upload(ann, "web", bootable("release 5.{9 + i}"))))
+    replies = simulate(() => tasks.map_index(3, i => upload(ann, "web", file_of("5.{9 + i}"))))
 
     // A call that was cut off has no status, so this matches on how it ended.
     kept = listed(ann, "web", "id")
@@ -401,10 +394,10 @@ test "whatever fails, an accepted upload is kept and a retry doesn't store it tw
       if reply.end is :status(201) { expect kept.has(reply.text_at("id")) }
     }
 
-    ids = tasks.map_index(3, i => upload(ann, "web", bootable("release 5.{9 + i}")).text_at("id"))
+    ids = tasks.map_index(3, i => upload(ann, "web", file_of("5.{9 + i}")).text_at("id"))
     expect listed(ann, "web", "id") == ids.reversed()
     for i, id in ids {
-      expect ann.get("/groups/web/entries/{id}/file").body == bootable("release 5.{9 + i}")
+      expect ann.get("/groups/web/entries/{id}/file").body == file_of("5.{9 + i}")
     }
   })
 }
@@ -415,10 +408,10 @@ test "a key uploads and reads, and does nothing else" with scenarios {
     expect ann.post("/keys", "label=build&password=a+wrong+guess", :form).status() == 403
 
     (script, key_id) = new_script(ann)
-    id = upload(script, "web", bootable("release 6.1")).text_at("id")
+    id = add(script, "web", ["6.1"])[0]
     expect listed(ann, "web", "id") == [id] and listed(script, "web", "id") == [id]
     expect script.get("/groups").int_at("groups.size") == 1
-    expect script.get("/groups/web/entries/{id}/file").body == bootable("release 6.1")
+    expect script.get("/groups/web/entries/{id}/file").body == file_of("6.1")
 
     expect script.delete("/groups/web/entries/{id}").status() == 401
     expect script.post("/keys", "label=more&password=ann+password", :form).status() == 401
@@ -432,11 +425,11 @@ test "a revoked key stops working, and its entries and the other keys stay" with
     ann = sign_up("ann")
     (revoked, revoked_id) = new_script(ann)
     (kept, kept_id) = new_script(ann)
-    expect upload(revoked, "web", bootable("release 6.1")).status() == 201
+    expect upload(revoked, "web", file_of("6.1")).status() == 201
     expect sign_up("bo").delete("/keys/{kept_id}").status() == 404
     expect ann.delete("/keys/{revoked_id}").status() == 204
 
-    expect upload(revoked, "web", bootable("release 6.2")).status() == 401
+    expect upload(revoked, "web", file_of("6.2")).status() == 401
     expect revoked.get("/groups").status() == 401
     expect listed(kept, "web", "release") == ["6.1"]
     remaining = ann.get("/keys")
@@ -467,8 +460,8 @@ test "a key stays revoked after a restart, even with the clock set back" with sc
     stop_server(stop)
     move_clock(-30s)
     start([])
-    expect upload(revoked, "web", bootable("release 6.1")).status() == 401
-    expect upload(kept, "web", bootable("release 6.1")).status() == 201
+    expect upload(revoked, "web", file_of("6.1")).status() == 401
+    expect upload(kept, "web", file_of("6.1")).status() == 201
   })
 }
 
@@ -479,8 +472,7 @@ test "an upload is refused if its key is revoked while the file is on its way" w
     ann = sign_up("ann")
     (script, key_id) = new_script(ann)
     statuses = tasks.all(
-      () => upload(script.with_slow_body(sending_time), "web", bootable("# slow\nrelease 6.1"))
-        .status(),
+      () => upload(script.with_slow_body(sending_time), "web", "# slow\n{file_of("6.1")}").status(),
       () => {
         wait(sending_time / 2)
         ann.delete("/keys/{key_id}").status()
@@ -488,7 +480,7 @@ test "an upload is refused if its key is revoked while the file is on its way" w
     )
 
     expect statuses == (status, 204)
-    expect upload(script, "web", bootable("# slow\nrelease 6.1")).status() == 401
+    expect upload(script, "web", "# slow\n{file_of("6.1")}").status() == 401
     expect listed(ann, "web", "id") == [] and copies_on_disk("slow") == 0
   })
 }
@@ -498,11 +490,7 @@ test "an account and its key end, even while the key is uploading" with scenario
     ann = sign_up("ann")
     (script, _) = new_script(ann)
     statuses = simulate(only: [], () => tasks.map_index(2, i => {
-      if i == 0 {
-        leave(ann).status()
-      } else {
-        upload(script, "web", bootable("release 6.1")).status()
-      }
+      if i == 0 { leave(ann).status() } else { upload(script, "web", file_of("6.1")).status() }
     }))
 
     expect statuses[0] == 204 and statuses[1] is 201 | 401 | 403
@@ -516,15 +504,15 @@ test "the later upload goes first, even after a restart with the clock set back"
   pause = each(0s, day)  // Within a day, the store rewrites its files.
   with_server(() => {
     ann = sign_up("ann")
-    _ = upload(ann, "web", bootable("title first\nrelease 6.1"))
+    _ = upload(ann, "web", "title first\n{file_of("6.1")}")
     move_clock(-1h)
-    _ = upload(ann, "web", bootable("title second\nrelease 6.1"))
+    _ = upload(ann, "web", "title second\n{file_of("6.1")}")
 
     wait(pause)
     stop_server(stop)
     move_clock(day * -2)
     start([])
-    _ = upload(ann, "web", bootable("title third\nrelease 6.1"))
+    _ = upload(ann, "web", "title third\n{file_of("6.1")}")
     expect listed(ann, "web", "title") == ["third", "second", "first"]
     expect ann.get("/groups").text_at("groups.0.default_entry.title") == "third"
 
@@ -541,12 +529,12 @@ test "a refused or repeated upload leaves no file behind" with scenarios {
   with_server(() => {
     ann = sign_up("ann")
     for status in [201, 200, 200] {
-      expect upload(ann, "web", bootable("# repeated\nrelease 6.1")).status() == status
+      expect upload(ann, "web", "# repeated\n{file_of("6.1")}").status() == status
     }
 
-    file = bootable("# refused\nrelease 6.2")
+    file = "# refused\n{file_of("6.2")}"
     expect upload(ann, "web", "# refused\n").status() == 400
-    expect upload(ann, "web", "{file}\nrelease 6.3").status() == 400
+    expect upload(ann, "web", "{file}release 6.3").status() == 400
     expect upload(ann, "web", file.pad_end(8_193)).status() == 413
     expect upload(ann, "..", file).status() == 400
     expect upload(anonymous(), "web", file).status() == 401
@@ -578,7 +566,7 @@ test "with memory short, a new file gets 507 and isn't kept" with scenarios {
 test "a file is deleted with its entry or its account, and its copies aren't" with scenarios {
   with_server(() => {
     (ann, bo) = (sign_up("ann"), sign_up("bo"))
-    file = bootable("# shared\nrelease 6.1")
+    file = "# shared\n{file_of("6.1")}"
     ids = [(ann, "web"), (ann, "db"), (bo, "web")].map(((client, group)) => {
       upload(client, group, file).text_at("id")
     })
@@ -602,7 +590,7 @@ test "an upload leaves nothing behind if its account is deleted while it's on it
     ann = sign_up("ann")
     (script, _) = new_script(ann)
     statuses = tasks.all(
-      () => upload(script.with_slow_body(1s), "web", bootable("# late\nrelease 6.1")).status(),
+      () => upload(script.with_slow_body(1s), "web", "# late\n{file_of("6.1")}").status(),
       () => {
         wait(500ms)
         leave(ann).status()
@@ -615,17 +603,16 @@ test "an upload leaves nothing behind if its account is deleted while it's on it
   })
 }
 
+fn built_file(release: Str) -> Text { "# built\n{file_of(release)}" }
+
 test "whatever fails, a restart leaves just the files of the listed entries" with scenarios {
   set_time_limit(5m)
   with_server(() => {
     ann = sign_up("ann")
-    file = "# built\nrelease"
-    ids = ["5.9", "5.10"].map(
-      release => upload(ann, "web", bootable("{file} {release}")).text_at("id")
-    )
+    ids = ["5.9", "5.10"].map(release => upload(ann, "web", built_file(release)).text_at("id"))
     removal = simulate(() => {
-      _ = upload(ann, "web", bootable("{file} 5.10"))
-      _ = upload(ann, "web", bootable("{file} 6.1"))
+      _ = upload(ann, "web", built_file("5.10"))
+      _ = upload(ann, "web", built_file("6.1"))
       ann.delete("/groups/web/entries/{ids[0]}")
     })
 
@@ -640,7 +627,7 @@ test "whatever fails, a restart leaves just the files of the listed entries" wit
     if removal.end is :status(204) { expect not kept.has(ids[0]) }
     expect copies_on_disk("built") == kept.size
     for index, release in listed(ann, "web", "release") {
-      expect ann.get("/groups/web/entries/{kept[index]}/file").body == bootable("{file} {release}")
+      expect ann.get("/groups/web/entries/{kept[index]}/file").body == built_file(release)
     }
   })
 }
@@ -696,7 +683,7 @@ test "sending a file again mends its damaged or lost copy" with scenarios {
 test "a copy is mended wherever it's damaged, and the listing never changes" with scenarios {
   with_server(() => {
     ann = sign_up("ann")
-    file = bootable("release 6.1")
+    file = file_of("6.1")
     id = upload(ann, "web", file).text_at("id")
     listing = ann.get("/groups/web/entries").body
     for at in 0..(read_file_bytes(stored_copies()[0]) else panic("there's no copy")).size {
@@ -716,7 +703,7 @@ test "a copy is mended wherever it's damaged, and the listing never changes" wit
 test "when several uploads mend a copy at once, each gets the file back" with scenarios {
   with_server(() => {
     ann = sign_up("ann")
-    file = bootable("release 6.1")
+    file = file_of("6.1")
     id = upload(ann, "web", file).text_at("id")
     Damage.change_byte(0).apply(stored_copies()[0])
     outcomes = simulate(only: [], () => tasks.map_index(3, _ => {
@@ -736,7 +723,7 @@ test "whatever fails, a repeated upload loses no file, and gets 200 only if the 
   left_out: List<sim.FaultKind> = if may_tear { [] } else { [:torn_power_loss] }
   with_server(() => {
     ann = sign_up("ann")
-    file = bootable("release 6.1")
+    file = file_of("6.1")
     path = "/groups/web/entries/{upload(ann, "web", file).text_at("id")}/file"
     listing = ann.get("/groups/web/entries").body
     old_copy = stored_copies()[0]
@@ -758,8 +745,6 @@ test "whatever fails, a repeated upload loses no file, and gets 200 only if the 
     if not may_tear { expect stored_copies().size == 1 }
   })
 }
-
-fn file_of(release: Str) -> Text { "release {release}\nkernel /k\n" }
 
 // Uploads a new entry for each release, and returns their ids.
 fn add(client: TestClient, group: Str, releases: [Str]) -> List<Text> {
@@ -2042,7 +2027,7 @@ fn set_up_customer(name: Str) -> Customer {
   _ = change_password(sign_up(name), "{name} password", "{name} password")
   (owner, spare) = (log_in(name), log_in(name))
   group = "{name}-web"
-  id = upload(owner, group, bootable("title {name}'s kernel\nrelease 6.1")).text_at("id")
+  id = upload(owner, group, "title {name}'s kernel\n{file_of("6.1")}").text_at("id")
   _ = allow_candidates(owner, group, false)
   _ = pin(owner, group, id)
   _ = unpin(owner, group)
@@ -2084,7 +2069,7 @@ test "nobody else can tell that Ann has an entry" with scenarios {
     _ = worlds.secretly(
       owner: ann,
       outsiders: [bo, anonymous()],
-      () => upload(ann, "bo-web", bootable("release 7.0")),
+      () => upload(ann, "bo-web", file_of("7.0")),
     )
   })
 }
@@ -2142,7 +2127,7 @@ test "no route logs a secret, wherever in the request it is" with scenarios {
 test "the log has the id of a removed entry and of a revoked key" with scenarios {
   with_server(() => {
     ann = sign_up("ann")
-    entry_id = upload(ann, "web", bootable("release 6.1")).text_at("id")
+    entry_id = add(ann, "web", ["6.1"])[0]
     (_, key_id) = new_script(ann)
     since = checkpoint()
     expect ann.delete("/groups/web/entries/{entry_id}").status() == 204
@@ -2216,7 +2201,7 @@ test "when sign-up is closed nobody can join, and members carry on" with scenari
 
     expect anonymous().post("/login", "name=bob&password=bob+password", :form).status() == 401
     (script, _) = new_script(log_in("ann"))
-    expect upload(script, "web", bootable("release 6.1")).status() == 201
+    expect upload(script, "web", file_of("6.1")).status() == 201
     expect listed(earlier_session, "web", "release") == ["6.1"]
 
     start(["SIGNUP=open"])
@@ -2246,7 +2231,7 @@ test "a new password ends the old one, and every session and key of that account
     since = checkpoint()
     (ann, bob) = (sign_up("ann"), sign_up("bob"))
     (anns, bobs) = ([ann, log_in("ann"), new_script(ann).0], [bob, new_script(bob).0])
-    id = upload(ann, "web", bootable("release 6.1")).text_at("id")
+    id = add(ann, "web", ["6.1"])[0]
 
     reply = change_password(ann, "ann password", "a better secret")
     expect reply.status() == 200
@@ -2352,7 +2337,7 @@ test "an upload is refused if the password is changed while the file is on its w
   with_server(() => {
     ann = sign_up("ann")
     senders = [log_in("ann"), new_script(ann).0]
-    file = bootable("release 6.1")
+    file = file_of("6.1")
     (statuses, change) = tasks.all(
       () => tasks.map_index(2, i => upload(senders[i].with_slow_body(1s), "web", file).status()),
       () => {
