@@ -198,7 +198,7 @@ test "entries that are already stored stay, though their files would now be refu
     expect ann.get("/groups").json_at("groups.0.default_entry.kernel") == "null"
 
     ids = listed(ann, "old", "id")
-    files = ids.map(id => ann.get("/groups/old/entries/{id}/file").body)
+    files = ids.map(id => download(ann, "old", id).body)
     expect files == ["release 6.2\n", "release 6.1\nkernel /k\n", "release v6.3\nkernel /k\n"]
 
     expect upload(ann, "old", files[0]).text_at("error") == "no_kernel"
@@ -206,7 +206,7 @@ test "entries that are already stored stay, though their files would now be refu
     expect upload(ann, "old", files[2]).text_at("error") == "bad_release"
     expect listed(ann, "old", "id") == ids
 
-    expect ann.delete("/groups/old/entries/{ids[0]}").status() == 204
+    expect remove(ann, "old", ids[0]).status() == 204
     expect listed(ann, "old", "release") == ["6.1", "v6.3"]
   })
 }
@@ -262,9 +262,9 @@ test "the original file comes back byte for byte, after a crash" with scenarios 
 
     kill()
     start([])
-    expect ann.get("/groups/web/entries/{id}/file").body == file
-    expect ann.get("/groups/db/entries/{id}/file").status() == 404
-    expect sign_up("bo").get("/groups/web/entries/{id}/file").status() == 404
+    expect download(ann, "web", id).body == file
+    expect download(ann, "db", id).status() == 404
+    expect download(sign_up("bo"), "web", id).status() == 404
   })
 }
 
@@ -272,10 +272,10 @@ test "when the default is removed, the next newest takes its place" with scenari
   with_server(() => {
     ann = sign_up("ann")
     ids = add(ann, "web", ["5.9", "5.10", "6.1"])
-    expect ann.delete("/groups/web/entries/{ids[2]}").status() == 204
+    expect remove(ann, "web", ids[2]).status() == 204
     expect listed(ann, "web", "release") == ["5.10", "5.9"]
     expect listed(ann, "web", "is_default") == ["true", "false"]
-    expect ann.get("/groups/web/entries/{ids[2]}/file").status() == 404
+    expect download(ann, "web", ids[2]).status() == 404
   })
 }
 
@@ -284,17 +284,16 @@ test "when two requests remove the same entry, only one succeeds" with scenarios
   with_server(() => {
     ann = sign_up("ann")
     id = add(ann, "web", ["6.1"])[0]
-    statuses = simulate(only: [], () => {
-      tasks.map_index(2, _ => ann.delete("/groups/web/entries/{id}").status())
-    })
+    statuses =
+      simulate(only: [], () => { tasks.map_index(2, _ => remove(ann, "web", id).status()) })
 
     expect statuses.has(204) and statuses.has(404)
   })
 }
 
-fn download_until_gone(client: TestClient, path: Str, file: Str) {
+fn download_until_gone(client: TestClient, group: Str, id: Str, file: Str) {
   loop {
-    reply = client.get(path)
+    reply = download(client, group, id)
     if reply.status() == 404 { return }
     expect (reply.status(), reply.body) == (200, file)
   }
@@ -304,12 +303,12 @@ test "a download that races its entry's removal gets the whole file or 404" with
   with_server(() => {
     ann = sign_up("ann")
     file = file_of("6.1")
-    path = "/groups/web/entries/{upload(ann, "web", file).text_at("id")}"
+    id = upload(ann, "web", file).text_at("id")
     (removal, _) = simulate(
       only: [],
       () => tasks.all(
-        () => ann.delete(path),
-        () => tasks.map_index(4, _ => download_until_gone(ann, "{path}/file", file)),
+        () => remove(ann, "web", id),
+        () => tasks.map_index(4, _ => download_until_gone(ann, "web", id, file)),
       ),
     )
 
@@ -333,10 +332,7 @@ test "no change that deletes a file makes a download look like an outage" with s
   with_server(() => {
     ann = sign_up("ann")
     file = file_of("6.1")
-    paths = ["web", "db"].map(group => {
-      "/groups/{group}/entries/{upload(ann, group, file).text_at("id")}"
-    })
-
+    ids = ["web", "db"].map(group => upload(ann, group, file).text_at("id"))
     if deletion is :damaged_copy {
       for path in stored_copies() { Damage.change_byte(0).apply(path) }
     }
@@ -345,16 +341,16 @@ test "no change that deletes a file makes a download look like an outage" with s
       only: [],
       () => tasks.all(
         () => match deletion {
-          :entry => ann.delete(paths[0]).status()
+          :entry => remove(ann, "web", ids[0]).status()
           :entry_replaced => {
-            _ = ann.delete(paths[0])
+            _ = remove(ann, "web", ids[0])
             upload(ann, "web", file).status()
           }
           :account => leave(ann).status()
           :repeated_file | :damaged_copy => upload(ann, "web", file).status()
-          :other_group => ann.delete(paths[1]).status()
+          :other_group => remove(ann, "db", ids[1]).status()
         },
-        () => tasks.map_index(12, max_tasks: 4, _ => ann.get("{paths[0]}/file")),
+        () => tasks.map_index(12, max_tasks: 4, _ => download(ann, "web", ids[0])),
       ),
     )
 
@@ -396,9 +392,7 @@ test "whatever fails, an accepted upload is kept and a retry doesn't store it tw
 
     ids = tasks.map_index(3, i => upload(ann, "web", file_of("5.{9 + i}")).text_at("id"))
     expect listed(ann, "web", "id") == ids.reversed()
-    for i, id in ids {
-      expect ann.get("/groups/web/entries/{id}/file").body == file_of("5.{9 + i}")
-    }
+    for i, id in ids { expect download(ann, "web", id).body == file_of("5.{9 + i}") }
   })
 }
 
@@ -411,9 +405,9 @@ test "a key uploads and reads, and does nothing else" with scenarios {
     id = add(script, "web", ["6.1"])[0]
     expect listed(ann, "web", "id") == [id] and listed(script, "web", "id") == [id]
     expect script.get("/groups").int_at("groups.size") == 1
-    expect script.get("/groups/web/entries/{id}/file").body == file_of("6.1")
+    expect download(script, "web", id).body == file_of("6.1")
 
-    expect script.delete("/groups/web/entries/{id}").status() == 401
+    expect remove(script, "web", id).status() == 401
     expect script.post("/keys", "label=more&password=ann+password", :form).status() == 401
     expect script.get("/keys").status() == 401 and script.delete("/keys/{key_id}").status() == 401
     expect script.call("DELETE", "/me", `{"password":"ann password"}`).status() == 401
@@ -572,15 +566,15 @@ test "a file is deleted with its entry or its account, and its copies aren't" wi
     })
 
     expect copies_on_disk("shared") == 3
-    expect ann.delete("/groups/web/entries/{ids[0]}").status() == 204
+    expect remove(ann, "web", ids[0]).status() == 204
     wait(5s)
     expect copies_on_disk("shared") == 2
-    expect ann.get("/groups/db/entries/{ids[1]}/file").body == file
+    expect download(ann, "db", ids[1]).body == file
 
     expect leave(ann).status() == 204
     wait(5s)
     expect copies_on_disk("shared") == 1 and stored_rows("entries").size == 1
-    expect bo.get("/groups/web/entries/{ids[2]}/file").body == file
+    expect download(bo, "web", ids[2]).body == file
   })
 }
 
@@ -613,7 +607,7 @@ test "whatever fails, a restart leaves just the files of the listed entries" wit
     removal = simulate(() => {
       _ = upload(ann, "web", built_file("5.10"))
       _ = upload(ann, "web", built_file("6.1"))
-      ann.delete("/groups/web/entries/{ids[0]}")
+      remove(ann, "web", ids[0])
     })
 
     // If the system refuses to delete a file, or the request that was deleting it is stopped, the
@@ -627,7 +621,7 @@ test "whatever fails, a restart leaves just the files of the listed entries" wit
     if removal.end is :status(204) { expect not kept.has(ids[0]) }
     expect copies_on_disk("built") == kept.size
     for index, release in listed(ann, "web", "release") {
-      expect ann.get("/groups/web/entries/{kept[index]}/file").body == built_file(release)
+      expect download(ann, "web", kept[index]).body == built_file(release)
     }
   })
 }
@@ -666,15 +660,15 @@ test "sending a file again mends its damaged or lost copy" with scenarios {
     send_sigterm()
     damage.apply(bad_copy)
     start([])
-    expect ann.get("/groups/db/entries/{id}/file").status() == 503
+    expect download(ann, "db", id).status() == 503
 
     again = upload(ann, "db", file)
     expect (again.status(), again.text_at("id")) == (200, id)
-    expect ann.get("/groups/db/entries/{id}/file").body == file
+    expect download(ann, "db", id).body == file
     expect stored_copies().size == 2 and not stored_copies().has(bad_copy)
 
     start([])
-    expect ann.get("/groups/db/entries/{id}/file").body == file
+    expect download(ann, "db", id).body == file
     expect ann.get("/groups/db/entries").body == listing
     expect listed(ann, "db", "id") == [later_id, id]
   })
@@ -690,7 +684,7 @@ test "a copy is mended wherever it's damaged, and the listing never changes" wit
       for damage in [Damage.change_byte(u8(at)), Damage.cut_short(u8(at))] {
         damage.apply(stored_copies()[0])
         expect upload(ann, "web", file).status() == 200
-        expect ann.get("/groups/web/entries/{id}/file").body == file
+        expect download(ann, "web", id).body == file
       }
     }
 
@@ -707,7 +701,7 @@ test "when several uploads mend a copy at once, each gets the file back" with sc
     id = upload(ann, "web", file).text_at("id")
     Damage.change_byte(0).apply(stored_copies()[0])
     outcomes = simulate(only: [], () => tasks.map_index(3, _ => {
-      (upload(ann, "web", file).status(), ann.get("/groups/web/entries/{id}/file").body)
+      (upload(ann, "web", file).status(), download(ann, "web", id).body)
     }))
 
     for outcome in outcomes { expect outcome == (200, file) }
@@ -724,7 +718,7 @@ test "whatever fails, a repeated upload loses no file, and gets 200 only if the 
   with_server(() => {
     ann = sign_up("ann")
     file = file_of("6.1")
-    path = "/groups/web/entries/{upload(ann, "web", file).text_at("id")}/file"
+    id = upload(ann, "web", file).text_at("id")
     listing = ann.get("/groups/web/entries").body
     old_copy = stored_copies()[0]
     if damage is some(it) { it.apply(old_copy) }
@@ -732,13 +726,13 @@ test "whatever fails, a repeated upload loses no file, and gets 200 only if the 
 
     power_loss()
     start([])
-    if damage is none { expect ann.get(path).body == file }
+    if damage is none { expect download(ann, "web", id).body == file }
     if not replies.any(reply => reply.end is :status(200)) {
       expect upload(ann, "web", file).status() == 200
     }
 
     wait(5s)
-    expect ann.get(path).body == file and not stored_copies().has(old_copy)
+    expect download(ann, "web", id).body == file and not stored_copies().has(old_copy)
     expect ann.get("/groups/web/entries").body == listing
 
     // A torn power loss can make the library forget an unsaved upload's file, and so keep it.
@@ -765,7 +759,7 @@ test "a group's address sends its default's file, as that entry's own download d
     ann = sign_up("ann")
     (script, _) = new_script(ann)
     ids = add(ann, "web", ["6.10", "6.9"])
-    own = ann.get("/groups/web/entries/{ids[0]}/file")
+    own = download(ann, "web", ids[0])
     for client in [ann, script] {
       reply = default_file(client, "web")
       expect (reply.status(), reply.body) == (200, file_of("6.10"))
@@ -804,7 +798,7 @@ test "a fetch that races its default's removal gets that file or the next defaul
     (removal, _) = simulate(
       only: [],
       () => tasks.all(
-        () => ann.delete("/groups/web/entries/{ids[1]}"),
+        () => remove(ann, "web", ids[1]),
         () => tasks.map_index(
           4,
           _ => loop {
@@ -843,7 +837,7 @@ test "while its default is replaced, a group's address sends one that was the de
           Rollout.begin_upload()
           ids += add(ann, "web", ["6.{minor}"])
           Rollout.end_upload()
-          expect ann.delete("/groups/web/entries/{ids[minor - 1]}").status() == 204
+          expect remove(ann, "web", ids[minor - 1]).status() == 204
         },
         () => tasks.map_index(4, _ => {
           var seen = List<(Int, Reply)>()
@@ -873,6 +867,10 @@ fn allow_candidates(client: TestClient, group: Str, allowed: Bool) -> Reply {
   client.put("/groups/{group}/candidates", json.object().put("allowed", allowed).finish())
 }
 
+fn download(client: TestClient, group: Str, id: Str) -> Reply {
+  client.get("/groups/{group}/entries/{id}/file")
+}
+
 fn remove(client: TestClient, group: Str, id: Str) -> Reply {
   client.delete("/groups/{group}/entries/{id}")
 }
@@ -894,7 +892,7 @@ fn expect_default(client: TestClient, group: Str, id: Str) {
   expect json.parse(shown(client, group)).at("default_entry").at("id").text() == id
 
   reply = default_file(client, group)
-  expect (reply.status(), reply.body) == (200, client.get("/groups/{group}/entries/{id}/file").body)
+  expect (reply.status(), reply.body) == (200, download(client, group, id).body)
 }
 
 // A choice is answered with its group, whose default is now `id`.
@@ -1035,7 +1033,7 @@ test "a block covers its group's entries of that release, and outlasts them" wit
     expect listed(ann, "ci", "id") == ci.reversed()
     expect listed(ann, "ci", "is_blocked") == ["true", "true", "false"]
     for (id, release) in [(ci[1], "6.9"), (ci[2], "6.10")] {
-      expect ann.get("/groups/ci/entries/{id}/file").body == file_of(release)
+      expect download(ann, "ci", id).body == file_of(release)
     }
 
     expect_default(ann, "lab", lab[2])
@@ -1179,7 +1177,7 @@ test "a stored release that would now be refused can still be booted, pinned and
     ann = as_user("ann").with_header("authorization", "Bearer {session_with_any_release}")
     expect listed(ann, "old", "release") == ["6.2 # rebuilt", "6.1"]
     ids = listed(ann, "old", "id")
-    files = ids.map(id => ann.get("/groups/old/entries/{id}/file").body)
+    files = ids.map(id => download(ann, "old", id).body)
     expect files == [file_of("6.2 # rebuilt"), file_of("6.1")]
     expect_default(ann, "old", ids[0])
 
@@ -1352,11 +1350,11 @@ test "a prune keeps the first entries of the listing, and removes the rest" with
       expect ann.get("/groups/lab/entries").body == lab_before.body
 
       for at, release in five_releases {
-        file = ann.get("/groups/web/entries/{web[at]}/file")
+        file = download(ann, "web", web[at])
         is_kept = at is 0 | 1 | 3
         expect if is_kept { file.body == file_of(release) } else { file.status() == 404 }
         expect count_files_containing(file_of(release)) == if is_kept { 2 } else { 1 }
-        expect ann.get("/groups/lab/entries/{lab[at]}/file").body == file_of(release)
+        expect download(ann, "lab", lab[at]).body == file_of(release)
       }
     }
   })
@@ -1490,7 +1488,7 @@ test "whatever fails, a prune happens whole or not at all" with scenarios {
     expect kept == ids[..1] or (kept == ids and reply.end is not :status(200))
     expect stored_copies().size == kept.size
     for at, id in kept {
-      expect ann.get("/groups/web/entries/{id}/file").body == file_of(releases[at])
+      expect download(ann, "web", id).body == file_of(releases[at])
     }
 
     expect_pruned(ann, prune(ann, "web", 1), kept[1..])
@@ -1507,7 +1505,7 @@ test "two prunes at once remove each entry once, and readers see all of that or 
       () => tasks.all(
         () => tasks.map_index(2, _ => prune(ann, "web", 1)),
         () => List.filled_by(3, _ => listed(ann, "web", "id")),
-        () => download_until_gone(ann, "/groups/web/entries/{ids[2]}/file", file_of("6.2")),
+        () => download_until_gone(ann, "web", ids[2], file_of("6.2")),
       ),
     )
 
@@ -1578,7 +1576,7 @@ test "a full group is pruned in one step, and has room at once" with scenarios {
         if size == 10 { break }
         expect size == 2_000
       },
-      () => download_until_gone(ann, "/groups/nightly/entries/{ids[1_999]}/file", nightly_file(1)),
+      () => download_until_gone(ann, "nightly", ids[1_999], nightly_file(1)),
     )
 
     for reply in replies { expect reply.status() == 200 }
@@ -1693,8 +1691,6 @@ data ModelEntry {
   is_removed: Bool = false,
 }
 
-fn ModelEntry.path(self) -> Text { "/groups/{@upload.group.name}/entries/{@id}" }
-
 data ModelChoices { pinned: Text? = none, blocked: List<Release> = [], candidates: Bool = true }
 
 // Returns the id of the default, among entries that are newest first.
@@ -1725,7 +1721,7 @@ fn Model.send(edit self, sent: Upload) {
   reply = upload(client, sent.group.name, sent.file())
   id = reply.text_at("id")
   expect (reply.text_at("group"), reply.text_at("release")) == (sent.group.name, sent.release.text)
-  expect client.get("/groups/{sent.group.name}/entries/{id}/file").body == sent.file()
+  expect download(client, sent.group.name, id).body == sent.file()
 
   new_copies = stored_copies().filter(path => not earlier_copies.has(path))
   if @entries.find_where(entry => entry.upload == sent and not entry.is_removed) is some(at) {
@@ -1757,7 +1753,7 @@ fn Model.remove(edit self, at: Int) {
     "204"
   }
 
-  expect outcome_of(@clients[Int(member)].delete(entry.path())) == expected
+  expect outcome_of(remove(@clients[Int(member)], group.name, entry.id)) == expected
   if expected != "204" { return }
   @entries[at].is_removed = true
   if others.is_empty() { @choices[(member, group)] = ModelChoices {} }
@@ -1844,7 +1840,8 @@ fn Model.act(edit self, action: Action) {
     }
     :remove_as_stranger(n) => if not @entries.is_empty() {
       entry = @entries[n % @entries.size]
-      expect @clients[1 - Int(entry.upload.member)].delete(entry.path()).status() == 404
+      stranger = @clients[1 - Int(entry.upload.member)]
+      expect remove(stranger, entry.upload.group.name, entry.id).status() == 404
     }
     :damage(n, damage) => if not @entries.is_empty() {
       edit entry = @entries[n % @entries.size]
@@ -1927,7 +1924,7 @@ fn Model.expect_listings(self, member: Member) {
 fn Model.expect_files(self) {
   for entry in @entries {
     for member in Member.all {
-      reply = @clients[Int(member)].get("{entry.path()}/file")
+      reply = download(@clients[Int(member)], entry.upload.group.name, entry.id)
       if member != entry.upload.member or entry.is_removed {
         expect reply.status() == 404
       } else if entry.damage is none {
@@ -2130,7 +2127,7 @@ test "the log has the id of a removed entry and of a revoked key" with scenarios
     entry_id = add(ann, "web", ["6.1"])[0]
     (_, key_id) = new_script(ann)
     since = checkpoint()
-    expect ann.delete("/groups/web/entries/{entry_id}").status() == 204
+    expect remove(ann, "web", entry_id).status() == 204
     expect ann.delete("/keys/{key_id}").status() == 204
     wait(5s)
     expect since.was_logged(entry_id) and since.was_logged(key_id)
