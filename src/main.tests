@@ -1,7 +1,6 @@
 // These tests run the real server on a simulated network, disk and clock.
 import codec
 import json
-import multipart
 import runtime
 import sha256
 import sim
@@ -9,64 +8,22 @@ import tasks
 import server/access_test { Customer }
 import server/request_search
 import server/scenarios {
-  Reply, TestClient, anonymous, as_user, checkpoint, count_files_containing, day, kill, main_host,
-  move_clock, power_loss, read_file_bytes, remove_file, run_command, send_sigterm, served_routes,
-  start, stored_rows, wait, write_file,
+  Reply, TestClient, anonymous, as_user, checkpoint, count_files_containing, day, kill, move_clock,
+  power_loss, read_file_bytes, run_command, send_sigterm, served_routes, start, stored_rows, wait,
+  write_file,
 }
 import server/two_worlds
+import ./scenes/helpers/expectations {
+  download_until_gone, expect_chosen, expect_conflict, expect_default, expect_pruned,
+}
+import ./scenes/helpers/host { Damage, Stop, copies_on_disk, stop_server, stored_copies }
+import ./scenes/helpers/requests {
+  add, allow_candidates, block, change_password, default_file, download, file_of, file_part, leave,
+  listed, log_in, new_script, outcome_of, pin, prune, remove, removed_by, send_form, shown, sign_up,
+  try_each_choice, try_login, unblock, unpin, upload,
+}
 
 fn with_server(scenario: fn()) { scenarios.run(main, scenario) }
-
-fn sign_up(name: Str) -> TestClient {
-  as_user(name).with_login(anonymous().post("/join", "name={name}&password={name}+password", :form))
-}
-
-fn log_in(name: Str) -> TestClient {
-  as_user(name)
-    .with_login(anonymous().post("/login", "name={name}&password={name}+password", :form))
-}
-
-fn leave(client: TestClient) -> Reply {
-  client.call("DELETE", "/me", json.object().put("password", "{client.name} password").finish())
-}
-
-// Returns a client that signs in with a new key of the owner's, and that key's id.
-fn new_script(owner: TestClient) -> (TestClient, Text) {
-  reply = owner.post("/keys", "label={owner.name}-build&password={owner.name}+password", :form)
-  (as_user("{owner.name}-build").with_login(reply, token_at: "key"), reply.text_at("id"))
-}
-
-fn send_form(client: TestClient, parts: [multipart.Part]) -> Reply {
-  form = multipart.encode(parts) catch e { panic("the form is wrong: {e}") }
-  client.with_header("content-type", form.content_type)
-    .call_with_bytes("POST", "/entries", form.body)
-}
-
-fn file_part(content: [u8]) -> multipart.Part { :file("file", "entry.conf", "text/plain", content) }
-
-fn upload(client: TestClient, group: Str, content: [u8]) -> Reply {
-  send_form(client, [:field("group", group), file_part(content)])
-}
-
-// A plain file, for a test that's about something else.
-fn file_of(release: Str) -> Text { "release {release}\nkernel /k\n" }
-
-// Returns one field of each of the group's entries, in the order that they're listed.
-fn listed(client: TestClient, group: Str, field: Str) -> List<Text> {
-  reply = client.get("/groups/{group}/entries")
-  if reply.status() == 404 { return [] }
-  List.filled_by(reply.int_at("entries.size"), index => reply.text_at("entries.{index}.{field}"))
-}
-
-type Stop = crash | power_cut | shutdown
-
-fn stop_server(stop: Stop) {
-  match stop {
-    :crash => kill()
-    :power_cut => power_loss()
-    :shutdown => send_sigterm()
-  }
-}
 
 test "an upload needs a member, a group and one small file" with scenarios {
   with_server(() => {
@@ -291,14 +248,6 @@ test "when two requests remove the same entry, only one succeeds" with scenarios
   })
 }
 
-fn download_until_gone(client: TestClient, group: Str, id: Str, file: Str) {
-  loop {
-    reply = download(client, group, id)
-    if reply.status() == 404 { return }
-    expect (reply.status(), reply.body) == (200, file)
-  }
-}
-
 test "a download that races its entry's removal gets the whole file or 404" with scenarios {
   with_server(() => {
     ann = sign_up("ann")
@@ -516,9 +465,6 @@ test "the later upload goes first, even after a restart with the clock set back"
   })
 }
 
-// The store never holds a file's comments, so only the file itself has this text.
-fn copies_on_disk(comment: Str) -> Int { count_files_containing("# {comment}\n") }
-
 test "a refused or repeated upload leaves no file behind" with scenarios {
   with_server(() => {
     ann = sign_up("ann")
@@ -626,27 +572,6 @@ test "whatever fails, a restart leaves just the files of the listed entries" wit
   })
 }
 
-// Returns the paths of the entries' stored copies. The library's own names there start with a dash.
-fn stored_copies() -> List<Text> {
-  paths = main_host().edit_disk(disk => disk.files.keys())
-  paths.filter(path => path.starts_with("data/blobs/") and not path.contains("/-")).sorted()
-}
-
-// A number picks a place in the copy, which ends with the library's checksum.
-type Damage = change_byte(u8) | cut_short(u8) | add_byte | lose
-
-fn Damage.apply(self, path: Str) {
-  var bytes = read_file_bytes(path) else panic("there's no such copy")
-  match self {
-    :change_byte(n) => bytes[n % bytes.size] ^= 1
-    :cut_short(n) => bytes.truncate(n % bytes.size)
-    :add_byte => bytes.push(0)
-    :lose => return remove_file(path)
-  }
-
-  write_file(path, bytes)
-}
-
 test "sending a file again mends its damaged or lost copy" with scenarios {
   damage = each(Damage.change_byte(8), Damage.lose)
   with_server(() => {
@@ -738,19 +663,6 @@ test "whatever fails, a repeated upload loses no file, and gets 200 only if the 
     // A torn power loss can make the library forget an unsaved upload's file, and so keep it.
     if not may_tear { expect stored_copies().size == 1 }
   })
-}
-
-// Uploads a new entry for each release, and returns their ids.
-fn add(client: TestClient, group: Str, releases: [Str]) -> List<Text> {
-  releases.map(release => {
-    reply = upload(client, group, file_of(release))
-    expect reply.status() == 201
-    reply.text_at("id")
-  })
-}
-
-fn default_file(client: TestClient, group: Str) -> Reply {
-  client.get("/groups/{group}/default/file")
 }
 
 test "a group's address sends its default's file, as that entry's own download does"
@@ -863,51 +775,6 @@ test "while its default is replaced, a group's address sends one that was the de
   })
 }
 
-fn allow_candidates(client: TestClient, group: Str, allowed: Bool) -> Reply {
-  client.put("/groups/{group}/candidates", json.object().put("allowed", allowed).finish())
-}
-
-fn download(client: TestClient, group: Str, id: Str) -> Reply {
-  client.get("/groups/{group}/entries/{id}/file")
-}
-
-fn remove(client: TestClient, group: Str, id: Str) -> Reply {
-  client.delete("/groups/{group}/entries/{id}")
-}
-
-// Returns the group's JSON from `GET /groups`.
-fn shown(client: TestClient, group: Str) -> Text {
-  reply = client.get("/groups")
-  for at in 0..reply.int_at("groups.size") {
-    if reply.text_at("groups.{at}.name") == group { return reply.json_at("groups.{at}") }
-  }
-
-  panic("there's no group {group}")
-}
-
-// Asks for the group's default by each of the three routes.
-fn expect_default(client: TestClient, group: Str, id: Str) {
-  marks = listed(client, group, "id").map(listed_id => "{listed_id == id}")
-  expect listed(client, group, "is_default") == marks
-  expect json.parse(shown(client, group)).at("default_entry").at("id").text() == id
-
-  reply = default_file(client, group)
-  expect (reply.status(), reply.body) == (200, download(client, group, id).body)
-}
-
-// A choice is answered with its group, whose default is now `id`.
-fn expect_chosen(client: TestClient, reply: Reply, id: Str) {
-  expect reply.status() == 200 and reply.body == shown(client, reply.text_at("name"))
-  expect_default(client, reply.text_at("name"), id)
-}
-
-fn expect_conflict(client: TestClient, code: Str, request: fn() -> Reply) {
-  before = client.get("/groups").body
-  reply = request()
-  expect (reply.status(), reply.text_at("error")) == (409, code)
-  expect client.get("/groups").body == before
-}
-
 test "where candidates aren't allowed, the default is the newest release with no mark"
     with scenarios {
   with_server(() => {
@@ -941,12 +808,6 @@ test "a group can't be left with just candidates that it doesn't allow" with sce
     expect_default(ann, "web", add(ann, "web", ["6.2-rc1"])[0])
   })
 }
-
-fn pin(client: TestClient, group: Str, id: Str) -> Reply {
-  client.put("/groups/{group}/pin", json.object().put("id", id).finish())
-}
-
-fn unpin(client: TestClient, group: Str) -> Reply { client.delete("/groups/{group}/pin") }
 
 test "a pinned entry stays stored and stays the default, until the pin is moved or lifted"
     with scenarios {
@@ -1011,14 +872,6 @@ test "whatever fails, an accepted pin is kept along with its entry" with scenari
     expect_default(ann, "web", if is_pinned { ids[0] } else { ids[1] })
     if is_pinned { expect default_file(ann, "web").body == file_of("6.1") }
   })
-}
-
-fn block(client: TestClient, group: Str, release: Str) -> Reply {
-  client.post("/groups/{group}/block", json.object().put("release", release).finish())
-}
-
-fn unblock(client: TestClient, group: Str, release: Str) -> Reply {
-  client.post("/groups/{group}/unblock", json.object().put("release", release).finish())
 }
 
 test "a block covers its group's entries of that release, and outlasts them" with scenarios {
@@ -1188,16 +1041,6 @@ test "a stored release that would now be refused can still be booted, pinned and
   })
 }
 
-fn try_each_choice(client: TestClient, group: Str, id: Str, release: Str) -> List<Reply> {
-  [
-    pin(client, group, id),
-    unpin(client, group),
-    block(client, group, release),
-    unblock(client, group, release),
-    allow_candidates(client, group, false),
-  ]
-}
-
 test "only a session of a group's owner can choose for it" with scenarios {
   with_server(() => {
     (ann, bob) = (sign_up("ann"), sign_up("bob"))
@@ -1303,20 +1146,6 @@ test "of two changes at once that would together leave no default, only one succ
     expect statuses is (200, 409) | (409, 200 | 204)
     expect_default(ann, "web", if statuses.0 == 200 { ids[1] } else { ids[0] })
   })
-}
-
-fn prune(client: TestClient, group: Str, keep: Int) -> Reply {
-  client.post("/groups/{group}/prune", json.object().put("keep", keep).finish())
-}
-
-fn removed_by(reply: Reply) -> List<Text> {
-  json.decode<List<Text>>(reply.json_at("removed")) catch e { panic("`removed` is wrong: {e}") }
-}
-
-// A prune is answered with the ids that it removed, and its group as that is now.
-fn expect_pruned(client: TestClient, reply: Reply, ids: [Text]) {
-  expect reply.status() == 200 and removed_by(reply) == ids
-  expect reply.json_at("group") == shown(client, reply.text_at("group.name"))
 }
 
 const five_releases: List<Str> = ["5.10", "6.1", "5.9", "6.1-rc3", "5.4"]
@@ -1731,11 +1560,6 @@ fn Model.send(edit self, sent: Upload) {
     expect reply.status() == 201 and not @entries.any(entry => entry.id == id)
     @entries.push(ModelEntry { id, upload: sent, stored_copy: new_copies[0] })
   }
-}
-
-// Returns the status, and for a 409 its code.
-fn outcome_of(reply: Reply) -> Text {
-  if reply.status() == 409 { "409 {reply.text_at("error")}" } else { "{reply.status()}" }
 }
 
 fn Model.remove(edit self, at: Int) {
@@ -2212,14 +2036,6 @@ test "any other value of SIGNUP stops the server from starting" with scenarios {
     outcome = run_command("SIGNUP={value}")
     expect outcome.exit_code == 2 and outcome.stderr.contains("SIGNUP")
   })
-}
-
-fn change_password(client: TestClient, from: Str, to: Str) -> Reply {
-  client.post("/password", json.object().put("password", from).put("new_password", to).finish())
-}
-
-fn try_login(name: Str, password: Str) -> Reply {
-  anonymous().post("/login", json.object().put("name", name).put("password", password).finish())
 }
 
 test "a new password ends the old one, and every session and key of that account" with scenarios {
