@@ -10,7 +10,6 @@ import server/request_search
 import server/scenarios {
   Reply, TestClient, anonymous, as_user, checkpoint, count_files_containing, day, kill, move_clock,
   power_loss, read_file_bytes, run_command, send_sigterm, served_routes, start, stored_rows, wait,
-  write_file,
 }
 import server/two_worlds
 import ./scenes/helpers/expectations {
@@ -23,7 +22,10 @@ import ./scenes/helpers/requests {
   try_each_choice, try_login, unblock, unpin, upload,
 }
 
-fn with_server(scenario: fn()) { scenarios.run(main, scenario) }
+pub fn with_server(scene: fn()) { scenarios.run(main, scene) }
+
+// The scene starts the server itself.
+pub fn with_stopped_server(scene: fn()) { scenarios.run(main, autostart: false, scene) }
 
 test "an upload needs a member, a group and one small file" with scenarios {
   with_server(() => {
@@ -134,37 +136,6 @@ test "a line can't be hidden behind U+2028 or U+2029" with scenarios {
     }
 
     expect upload(ann, "web", "release 6.1\nkernel /k\ntitle a\u{2027}b\n").status() == 201
-  })
-}
-
-// This is the data folder of a server that took files with no kernel, and any release. Ann signed
-// up there on 2027-01-07, got this session, and uploaded three files to the group `old`.
-const old_data = embed "../test/old_data/"
-const old_session = "s_60fd755d6608347d9b9995688ad26500"
-
-test "entries that are already stored stay, though their files would now be refused"
-    with scenarios {
-  scenarios.run(main, autostart: false, () => {
-    for (name, content) in old_data { write_file("data/{name}", content) }
-    move_clock(day * -50)  // Scenes begin in March, when the session has expired.
-    start([])
-
-    ann = as_user("ann").with_header("authorization", "Bearer {old_session}")
-    expect listed(ann, "old", "release") == ["6.2", "6.1", "v6.3"]
-    expect listed(ann, "old", "is_default") == ["true", "false", "false"]
-    expect ann.get("/groups").json_at("groups.0.default_entry.kernel") == "null"
-
-    ids = listed(ann, "old", "id")
-    files = ids.map(id => download(ann, "old", id).body)
-    expect files == ["release 6.2\n", "release 6.1\nkernel /k\n", "release v6.3\nkernel /k\n"]
-
-    expect upload(ann, "old", files[0]).text_at("error") == "no_kernel"
-    expect upload(ann, "old", files[1]).status() == 200
-    expect upload(ann, "old", files[2]).text_at("error") == "bad_release"
-    expect listed(ann, "old", "id") == ids
-
-    expect remove(ann, "old", ids[0]).status() == 204
-    expect listed(ann, "old", "release") == ["6.1", "v6.3"]
   })
 }
 
@@ -985,59 +956,6 @@ test "a group's choices go with its last entry, or with its account" with scenar
     expect leave(ann).status() == 204
     wait(5s)
     expect stored_rows("entries").is_empty() and stored_rows("choices").is_empty()
-  })
-}
-
-// This is the data folder of a server that had no choices. Ann signed up there on 2027-01-07, and
-// uploaded 6.9.12 and 6.10-rc1 to the group `old` with this key.
-const data_before_choices = embed "../test/data_before_choices/"
-const key_before_choices = "key_fdb0a2088334905f675e0331fe42abfb"
-const session_before_choices = "s_b998fdceebbf8e078d8f5e89f17a8ec9"
-
-test "a group that was stored before there were choices starts with none" with scenarios {
-  scenarios.run(main, autostart: false, () => {
-    for (name, content) in data_before_choices { write_file("data/{name}", content) }
-    move_clock(day * -50)  // Scenes begin in March, when the session has expired.
-    start([])
-
-    script = as_user("ann-build").with_header("authorization", "Bearer {key_before_choices}")
-    reply = script.get("/groups")
-    fields = [
-      "pinned", "blocked", "candidates", "default_entry.release", "default_entry.is_blocked",
-    ]
-    expect fields.map(field => reply.json_at("groups.0.{field}"))
-      == ["null", "[]", "true", `"6.10-rc1"`, "false"]
-    expect default_file(script, "old").body == file_of("6.10-rc1")
-    expect default_file(script, "nope").status() == 404
-
-    ann = as_user("ann").with_header("authorization", "Bearer {session_before_choices}")
-    expect_chosen(ann, allow_candidates(ann, "old", false), listed(ann, "old", "id")[1])
-  })
-}
-
-// This is the data folder of a server that took any text after a release's first digit. Ann signed
-// up there on 2027-01-07, and uploaded 6.1 and `6.2 # rebuilt` to the group `old`.
-const data_with_any_release = embed "../test/data_with_any_release/"
-const session_with_any_release = "s_39cbfa8d6d6cbc29ccb6104ac53a1886"
-
-test "a stored release that would now be refused can still be booted, pinned and blocked"
-    with scenarios {
-  scenarios.run(main, autostart: false, () => {
-    for (name, content) in data_with_any_release { write_file("data/{name}", content) }
-    move_clock(day * -50)  // Scenes begin in March, when the session has expired.
-    start([])
-
-    ann = as_user("ann").with_header("authorization", "Bearer {session_with_any_release}")
-    expect listed(ann, "old", "release") == ["6.2 # rebuilt", "6.1"]
-    ids = listed(ann, "old", "id")
-    files = ids.map(id => download(ann, "old", id).body)
-    expect files == [file_of("6.2 # rebuilt"), file_of("6.1")]
-    expect_default(ann, "old", ids[0])
-
-    expect_chosen(ann, pin(ann, "old", ids[0]), ids[0])
-    expect_chosen(ann, unpin(ann, "old"), ids[0])
-    expect_chosen(ann, block(ann, "old", "6.2 # rebuilt"), ids[1])
-    expect upload(ann, "old", files[0]).text_at("error") == "bad_release"
   })
 }
 
@@ -2032,7 +1950,7 @@ test "when sign-up is closed nobody can join, and members carry on" with scenari
 
 test "any other value of SIGNUP stops the server from starting" with scenarios {
   value = each("no", "Closed", "")
-  scenarios.run(main, autostart: false, () => {
+  with_stopped_server(() => {
     outcome = run_command("SIGNUP={value}")
     expect outcome.exit_code == 2 and outcome.stderr.contains("SIGNUP")
   })
