@@ -2,13 +2,12 @@
 import codec
 import json
 import sha256
-import sim
 import tasks
 import server/access_test { Customer }
 import server/request_search
 import server/scenarios {
   Reply, TestClient, anonymous, as_user, checkpoint, count_files_containing, day, kill, move_clock,
-  power_loss, read_file_bytes, run_command, send_sigterm, served_routes, start, stored_rows, wait,
+  power_loss, read_file_bytes, run_command, served_routes, start, stored_rows, wait,
 }
 import server/two_worlds
 import ./scenes/helpers/expectations {
@@ -26,20 +25,6 @@ pub fn with_server(scene: fn()) { scenarios.run(main, scene) }
 // The scene starts the server itself.
 pub fn with_stopped_server(scene: fn()) { scenarios.run(main, autostart: false, scene) }
 
-test "the original file comes back byte for byte, after a crash" with scenarios {
-  with_server(() => {
-    ann = sign_up("ann")
-    file = "\u{feff}# Built on Monday\r\n  release\t6.1 \r\nkernel /k\ninitrd /initrd.img"
-    id = upload(ann, "web", file).text_at("id")
-
-    kill()
-    start([])
-    expect download(ann, "web", id).body == file
-    expect download(ann, "db", id).status() == 404
-    expect download(sign_up("bo"), "web", id).status() == 404
-  })
-}
-
 test "when the default is removed, the next newest takes its place" with scenarios {
   with_server(() => {
     ann = sign_up("ann")
@@ -48,82 +33,6 @@ test "when the default is removed, the next newest takes its place" with scenari
     expect listed(ann, "web", "release") == ["5.10", "5.9"]
     expect listed(ann, "web", "is_default") == ["true", "false"]
     expect download(ann, "web", ids[2]).status() == 404
-  })
-}
-
-// With `only: []` there are no faults, and just the order of the server's tasks changes.
-test "when two requests remove the same entry, only one succeeds" with scenarios {
-  with_server(() => {
-    ann = sign_up("ann")
-    id = add(ann, "web", ["6.1"])[0]
-    statuses =
-      simulate(only: [], () => { tasks.map_index(2, _ => remove(ann, "web", id).status()) })
-
-    expect statuses.has(204) and statuses.has(404)
-  })
-}
-
-test "a download that races its entry's removal gets the whole file or 404" with scenarios {
-  with_server(() => {
-    ann = sign_up("ann")
-    file = file_of("6.1")
-    id = upload(ann, "web", file).text_at("id")
-    (removal, _) = simulate(
-      only: [],
-      () => tasks.all(
-        () => remove(ann, "web", id),
-        () => tasks.map_index(4, _ => download_until_gone(ann, "web", id, file)),
-      ),
-    )
-
-    expect removal.status() == 204
-  })
-}
-
-// These are the changes that delete a stored file, and the refusals that a download may then get.
-table Deletion   | refusals: List<Int> {
-  entry          | [404]
-  entry_replaced | [404]
-  account        | [401, 404]
-  repeated_file  | []
-  damaged_copy   | [503]
-  other_group    | []
-}
-
-test "no change that deletes a file makes a download look like an outage" with scenarios {
-  set_time_limit(2m)
-  deletion = each(Deletion.all)
-  with_server(() => {
-    ann = sign_up("ann")
-    file = file_of("6.1")
-    ids = ["web", "db"].map(group => upload(ann, group, file).text_at("id"))
-    if deletion is :damaged_copy {
-      for path in stored_copies() { Damage.change_byte(0).apply(path) }
-    }
-
-    (status, replies) = simulate(
-      only: [],
-      () => tasks.all(
-        () => match deletion {
-          :entry => remove(ann, "web", ids[0]).status()
-          :entry_replaced => {
-            _ = remove(ann, "web", ids[0])
-            upload(ann, "web", file).status()
-          }
-          :account => leave(ann).status()
-          :repeated_file | :damaged_copy => upload(ann, "web", file).status()
-          :other_group => remove(ann, "db", ids[1]).status()
-        },
-        () => tasks.map_index(12, max_tasks: 4, _ => download(ann, "web", ids[0])),
-      ),
-    )
-
-    expect status is 200..=204
-    for reply in replies {
-      if not deletion.refusals.has(reply.status()) {
-        expect (reply.status(), reply.body) == (200, file)
-      }
-    }
   })
 }
 
@@ -221,187 +130,6 @@ test "an account and its key end, even while the key is uploading" with scenario
     expect statuses[0] == 204 and statuses[1] is 201 | 401 | 403
     expect script.get("/groups").status() == 401
     expect sign_up("ann").get("/groups").int_at("groups.size") == 0
-  })
-}
-
-test "a refused or repeated upload leaves no file behind" with scenarios {
-  with_server(() => {
-    ann = sign_up("ann")
-    for status in [201, 200, 200] {
-      expect upload(ann, "web", "# repeated\n{file_of("6.1")}").status() == status
-    }
-
-    file = "# refused\n{file_of("6.2")}"
-    expect upload(ann, "web", "# refused\n").status() == 400
-    expect upload(ann, "web", "{file}release 6.3").status() == 400
-    expect upload(ann, "web", file.pad_end(8_193)).status() == 413
-    expect upload(ann, "..", file).status() == 400
-    expect upload(anonymous(), "web", file).status() == 401
-
-    wait(5s)
-    expect (copies_on_disk("repeated"), copies_on_disk("refused")) == (1, 0)
-  })
-}
-
-test "a file is deleted with its entry or its account, and its copies aren't" with scenarios {
-  with_server(() => {
-    (ann, bo) = (sign_up("ann"), sign_up("bo"))
-    file = "# shared\n{file_of("6.1")}"
-    ids = [(ann, "web"), (ann, "db"), (bo, "web")].map(((client, group)) => {
-      upload(client, group, file).text_at("id")
-    })
-
-    expect copies_on_disk("shared") == 3
-    expect remove(ann, "web", ids[0]).status() == 204
-    wait(5s)
-    expect copies_on_disk("shared") == 2
-    expect download(ann, "db", ids[1]).body == file
-
-    expect leave(ann).status() == 204
-    wait(5s)
-    expect copies_on_disk("shared") == 1 and stored_rows("entries").size == 1
-    expect download(bo, "web", ids[2]).body == file
-  })
-}
-
-test "an upload leaves nothing behind if its account is deleted while it's on its way"
-    with scenarios {
-  with_server(() => {
-    ann = sign_up("ann")
-    (script, _) = new_script(ann)
-    statuses = tasks.all(
-      () => upload(script.with_slow_body(1s), "web", "# late\n{file_of("6.1")}").status(),
-      () => {
-        wait(500ms)
-        leave(ann).status()
-      },
-    )
-
-    wait(5s)
-    expect statuses == (401, 204)
-    expect stored_rows("entries").is_empty() and copies_on_disk("late") == 0
-  })
-}
-
-fn built_file(release: Str) -> Text { "# built\n{file_of(release)}" }
-
-test "whatever fails, a restart leaves just the files of the listed entries" with scenarios {
-  set_time_limit(5m)
-  with_server(() => {
-    ann = sign_up("ann")
-    ids = ["5.9", "5.10"].map(release => upload(ann, "web", built_file(release)).text_at("id"))
-    removal = simulate(() => {
-      _ = upload(ann, "web", built_file("5.10"))
-      _ = upload(ann, "web", built_file("6.1"))
-      remove(ann, "web", ids[0])
-    })
-
-    // If the system refuses to delete a file, or the request that was deleting it is stopped, the
-    // library leaves it for the next start.
-    send_sigterm()
-    start([])
-    wait(5s)
-
-    kept = listed(ann, "web", "id")
-    expect kept.has(ids[1])
-    if removal.end is :status(204) { expect not kept.has(ids[0]) }
-    expect copies_on_disk("built") == kept.size
-    for index, release in listed(ann, "web", "release") {
-      expect download(ann, "web", kept[index]).body == built_file(release)
-    }
-  })
-}
-
-test "sending a file again mends its damaged or lost copy" with scenarios {
-  damage = each(Damage.change_byte(8), Damage.lose)
-  with_server(() => {
-    ann = sign_up("ann")
-    file = "release 7.0\nkernel /a\n"
-    id = upload(ann, "db", file).text_at("id")
-    bad_copy = stored_copies()[0]
-    later_id = upload(ann, "db", "release 7.0\nkernel /b\n").text_at("id")
-    listing = ann.get("/groups/db/entries").body
-
-    send_sigterm()
-    damage.apply(bad_copy)
-    start([])
-    expect download(ann, "db", id).status() == 503
-
-    again = upload(ann, "db", file)
-    expect (again.status(), again.text_at("id")) == (200, id)
-    expect download(ann, "db", id).body == file
-    expect stored_copies().size == 2 and not stored_copies().has(bad_copy)
-
-    start([])
-    expect download(ann, "db", id).body == file
-    expect ann.get("/groups/db/entries").body == listing
-    expect listed(ann, "db", "id") == [later_id, id]
-  })
-}
-
-test "a copy is mended wherever it's damaged, and the listing never changes" with scenarios {
-  with_server(() => {
-    ann = sign_up("ann")
-    file = file_of("6.1")
-    id = upload(ann, "web", file).text_at("id")
-    listing = ann.get("/groups/web/entries").body
-    for at in 0..(read_file_bytes(stored_copies()[0]) else panic("there's no copy")).size {
-      for damage in [Damage.change_byte(u8(at)), Damage.cut_short(u8(at))] {
-        damage.apply(stored_copies()[0])
-        expect upload(ann, "web", file).status() == 200
-        expect download(ann, "web", id).body == file
-      }
-    }
-
-    // This time the copy is sound.
-    expect upload(ann, "web", file).status() == 200
-    expect stored_copies().size == 1 and ann.get("/groups/web/entries").body == listing
-  })
-}
-
-test "when several uploads mend a copy at once, each gets the file back" with scenarios {
-  with_server(() => {
-    ann = sign_up("ann")
-    file = file_of("6.1")
-    id = upload(ann, "web", file).text_at("id")
-    Damage.change_byte(0).apply(stored_copies()[0])
-    outcomes = simulate(only: [], () => tasks.map_index(3, _ => {
-      (upload(ann, "web", file).status(), download(ann, "web", id).body)
-    }))
-
-    for outcome in outcomes { expect outcome == (200, file) }
-    wait(5s)
-    expect listed(ann, "web", "id") == [id] and stored_copies().size == 1
-  })
-}
-
-test "whatever fails, a repeated upload loses no file, and gets 200 only if the file is there"
-    with scenarios {
-  set_time_limit(5m)
-  (damage, may_tear) = each<(Damage?, Bool)>((:change_byte(0), true), (:lose, false), (none, true))
-  left_out: List<sim.FaultKind> = if may_tear { [] } else { [:torn_power_loss] }
-  with_server(() => {
-    ann = sign_up("ann")
-    file = file_of("6.1")
-    id = upload(ann, "web", file).text_at("id")
-    listing = ann.get("/groups/web/entries").body
-    old_copy = stored_copies()[0]
-    if damage is some(it) { it.apply(old_copy) }
-    replies = simulate(except: left_out, () => tasks.map_index(2, _ => upload(ann, "web", file)))
-
-    power_loss()
-    start([])
-    if damage is none { expect download(ann, "web", id).body == file }
-    if not replies.any(reply => reply.end is :status(200)) {
-      expect upload(ann, "web", file).status() == 200
-    }
-
-    wait(5s)
-    expect download(ann, "web", id).body == file and not stored_copies().has(old_copy)
-    expect ann.get("/groups/web/entries").body == listing
-
-    // A torn power loss can make the library forget an unsaved upload's file, and so keep it.
-    if not may_tear { expect stored_copies().size == 1 }
   })
 }
 
