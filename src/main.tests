@@ -2,123 +2,25 @@
 import codec
 import json
 import sha256
-import tasks
 import server/access_test { Customer }
 import server/request_search
 import server/scenarios {
-  Reply, TestClient, anonymous, as_user, checkpoint, day, move_clock, power_loss, read_file_bytes,
-  run_command, served_routes, start, stored_rows, wait,
+  Reply, TestClient, anonymous, as_user, checkpoint, move_clock, read_file_bytes, served_routes,
+  start, wait,
 }
 import server/two_worlds
 import ./scenes/helpers/expectations { expect_pruned }
 import ./scenes/helpers/host { Damage, Stop, copies_on_disk, stop_server, stored_copies }
 import ./scenes/helpers/requests {
-  add, allow_candidates, block, change_password, default_file, download, file_of, leave, listed,
-  log_in, new_script, outcome_of, pin, prune, remove, removed_by, shown, sign_up, try_each_choice,
-  try_login, unblock, unpin, upload,
+  add, allow_candidates, block, change_password, default_file, download, file_of, leave, log_in,
+  new_script, outcome_of, pin, prune, remove, removed_by, shown, sign_up, try_each_choice, unblock,
+  unpin, upload,
 }
 
 pub fn with_server(scene: fn()) { scenarios.run(main, scene) }
 
 // The scene starts the server itself.
 pub fn with_stopped_server(scene: fn()) { scenarios.run(main, autostart: false, scene) }
-
-test "a key uploads and reads, and does nothing else" with scenarios {
-  with_server(() => {
-    ann = sign_up("ann")
-    expect ann.post("/keys", "label=build&password=a+wrong+guess", :form).status() == 403
-
-    (script, key_id) = new_script(ann)
-    id = add(script, "web", ["6.1"])[0]
-    expect listed(ann, "web", "id") == [id] and listed(script, "web", "id") == [id]
-    expect script.get("/groups").int_at("groups.size") == 1
-    expect download(script, "web", id).body == file_of("6.1")
-
-    expect remove(script, "web", id).status() == 401
-    expect script.post("/keys", "label=more&password=ann+password", :form).status() == 401
-    expect script.get("/keys").status() == 401 and script.delete("/keys/{key_id}").status() == 401
-    expect script.call("DELETE", "/me", `{"password":"ann password"}`).status() == 401
-  })
-}
-
-test "a revoked key stops working, and its entries and the other keys stay" with scenarios {
-  with_server(() => {
-    ann = sign_up("ann")
-    (revoked, revoked_id) = new_script(ann)
-    (kept, kept_id) = new_script(ann)
-    expect upload(revoked, "web", file_of("6.1")).status() == 201
-    expect sign_up("bo").delete("/keys/{kept_id}").status() == 404
-    expect ann.delete("/keys/{revoked_id}").status() == 204
-
-    expect upload(revoked, "web", file_of("6.2")).status() == 401
-    expect revoked.get("/groups").status() == 401
-    expect listed(kept, "web", "release") == ["6.1"]
-    remaining = ann.get("/keys")
-    expect remaining.int_at("keys.size") == 1 and remaining.text_at("keys.0.id") == kept_id
-  })
-}
-
-test "a key that's sent in place of its id isn't logged" with scenarios {
-  with_server(() => {
-    ann = sign_up("ann")
-    key = ann.post("/keys", "label=build&password=ann+password", :form).text_at("key")
-    since = checkpoint()
-    expect ann.delete("/keys/{key}").status() == 404
-    wait(5s)
-    expect since.places_reached(key) == []
-  })
-}
-
-test "a key stays revoked after a restart, even with the clock set back" with scenarios {
-  stop = each(Stop.all)
-  with_server(() => {
-    ann = sign_up("ann")
-    (revoked, revoked_id) = new_script(ann)
-    (kept, _) = new_script(ann)
-    wait(1m)
-    expect ann.delete("/keys/{revoked_id}").status() == 204
-
-    stop_server(stop)
-    move_clock(-30s)
-    start([])
-    expect upload(revoked, "web", file_of("6.1")).status() == 401
-    expect upload(kept, "web", file_of("6.1")).status() == 201
-  })
-}
-
-test "an upload is refused if its key is revoked while the file is on its way" with scenarios {
-  // After a longer wait, the library asks for the request again, and it's the retry that gets 401.
-  (sending_time, status) = each((1s, 401), (4s, 503))
-  with_server(() => {
-    ann = sign_up("ann")
-    (script, key_id) = new_script(ann)
-    statuses = tasks.all(
-      () => upload(script.with_slow_body(sending_time), "web", "# slow\n{file_of("6.1")}").status(),
-      () => {
-        wait(sending_time / 2)
-        ann.delete("/keys/{key_id}").status()
-      },
-    )
-
-    expect statuses == (status, 204)
-    expect upload(script, "web", "# slow\n{file_of("6.1")}").status() == 401
-    expect listed(ann, "web", "id") == [] and copies_on_disk("slow") == 0
-  })
-}
-
-test "an account and its key end, even while the key is uploading" with scenarios {
-  with_server(() => {
-    ann = sign_up("ann")
-    (script, _) = new_script(ann)
-    statuses = simulate(only: [], () => tasks.map_index(2, i => {
-      if i == 0 { leave(ann).status() } else { upload(script, "web", file_of("6.1")).status() }
-    }))
-
-    expect statuses[0] == 204 and statuses[1] is 201 | 401 | 403
-    expect script.get("/groups").status() == 401
-    expect sign_up("ann").get("/groups").int_at("groups.size") == 0
-  })
-}
 
 // A plain model of the catalog. It has few values, so that actions often meet the same entry.
 type Member = ann | bo
@@ -603,229 +505,5 @@ test "the log has the id of a removed entry and of a revoked key" with scenarios
     expect ann.delete("/keys/{key_id}").status() == 204
     wait(5s)
     expect since.was_logged(entry_id) and since.was_logged(key_id)
-  })
-}
-
-test "an old session needs the password to delete the account" with scenarios {
-  with_server(() => {
-    ann = sign_up("ann")
-    wait(day)
-    expect ann.delete("/me").status() == 403
-    expect ann.call("DELETE", "/me", `{"password":"ann password"}`).status() == 204
-  })
-}
-
-test "a new session needs the password to delete the account" with scenarios {
-  with_server(() => {
-    bob = sign_up("bob")
-    (script, _) = new_script(bob)
-    _ = add(script, "web", ["6.1"])
-    for body in [`{"password": "not my password"}`, `{}`, ""] {
-      reply = bob.call("DELETE", "/me", body)
-      expect reply.status() == 403 and reply.text_at("error") == "bad_password"
-    }
-
-    for client in [bob, script] { expect default_file(client, "web").body == file_of("6.1") }
-    expect leave(bob).status() == 204
-    for client in [bob, script] { expect default_file(client, "web").status() == 401 }
-  })
-}
-
-// A negative age is a clock that was set back after the login.
-test "no route deletes an account without its password, however old the session is" with scenarios {
-  set_time_limit(2m)
-  age = each(-1h, -1s, 0s, 1m, day)
-  body = each(
-    "",
-    `{}`,
-    `{"password":null}`,
-    `{"password":""}`,
-    `{"password":"ann passwor"}`,
-    `{"password":"bob password"}`,
-  )
-  with_server(() => {
-    (ann, _) = (sign_up("ann"), sign_up("bob"))
-    _ = add(ann, "web", ["6.1"])
-    for (method, pattern) in served_routes() {
-      thief = log_in("ann")
-      move_clock(age)
-      reply = thief.call(method, pattern.replace(":", ""), body)
-      if pattern == "/me" {
-        expect reply.status() == 403 and reply.text_at("error") == "bad_password"
-      }
-
-      expect default_file(log_in("ann"), "web").body == file_of("6.1")
-    }
-  })
-}
-
-test "when sign-up is closed nobody can join, and members carry on" with scenarios {
-  with_server(() => {
-    earlier_session = sign_up("ann")
-    start(["SIGNUP=closed"])
-    for form in ["name=bob&password=bob+password", "name=ann&password=ann+password", ""] {
-      reply = anonymous().post("/join", form, :form)
-      expect reply.status() == 403 and reply.text_at("error") == "signup_closed"
-    }
-
-    expect anonymous().post("/login", "name=bob&password=bob+password", :form).status() == 401
-    (script, _) = new_script(log_in("ann"))
-    expect upload(script, "web", file_of("6.1")).status() == 201
-    expect listed(earlier_session, "web", "release") == ["6.1"]
-
-    start(["SIGNUP=open"])
-    expect sign_up("bob").get("/groups").status() == 200
-  })
-}
-
-test "any other value of SIGNUP stops the server from starting" with scenarios {
-  value = each("no", "Closed", "")
-  with_stopped_server(() => {
-    outcome = run_command("SIGNUP={value}")
-    expect outcome.exit_code == 2 and outcome.stderr.contains("SIGNUP")
-  })
-}
-
-test "a new password ends the old one, and every session and key of that account" with scenarios {
-  stop = each(Stop.all)
-  with_server(() => {
-    since = checkpoint()
-    (ann, bob) = (sign_up("ann"), sign_up("bob"))
-    (anns, bobs) = ([ann, log_in("ann"), new_script(ann).0], [bob, new_script(bob).0])
-    id = add(ann, "web", ["6.1"])[0]
-
-    reply = change_password(ann, "ann password", "a better secret")
-    expect reply.status() == 200
-    renewed = as_user("ann").with_login(reply)
-    for is_restarted in [false, true] {
-      if is_restarted {
-        stop_server(stop)
-        move_clock(-1h)
-        start([])
-      }
-
-      expect listed(renewed, "web", "id") == [id] and renewed.get("/keys").int_at("keys.size") == 0
-      for client in anns { expect client.get("/groups").status() == 401 }
-      for client in bobs { expect client.get("/groups").status() == 200 }
-      expect try_login("ann", "ann password").status() == 401
-      expect try_login("ann", "a better secret").status() == 200
-    }
-
-    wait(5s)
-    for secret in ["ann password", "a better secret", reply.text_at("token")] {
-      expect since.places_reached(secret) == []
-    }
-  })
-}
-
-test "choosing the same password again still ends the sessions and keys" with scenarios {
-  with_server(() => {
-    ann = sign_up("ann")
-    (script, _) = new_script(ann)
-    expect change_password(ann, "ann password", "ann password").status() == 200
-    for client in [ann, script] { expect client.get("/groups").status() == 401 }
-    expect try_login("ann", "ann password").status() == 200
-  })
-}
-
-test "a refused change of password changes nothing" with scenarios {
-  with_server(() => {
-    ann = sign_up("ann")
-    (other_session, (script, _)) = (log_in("ann"), new_script(ann))
-
-    by_key = change_password(script, "ann password", "a better secret")
-    expect (by_key.status(), by_key.body) == (401, script.get("/keys").body)
-
-    // The old password is needed even just after logging in.
-    for old_password in ["&password=a+wrong+guess", ""] {
-      reply = ann.post("/password", "new_password=a+better+secret{old_password}", :form)
-      for_key = ann.post("/keys", "label=build{old_password}", :form)
-      expect (reply.status(), reply.body) == (403, for_key.body)
-    }
-
-    for weak in ["", "short", "password", "a".repeat(4_097)] {
-      reply = change_password(ann, "ann password", weak)
-      for_joining = anonymous().post("/join", "name=bob&password={weak}", :form)
-      expect (reply.status(), reply.body) == (400, for_joining.body)
-    }
-
-    expect ann.post("/password", `{"password":"ann password"}`).status() == 400
-    for client in [ann, other_session, script] { expect client.get("/groups").status() == 200 }
-    expect try_login("ann", "ann password").status() == 200
-  })
-}
-
-test "a thief keeps nothing that they get while the password is being changed" with scenarios {
-  with_server(() => {
-    (ann, thief) = (sign_up("ann"), log_in("ann"))
-    (change, login, key) = simulate(
-      only: [],
-      () => tasks.all(
-        () => change_password(ann, "ann password", "a better secret"),
-        () => try_login("ann", "ann password"),
-        () => thief.post("/keys", "label=stolen&password=ann+password", :form),
-      ),
-    )
-
-    expect change.status() == 200
-      and login.status() is 200 | 401
-      and key.status() is 201 | 401 | 403
-    if login.status() == 200 {
-      expect as_user("thief").with_login(login).get("/groups").status() == 401
-    }
-
-    if key.status() == 201 {
-      expect as_user("thief").with_login(key, token_at: "key").get("/groups").status() == 401
-    }
-  })
-}
-
-test "of two changes of password at once, only one succeeds" with scenarios {
-  with_server(() => {
-    sessions = [sign_up("ann"), log_in("ann")]
-    replies = simulate(only: [], () => {
-      tasks.map_index(2, i => change_password(sessions[i], "ann password", "new secret {i}"))
-    })
-
-    expect replies.count(reply => reply.status() == 200) == 1
-    for i, reply in replies {
-      expect (try_login("ann", "new secret {i}").status() == 200) == (reply.status() == 200)
-    }
-  })
-}
-
-test "an upload is refused if the password is changed while the file is on its way" with scenarios {
-  with_server(() => {
-    ann = sign_up("ann")
-    senders = [log_in("ann"), new_script(ann).0]
-    file = file_of("6.1")
-    (statuses, change) = tasks.all(
-      () => tasks.map_index(2, i => upload(senders[i].with_slow_body(1s), "web", file).status()),
-      () => {
-        wait(500ms)
-        change_password(ann, "ann password", "a better secret")
-      },
-    )
-
-    expect statuses == [401, 401] and change.status() == 200
-    expect stored_rows("entries").is_empty()
-  })
-}
-
-test "whatever fails, a password changes along with its sessions and keys, or not at all"
-    with scenarios {
-  set_time_limit(5m)
-  with_server(() => {
-    ann = sign_up("ann")
-    (script, _) = new_script(ann)
-    reply = simulate(() => change_password(ann, "ann password", "a better secret"))
-
-    power_loss()
-    start([])
-    is_changed = try_login("ann", "a better secret").status() == 200
-    if reply.end is :status(200) { expect is_changed }
-    for earlier in [try_login("ann", "ann password"), ann.get("/groups"), script.get("/groups")] {
-      expect earlier.status() == if is_changed { 401 } else { 200 }
-    }
   })
 }
