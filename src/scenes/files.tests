@@ -22,7 +22,6 @@ test "the original file comes back byte for byte, after a crash" with scenarios 
   })
 }
 
-// With `only: []` there are no faults, and just the order of the server's tasks changes.
 test "when two requests remove the same entry, only one succeeds" with scenarios {
   with_server(() => {
     ann = sign_up("ann")

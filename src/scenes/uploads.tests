@@ -159,8 +159,6 @@ test "a file that's sent twice at once is stored once in each group" with scenar
   })
 }
 
-// This runs many times, each with a different fault inside `simulate`: a crash, a power loss, a
-// full disk or a failed sync, at each write and sync in turn.
 test "whatever fails, an accepted upload is kept and a retry doesn't store it twice"
     with scenarios {
   set_time_limit(5m)
