@@ -4,7 +4,7 @@ import server/scenarios { Reply, anonymous }
 import ../main { with_server }
 import ./helpers/host { Damage, stored_copies }
 import ./helpers/requests {
-  add, default_file, download, file_of, listed, new_script, remove, sign_up, upload,
+  add, block, default_file, download, file_of, listed, new_script, remove, sign_up, upload,
 }
 
 test "a group's address sends its default's file, as that entry's own download does"
@@ -25,6 +25,21 @@ test "a group's address sends its default's file, as that entry's own download d
     expect default_file(script, "nope").status() == 404
     expect default_file(sign_up("bob"), "web").status() == 404
     expect default_file(anonymous(), "web").status() == 401
+  })
+}
+
+test "a machine that polls gets 304 until the default changes" with scenarios {
+  with_server(() => {
+    ann = sign_up("ann")
+    (machine, _) = new_script(ann)
+    _ = add(ann, "poll", ["6.1", "6.2"])
+    polling = machine.with_header("if-none-match", default_file(machine, "poll").header("etag"))
+    unchanged = default_file(polling, "poll")
+    expect (unchanged.status(), unchanged.body) == (304, "")
+
+    expect block(ann, "poll", "6.2").status() == 200
+    changed = default_file(polling, "poll")
+    expect (changed.status(), changed.body) == (200, file_of("6.1"))
   })
 }
 

@@ -22,6 +22,16 @@ test "the original file comes back byte for byte, after a crash" with scenarios 
   })
 }
 
+test "an entry can't be removed by way of another group" with scenarios {
+  with_server(() => {
+    ann = sign_up("ann")
+    id = add(ann, "web", ["6.1"])[0]
+    _ = add(ann, "Web", ["6.1"])
+    expect remove(ann, "Web", id).status() == 404
+    for group in ["web", "Web"] { expect listed(ann, group, "release") == ["6.1"] }
+  })
+}
+
 test "when two requests remove the same entry, only one succeeds" with scenarios {
   with_server(() => {
     ann = sign_up("ann")

@@ -27,6 +27,27 @@ test "a group lists its own entries newest first, and marks the default" with sc
   })
 }
 
+test "spellings of one candidate are listed by their bytes, after the next candidate"
+    with scenarios {
+  with_server(() => {
+    ann = sign_up("ann")
+    _ = add(ann, "marks", [
+      "6.1-rc3", "6.1~rc3", "6.1-RC3", "6.1rc3", "6.1.rc3", "6.1_rc3", "6.1-RC4",
+    ])
+    expect listed(ann, "marks", "release")
+      == ["6.1-RC4", "6.1~rc3", "6.1rc3", "6.1_rc3", "6.1.rc3", "6.1-rc3", "6.1-RC3"]
+  })
+}
+
+test "an empty title is listed as empty, and missing options as null" with scenarios {
+  with_server(() => {
+    ann = sign_up("ann")
+    expect upload(ann, "web", "title\n{file_of("6.1")}").status() == 201
+    reply = ann.get("/groups/web/entries")
+    expect (reply.json_at("entries.0.title"), reply.json_at("entries.0.options")) == (`""`, "null")
+  })
+}
+
 test "the groups are listed by name, each with its default" with scenarios {
   with_server(() => {
     ann = sign_up("ann")
@@ -44,6 +65,23 @@ test "the groups are listed by name, each with its default" with scenarios {
       expect reply.json_at("{group}.default_entry")
         == ann.get("/groups/{name}/entries").json_at("entries.0")
     }
+  })
+}
+
+test "groups' names are case-sensitive, and are listed by their bytes" with scenarios {
+  with_server(() => {
+    ann = sign_up("ann")
+    for group in ["web", "Web", "9", "10", "a..b"] { _ = add(ann, group, ["6.1"]) }
+
+    reply = ann.get("/groups")
+    expect reply.int_at("groups.size") == 5
+    for at, name in ["10", "9", "Web", "a..b", "web"] {
+      expect reply.text_at("groups.{at}.name") == name
+      expect reply.int_at("groups.{at}.entry_count") == 1
+    }
+
+    refused = upload(ann, ".web", file_of("6.1"))
+    expect refused.status() == 400 and refused.text_at("field") == "group"
   })
 }
 

@@ -4,11 +4,13 @@ import server/scenarios {
   TestClient, anonymous, checkpoint, count_files_containing, kill, power_loss, start, wait,
 }
 import ../main { with_server }
-import ./helpers/expectations { download_until_gone, expect_chosen, expect_default, expect_pruned }
+import ./helpers/expectations {
+  download_until_gone, expect_chosen, expect_conflict, expect_default, expect_pruned,
+}
 import ./helpers/host { stored_copies }
 import ./helpers/requests {
   add, allow_candidates, block, download, file_of, listed, new_script, outcome_of, pin, prune,
-  remove, removed_by, shown, sign_up, upload,
+  remove, removed_by, shown, sign_up, unpin, upload,
 }
 
 const five_releases: List<Str> = ["5.10", "6.1", "5.9", "6.1-rc3", "5.4"]
@@ -79,6 +81,34 @@ test "a prune counts two files of one release as two" with scenarios {
     expect again != ids[1]
     expect_pruned(ann, prune(ann, "db", 1), [again, other])
     expect listed(ann, "db", "id") == [ids[0]]
+  })
+}
+
+test "a prune of one release's files keeps the pinned one, until the pin is lifted" with scenarios {
+  with_server(() => {
+    ann = sign_up("ann")
+    ids = ["/a", "/b", "/c"].map(kernel => {
+      upload(ann, "twins", "release 6.1\nkernel {kernel}\n").text_at("id")
+    })
+
+    expect_chosen(ann, pin(ann, "twins", ids[0]), ids[0])
+    expect_pruned(ann, prune(ann, "twins", 1), [ids[1]])
+    expect listed(ann, "twins", "kernel") == ["/c", "/a"]
+    expect_default(ann, "twins", ids[0])
+
+    expect unpin(ann, "twins").status() == 200
+    expect_pruned(ann, prune(ann, "twins", 1), [ids[0]])
+    expect_default(ann, "twins", ids[2])
+  })
+}
+
+test "a blocked entry counts among those that a prune keeps" with scenarios {
+  with_server(() => {
+    ann = sign_up("ann")
+    ids = add(ann, "back", ["6.1", "6.2", "6.3", "6.4"])
+    expect_chosen(ann, block(ann, "back", "6.4"), ids[2])
+    expect_pruned(ann, prune(ann, "back", 2), [ids[1], ids[0]])
+    expect_conflict(ann, "no_default", () => block(ann, "back", "6.3"))
   })
 }
 
