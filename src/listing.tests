@@ -50,11 +50,6 @@ fn default_of(entries: [Listed], choices: Choices) -> Listed? {
   Listed { ..try entries.first_where(listed => listed.id == id), is_default: true }
 }
 
-test "the default is the first entry of the listing" (first: u8, others: List<u8>) {
-  entries = uploaded([first].map(minor => "5.{minor % 4}") + others.map(minor => "5.{minor % 4}"))
-  expect default_of(entries, Choices {}) == arrange(entries, Choices {})[0]
-}
-
 test "the default is the same entry with and without sorting" (
   minors: List<u8>,
   blocked: List<u8>,
@@ -70,4 +65,7 @@ test "the default is the same entry with and without sorting" (
   }
 
   expect default_of(entries, choices) == arrange(entries, choices).first_where(it => it.is_default)
+
+  // With no choices, it's the first entry of the listing.
+  expect default_of(entries, Choices {}) == arrange(entries, Choices {}).first()
 }

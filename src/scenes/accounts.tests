@@ -182,20 +182,15 @@ test "whatever fails, a password changes along with its sessions and keys, or no
   })
 }
 
-test "an old session needs the password to delete the account" with scenarios {
-  with_server(() => {
-    ann = sign_up("ann")
-    wait(day)
-    expect ann.delete("/me").status() == 403
-    expect ann.call("DELETE", "/me", `{"password":"ann password"}`).status() == 204
-  })
-}
-
-test "a new session needs the password to delete the account" with scenarios {
+test "a new or an old session deletes the account with the password, and not without"
+    with scenarios {
+  age = each(0s, day)
   with_server(() => {
     bob = sign_up("bob")
     (script, _) = new_script(bob)
     _ = add(script, "web", ["6.1"])
+    wait(age)
+    expect bob.delete("/me").status() == 403
     for body in [`{"password": "not my password"}`, `{}`, ""] {
       reply = bob.call("DELETE", "/me", body)
       expect reply.status() == 403 and reply.text_at("error") == "bad_password"
