@@ -14,7 +14,8 @@ import server/slots
 import server/verbs { Verbs }
 import ./access { Viewer }
 import ./choices
-import ./entry_file { Refusal }
+import ./entry_file
+import ./file_refusals
 import ./groups
 import ./keys
 import ./state { database, Entry, GroupName, max_file_bytes, State }
@@ -48,7 +49,7 @@ data Uploaded is Json { id: Text, group: Text, release: Text }
 fn upload(caller: SignedIn<Text>, form: multipart.Form) -> Response {
   group = group_in(form)
   content = file_in(form)
-  description = entry_file.parse(content) catch refusal { return refuse(refusal) }
+  description = entry_file.parse(content) catch refusal { return file_refusals.respond(refusal) }
   has_room = has_memory_for_entries()
   var at: Size = 0
   response = attachments.create(
@@ -172,68 +173,6 @@ fn file_in(form: multipart.Form) -> [u8] {
   }
 
   file.content
-}
-
-// This is the library's form of error, with the line and the key as fields for scripts.
-data Refused is Json {
-  error: Text,
-  message: Text,
-  key: Text? = none,
-  line: Int? = none,
-  first_line: Int? = none,
-}
-
-fn refuse(refusal: Refusal) -> Response {
-  body = match refusal {
-    :not_text(line) => Refused {
-      error: "not_text",
-      message: "Line {line} isn't UTF-8 text, or has a control character, U+2028 or U+2029.",
-      line,
-    }
-    :bad_key(line) => Refused {
-      error: "bad_key",
-      message: "Line {line} must start with a key of a-z, 0-9, - or _, and then a space.",
-      line,
-    }
-    :repeated_key(key, line, first_line) => Refused {
-      error: "repeated_key",
-      message: "Line {line} gives '{key}' again, after line {first_line}.",
-      key,
-      line,
-      first_line,
-    }
-    :empty_release(line) => Refused {
-      error: "empty_release",
-      message: "Line {line} gives 'release' no value.",
-      key: "release",
-      line,
-    }
-    :bad_release(line) => Refused {
-      error: "bad_release",
-      message: "Line {line} must give a release that starts with a digit from 0 to 9, "
-        + "and has only ASCII characters from '!' to '~', other than '#'.",
-      key: "release",
-      line,
-    }
-    :no_release => Refused {
-      error: "no_release",
-      message: "The file has no 'release' line.",
-      key: "release",
-    }
-    :empty_kernel(line) => Refused {
-      error: "empty_kernel",
-      message: "Line {line} gives 'kernel' no value.",
-      key: "kernel",
-      line,
-    }
-    :no_kernel => Refused {
-      error: "no_kernel",
-      message: "The file has no 'kernel' line.",
-      key: "kernel",
-    }
-  }
-
-  http.json(400, json.encode(body))
 }
 
 fn download(caller: SignedIn<Text>, edit out: http.Stream, request: Request, group: Str, id: Str) {
