@@ -2,10 +2,8 @@
 import error
 import json { Json }
 import multipart
-import runtime
 import streams
 import server/attachments { File }
-import server/config
 import server/http { Created, Reply, Request, Response, SignedIn }
 import server/private_rows { Private }
 import server/rules
@@ -18,6 +16,7 @@ import ./entry_file
 import ./file_refusals
 import ./groups
 import ./keys
+import ./reserve
 import ./state { database, Entry, GroupName, max_file_bytes, State }
 
 // How many fetches may look for a default at once, in all and in one group, and how long others
@@ -25,9 +24,6 @@ import ./state { database, Entry, GroupName, max_file_bytes, State }
 const max_lookups = 32
 const max_group_lookups = 4
 const max_lookup_wait = 30s
-
-// This is enough to list or prune the costliest group.
-const reserved_memory = 140 << 20
 
 pub fn add_routes(edit router: http.Router<Text>) {
   router.with(keys.accepted, routes => {
@@ -46,13 +42,16 @@ pub fn add_routes(edit router: http.Router<Text>) {
 
 data Uploaded is Json { id: Text, group: Text, release: Text }
 
+// What became of an upload whose file is acceptable. The first two have its entry's id.
+type Outcome = added(Text) | mended(Text) | no_room
+
 fn upload(caller: SignedIn<Text>, form: multipart.Form) -> Response {
   group = group_in(form)
   content = file_in(form)
   description = entry_file.parse(content) catch refusal { return file_refusals.respond(refusal) }
-  has_room = has_memory_for_entries()
+  memory = reserve.level()
   var at: Size = 0
-  response = attachments.create(
+  outcome = attachments.create(
     rules.caller(caller),
     caller.id,
     database.upload_folder(),
@@ -60,41 +59,38 @@ fn upload(caller: SignedIn<Text>, form: multipart.Form) -> Response {
     () => streams.next_from(content, edit at),
     database,
     (state, tx, file) => {
-      store(edit state, edit tx, group, Entry(content, description, file, tx.now), has_room)
+      stored = store(edit state, edit tx, group, Entry(content, description, file, tx.now))
+      keep_if_room(edit tx, stored, memory)
     },
   )
 
-  response else fail no_room()
+  match outcome {
+    :added(id) => Created(Uploaded { id, group, release: description.release }).respond()
+    :mended(id) => http.json_of(200, Uploaded { id, group, release: description.release })
+    :no_room => fail reserve.no_room()
+  }
 }
 
-// The store would take entries until there's no memory for other requests, so they're refused
-// sooner. A small server keeps less in reserve, or it would take none.
-fn has_memory_for_entries() -> Bool {
-  limit = runtime.read(:memory_limit) else return true
-  config.has_memory_for_growth(min(reserved_memory, limit / 7))
-}
-
-// A client gets the same from the store, when that's full.
-fn no_room() -> error.Error {
-  full = error.new(507, "the memory that's left is kept for other requests", code: "memory")
-  error.with_client_message(full, "there's no room to save it")
-}
-
-// Returns none, and saves nothing, if the entry is new and there's no room for it.
-fn store(edit state: State, edit tx: Tx, group: Str, entry: Entry, has_room: Bool) -> Response? {
+fn store(edit state: State, edit tx: Tx, group: Str, entry: Entry) -> Outcome {
   viewer = access.writer_for(tx)
   (id, is_new) = add_once(edit state, edit tx, viewer, group, entry)
-  if is_new and not has_room {
-    tx.dry_run()  // The rules still run, so a full group or account gets its 409 first.
-    return none
-  }
+  if is_new { return :added(id) }
 
   // The stored copy may be damaged or lost, and server/attachments only finds that out as it sends
   // one. This upload's copy has just been written, so it's the one to keep.
-  if not is_new { replace_copy(edit state, viewer, group, id, entry.file) }
+  replace_copy(edit state, viewer, group, id, entry.file)
+  :mended(id)
+}
 
-  uploaded = Uploaded { id, group, release: entry.description.release }
-  if is_new { Created(uploaded).respond() } else { http.json_of(200, uploaded) }
+// Only a new entry needs room. It's discarded by a dry run, and not by failing, so that the rules
+// still run and a full group or account gets its 409 ahead of the 507.
+fn keep_if_room(edit tx: Tx, take stored: Outcome, memory: reserve.Level) -> Outcome {
+  if stored is :added(_) and memory is :down_to_reserve {
+    tx.dry_run()
+    return :no_room
+  }
+
+  stored
 }
 
 // A script that got no reply sends its file again, so a file that the group has isn't added twice.
