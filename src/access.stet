@@ -36,6 +36,11 @@ pub spec fn Viewer.has(self, state: State, group: Text, id: Text) -> Bool {
   state.entries.row((@reader.owner, group, id)) is not none
 }
 
+// A group exists for as long as it has an entry.
+pub spec fn Viewer.has_group(self, state: State, group: Text) -> Bool {
+  any id: Text { @has(state, group, id) }
+}
+
 pub spec fn Viewer.stored(self, state: State, group: Text, id: Text) -> Entry? {
   row = try state.entries.row((@reader.owner, group, id))
   row.read(@reader)
@@ -106,6 +111,23 @@ pub fn entry(state: State, viewer: Viewer, group: Str, id: Str) -> Entry {
   claim if succeeds { identical(viewer.stored(state, group, id), some(result)) }
 
   read_entry(viewer, error.found(state.entries.get(viewer.key(group, id))))
+}
+
+pub fn has_group(state: State, viewer: Viewer, group: Str) -> Bool {
+  claim result == viewer.has_group(state, group)
+  claim result == (viewer.count(state, group) > 0)
+
+  state.entries.count_under(viewer.group_key(group)) > 0
+}
+
+pub fn refuse_if_no_group(state: State, viewer: Viewer, group: Str) {
+  if not has_group(state, viewer, group) { fail error.not_found() }
+}
+
+// This goes by the keys, since a member is sent the answer. A proof can show that those don't
+// depend on other members' entries, and can't show that of the number from `count_under`.
+pub fn group_size(state: State, viewer: Viewer, group: Str) -> Int {
+  keys_of(state, viewer, group).size
 }
 
 pub fn choices(state: State, viewer: Viewer, group: Str) -> Choices {

@@ -69,7 +69,7 @@ fn choose(edit state: State, viewer: Viewer, group: Str, choice: Choice) {
     is_carried_out(choice, viewer.chosen(old state, group), viewer.chosen(state, group))
   }
 
-  if state.entries.count_under(viewer.group_key(group)) == 0 { fail error.not_found() }
+  access.refuse_if_no_group(state, viewer, group)
   current = access.choices(state, viewer, group)
   wanted = match choice {
     :pin(id) => {

@@ -253,9 +253,7 @@ fn remove_entry(edit state: State, viewer: Viewer, group: Str, id: Str) {
   }
 
   state.entries.remove(viewer.key(group, id))
-  if state.entries.count_under(viewer.group_key(group)) == 0 {
-    state.choices.remove(viewer.group_key(group))
-  }
+  if not access.has_group(state, viewer, group) { state.choices.remove(viewer.group_key(group)) }
 
   choices.refuse_if_no_default(state, viewer, group)
 }

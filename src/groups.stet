@@ -50,7 +50,7 @@ fn list_groups(caller: SignedIn<Text>, request: Request) -> Response {
 fn groups_of(state: State, viewer: Viewer) -> Groups {
   claim every group in result.groups { is_true_summary(group, state, viewer) }
   claim every name: Text {
-    if has_group(state, viewer, name) {
+    if viewer.has_group(state, name) {
       any group in result.groups { group.name == name }
     }
   }
@@ -63,9 +63,9 @@ fn groups_of(state: State, viewer: Viewer) -> Groups {
 }
 
 fn group_names(state: State, viewer: Viewer) -> List<Text> {
-  claim every name in result { has_group(state, viewer, name) }
+  claim every name in result { viewer.has_group(state, name) }
   claim every name: Text {
-    if has_group(state, viewer, name) { result.has(name) }
+    if viewer.has_group(state, name) { result.has(name) }
   }
 
   claim every i in 0..result.size {
@@ -87,7 +87,7 @@ pub fn summarize(state: State, viewer: Viewer, name: Str) -> Group {
   choices = access.choices(state, viewer, name)
   Group {
     name,
-    entry_count: access.keys_of(state, viewer, name).size,
+    entry_count: access.group_size(state, viewer, name),
     default_entry: Listed {
       ..Listed(id, access.read_entry(viewer, stored), choices),
       is_default: true,
@@ -100,7 +100,7 @@ pub fn summarize(state: State, viewer: Viewer, name: Str) -> Group {
 
 // Returns the id of the group's default, and the stored copy of its file.
 pub fn default_file(state: State, viewer: Viewer, group: Str) -> (Text, File) {
-  claim succeeds == has_group(state, viewer, group)
+  claim succeeds == viewer.has_group(state, group)
   claim if succeeds {
     viewer.stored(state, group, result.0) is some(entry) and identical(entry.file, result.1)
   }
@@ -108,7 +108,7 @@ pub fn default_file(state: State, viewer: Viewer, group: Str) -> (Text, File) {
   claim if succeeds { viewer.is_default(state, group, result.0) }
   claim if fails refusal { identical(refusal, error.not_found()) }
 
-  if state.entries.count_under(viewer.group_key(group)) == 0 { fail error.not_found() }
+  access.refuse_if_no_group(state, viewer, group)
   id = access.default_id(state, viewer, group)
   (id, access.entry(state, viewer, group, id).file)
 }
@@ -119,9 +119,8 @@ fn list_entries(caller: SignedIn<Text>, request: Request, group: Str) -> Respons
   read_as_json(request, state => listing_of(state, access.viewer_for(caller), group))
 }
 
-// A group exists for as long as it has an entry.
 fn listing_of(state: State, viewer: Viewer, group: Str) -> Listing {
-  claim succeeds == has_group(state, viewer, group)
+  claim succeeds == viewer.has_group(state, group)
   claim if succeeds {
     result.group == group and lists_each_once(result.entries, state, viewer, group)
   }
@@ -142,8 +141,8 @@ fn listing_of(state: State, viewer: Viewer, group: Str) -> Listing {
     any entry in result.entries { entry.is_default }
   }
 
+  access.refuse_if_no_group(state, viewer, group)
   entries = entries_in(state, viewer, group)
-  if entries.is_empty() { fail error.not_found() }
   choices = access.choices(state, viewer, group)
   prove if viewer.is_sound(state, group) {
     any entry in entries { listing.is_allowed(entry, choices) }
@@ -196,7 +195,7 @@ fn entries_in(state: State, viewer: Viewer, group: Str) -> List<Listed> {
   claim lists_each_once(result, state, viewer, group)
   claim result.strictly_sorted((a, b) => a.id < b.id)
     and every entry in result { not entry.is_default }
-  claim result.size == state.entries.count_in(:under((viewer.owner(), group)))
+  claim result.size == viewer.count(state, group)
 
   rows = state.entries.all().under((viewer.owner(), group)).to_list()
   prove every (key, _) in rows { key.0 == viewer.owner() and key.1 == group }
@@ -212,13 +211,9 @@ fn entries_in(state: State, viewer: Viewer, group: Str) -> List<Listed> {
   rows.map((((_, _, id), stored)) => Listed(id, access.read_entry(viewer, stored), choices))
 }
 
-spec fn has_group(state: State, viewer: Viewer, group: Text) -> Bool {
-  any id: Text { viewer.has(state, group, id) }
-}
-
 spec fn is_true_summary(group: Group, state: State, viewer: Viewer) -> Bool {
   choices = viewer.chosen(state, group.name)
-  group.entry_count == state.entries.count_in(:under((viewer.owner(), group.name)))
+  group.entry_count == viewer.count(state, group.name)
     and group.default_entry.is_default
     and is_as_stored(group.default_entry, state, viewer, group.name)
     and viewer.is_default(state, group.name, group.default_entry.id)

@@ -1,5 +1,4 @@
 // The route that clears out a group's old entries.
-import error
 import json { Json }
 import server/http { Request, Response, SignedIn }
 import server/verbs { Verbs }
@@ -102,8 +101,8 @@ fn keep_newest(
   // No group is stuck, whatever has been chosen for it.
   claim succeeds == (viewer.count(old state, group) > 0)
 
+  access.refuse_if_no_group(state, viewer, group)
   ids = groups.listed_ids(state, viewer, group, guess)
-  if ids.is_empty() { fail error.not_found() }
   if ids.size <= keep { return [] }
 
   default_id = access.default_id(state, viewer, group)
