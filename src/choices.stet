@@ -5,6 +5,7 @@ import server/http { Request, Response, SignedIn }
 import server/private_rows { Private }
 import server/verbs { Verbs }
 import ./access { Viewer }
+import ./defaults
 import ./groups
 import ./release { compare }
 import ./state { Choices, database, State }
@@ -96,7 +97,7 @@ fn choose(edit state: State, viewer: Viewer, group: Str, choice: Choice) {
 
   if wanted == current { return }
   state.choices.put(viewer.group_key(group), Private(viewer.owner(), wanted))
-  refuse_if_no_default(state, viewer, group)
+  defaults.refuse_if_no_default(state, viewer, group)
 }
 
 // Adds a release in its place, among others that are newest first.
@@ -108,13 +109,6 @@ fn with_release(releases: Set<Text>, release: Str) -> Set<Text> {
   var in_order = releases.keys()
   in_order.insert(in_order.partition_point(other => compare(other, release) == :newer), release)
   Set.of(in_order)
-}
-
-// Call this after editing a group. The failure discards the edit.
-pub fn refuse_if_no_default(state: State, viewer: Viewer, group: Str) {
-  if not access.choices_leave_a_default(state, viewer, group) {
-    fail error.conflict("That would leave the group with no default.", code: "no_default")
-  }
 }
 
 // The choice has taken effect, and the group's others are as they were.

@@ -11,10 +11,9 @@ import server/saved_state { Tx }
 import server/slots
 import server/verbs { Verbs }
 import ./access { Viewer }
-import ./choices
+import ./defaults
 import ./entry_file
 import ./file_refusals
-import ./groups
 import ./keys
 import ./reserve
 import ./state { database, Entry, GroupName, max_file_bytes, State }
@@ -186,7 +185,7 @@ fn download_default(caller: SignedIn<Text>, edit out: http.Stream, request: Requ
   send_file(edit out, request, () => {
     in_turn("defaults/{caller.id}/{group}", max_group_lookups, () => {
       in_turn("defaults", max_lookups, () => {
-        database.read(request, state => groups.default_file(state, viewer, group))
+        database.read(request, state => defaults.default_file(state, viewer, group))
       })
     })
   })
@@ -235,10 +234,12 @@ fn remove_entry(edit state: State, viewer: Viewer, group: Str, id: Str) {
     == (viewer.has(old state, group, id)
       and viewer.chosen(old state, group).pinned != id
       and ((old state).choices.row((viewer.owner(), group)) is none
-        or (any other: Text { other != id and viewer.allows(old state, group, other) })
+        or (any other: Text {
+          other != id and defaults.allows(old state, viewer, group, other)
+        })
         or every other: Text { other == id or not viewer.has(old state, group, other) }))
   claim if succeeds {
-    not viewer.has(state, group, id) and viewer.is_sound(state, group)
+    not viewer.has(state, group, id) and defaults.is_sound(state, viewer, group)
   }
 
   claim state.entries.differs_only_at((old state).entries, (viewer.owner(), group, id))
@@ -255,5 +256,5 @@ fn remove_entry(edit state: State, viewer: Viewer, group: Str, id: Str) {
   state.entries.remove(viewer.key(group, id))
   if not access.has_group(state, viewer, group) { state.choices.remove(viewer.group_key(group)) }
 
-  choices.refuse_if_no_default(state, viewer, group)
+  defaults.refuse_if_no_default(state, viewer, group)
 }

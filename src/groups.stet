@@ -1,5 +1,5 @@
 // The routes that list what each group of machines can boot.
-part proofs/groups_default, proofs/groups_privacy
+part proofs/groups_privacy
 
 import error
 import json { Json }
@@ -7,6 +7,7 @@ import server/attachments { File }
 import server/http { Request, Response, SignedIn }
 import server/verbs { Verbs }
 import ./access { Viewer }
+import ./defaults
 import ./keys
 import ./listing { Listed }
 import ./release
@@ -82,7 +83,7 @@ fn group_names(state: State, viewer: Viewer) -> List<Text> {
 pub fn summarize(state: State, viewer: Viewer, name: Str) -> Group {
   claim result.name == name and is_true_summary(result, state, viewer)
 
-  id = access.default_id(state, viewer, name)
+  id = defaults.default_id(state, viewer, name)
   stored = state.entries.get(viewer.key(name, id)) else panic("the default has no row")
   choices = access.choices(state, viewer, name)
   Group {
@@ -96,21 +97,6 @@ pub fn summarize(state: State, viewer: Viewer, name: Str) -> Group {
     blocked: choices.blocked.keys(),
     candidates: choices.allows_candidates,
   }
-}
-
-// Returns the id of the group's default, and the stored copy of its file.
-pub fn default_file(state: State, viewer: Viewer, group: Str) -> (Text, File) {
-  claim succeeds == viewer.has_group(state, group)
-  claim if succeeds {
-    viewer.stored(state, group, result.0) is some(entry) and identical(entry.file, result.1)
-  }
-
-  claim if succeeds { viewer.is_default(state, group, result.0) }
-  claim if fails refusal { identical(refusal, error.not_found()) }
-
-  access.refuse_if_no_group(state, viewer, group)
-  id = access.default_id(state, viewer, group)
-  (id, access.entry(state, viewer, group, id).file)
 }
 
 data Listing is Json { group: Text, entries: List<Listed> }
@@ -133,18 +119,18 @@ fn listing_of(state: State, viewer: Viewer, group: Str) -> Listing {
 
   claim if succeeds {
     every entry in result.entries {
-      entry.is_default == viewer.is_default(state, group, entry.id)
+      entry.is_default == defaults.is_default(state, viewer, group, entry.id)
     }
   }
 
-  claim if succeeds and viewer.is_sound(state, group) {
+  claim if succeeds and defaults.is_sound(state, viewer, group) {
     any entry in result.entries { entry.is_default }
   }
 
   access.refuse_if_no_group(state, viewer, group)
   entries = entries_in(state, viewer, group)
   choices = access.choices(state, viewer, group)
-  prove if viewer.is_sound(state, group) {
+  prove if defaults.is_sound(state, viewer, group) {
     any entry in entries { listing.is_allowed(entry, choices) }
   }
 
@@ -216,7 +202,7 @@ spec fn is_true_summary(group: Group, state: State, viewer: Viewer) -> Bool {
   group.entry_count == viewer.count(state, group.name)
     and group.default_entry.is_default
     and is_as_stored(group.default_entry, state, viewer, group.name)
-    and viewer.is_default(state, group.name, group.default_entry.id)
+    and defaults.is_default(state, viewer, group.name, group.default_entry.id)
     and group.pinned == choices.pinned
     and group.blocked == choices.blocked.keys()
     and group.candidates == choices.allows_candidates

@@ -3,6 +3,7 @@ import json { Json }
 import server/http { Request, Response, SignedIn }
 import server/verbs { Verbs }
 import ./access { Viewer }
+import ./defaults
 import ./groups { Group }
 import ./release
 import ./state { database, EntryKey, max_group_entries, State }
@@ -68,7 +69,8 @@ fn keep_newest(
       every kept: Text {
         if viewer.stored(state, group, kept) is not none {
           viewer.lists_before(old state, group, kept, id)
-            or (viewer.is_default(old state, group, kept) and viewer.count(state, group) > keep)
+            or (defaults.is_default(old state, viewer, group, kept)
+              and viewer.count(state, group) > keep)
         }
       }
     }
@@ -77,7 +79,7 @@ fn keep_newest(
   // There's an extra entry only if all the others are ahead of the default.
   claim if succeeds and viewer.count(state, group) > keep {
     any last: Text {
-      viewer.is_default(old state, group, last) and every kept: Text {
+      defaults.is_default(old state, viewer, group, last) and every kept: Text {
         if kept != last and viewer.stored(state, group, kept) is not none {
           viewer.lists_before(old state, group, kept, last)
         }
@@ -94,7 +96,9 @@ fn keep_newest(
   // No machine is told to boot something else because of a prune.
   claim if succeeds {
     every id: Text {
-      if viewer.is_default(old state, group, id) { viewer.is_default(state, group, id) }
+      if defaults.is_default(old state, viewer, group, id) {
+        defaults.is_default(state, viewer, group, id)
+      }
     }
   }
 
@@ -105,7 +109,7 @@ fn keep_newest(
   ids = groups.listed_ids(state, viewer, group, guess)
   if ids.size <= keep { return [] }
 
-  default_id = access.default_id(state, viewer, group)
+  default_id = defaults.default_id(state, viewer, group)
   var removed = copy ids[keep..]
   if removed.find(default_id) is some(at) { _ = removed.remove(at) }
 
@@ -118,9 +122,9 @@ fn keep_newest(
 
   // The default is still there, and the group had no other.
   prove not removed.has(default_id)
-  prove viewer.allows(state, group, default_id)
+  prove defaults.allows(state, viewer, group, default_id)
   prove every id: Text {
-    if viewer.is_default(old state, group, id) { id == default_id }
+    if defaults.is_default(old state, viewer, group, id) { id == default_id }
   } by {
     release.older_is_total(
       viewer.release_of(old state, group, id),

@@ -6,6 +6,7 @@ import server/private_rows { Private }
 import server/saved_state { Tx }
 import server/store
 import ./access
+import ./defaults
 import ./entry_file { Description }
 import ./release { is_candidate }
 
@@ -178,10 +179,10 @@ pub State is saved_state.Stored {
 
     // A choice or a removal could take a group's default away, but an upload can't.
     has_default = choices.all_changes(before.choices, ((_, group), _, _) => {
-      access.choices_leave_a_default(after, writer, group)
+      defaults.choices_leave_a_default(after, writer, group)
     })
       and groups_with_removals(before, after)
-        .all(group => access.choices_leave_a_default(after, writer, group))
+        .all(group => defaults.choices_leave_a_default(after, writer, group))
 
     kept_has_default = tx.keeps_rule("a group that has choices has a default", has_default)
     proved require kept_has_default
@@ -189,7 +190,7 @@ pub State is saved_state.Stored {
     // That rule only looks at what has changed. This shows that no other group loses its default.
     if not tx.skips_proof {
       proved require every group: Text {
-        if writer.is_sound(before, group) { writer.is_sound(after, group) }
+        if defaults.is_sound(before, writer, group) { defaults.is_sound(after, writer, group) }
       }
     }
 

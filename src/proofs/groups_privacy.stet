@@ -99,7 +99,7 @@ fn entry_outcome(state: State, viewer: Viewer, group: Str, id: Str) -> Outcome<E
 }
 
 fn default_outcome(state: State, viewer: Viewer, group: Str) -> Outcome<(Text, File)> {
-  :replied(default_file(state, viewer, group) catch refusal { return :refused(refusal) })
+  :replied(defaults.default_file(state, viewer, group) catch refusal { return :refused(refusal) })
 }
 
 proof fn entries_are_private(a: State, b: State, viewer: Viewer, group: Text) {
@@ -117,13 +117,19 @@ proof fn default_is_private(a: State, b: State, viewer: Viewer, group: Text) {
   require have_same_catalog(a, b, viewer)
   claim every in_a: Text {
     every in_b: Text {
-      if viewer.is_default(a, group, in_a) and viewer.is_default(b, group, in_b) { in_a == in_b }
+      if defaults.is_default(a, viewer, group, in_a)
+          and defaults.is_default(b, viewer, group, in_b) {
+        in_a == in_b
+      }
     }
   }
 
   prove every in_a: Text {
     every in_b: Text {
-      if viewer.is_default(a, group, in_a) and viewer.is_default(b, group, in_b) { in_a == in_b }
+      if defaults.is_default(a, viewer, group, in_a)
+          and defaults.is_default(b, viewer, group, in_b) {
+        in_a == in_b
+      }
     }
   } by {
     release.older_is_total(viewer.release_of(a, group, in_a), viewer.release_of(a, group, in_b))

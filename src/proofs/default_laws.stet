@@ -1,16 +1,16 @@
 // What must never happen to a group's default. Each route's claims say that it gives the entry that
-// `Viewer.is_default` names, so these hold for all of them.
-part of groups
+// `is_default` names, so these hold for all of them.
+part of defaults
 
 pub proof fn default_is_unique(state: State, viewer: Viewer, group: Text, a: Text, b: Text) {
-  require viewer.is_default(state, group, a), viewer.is_default(state, group, b)
+  require is_default(state, viewer, group, a), is_default(state, viewer, group, b)
   claim a == b
 
   release.older_is_total(viewer.release_of(state, group, a), viewer.release_of(state, group, b))
 }
 
 pub proof fn default_is_not_blocked(state: State, viewer: Viewer, group: Text, id: Text) {
-  require viewer.is_default(state, group, id)
+  require is_default(state, viewer, group, id)
   claim viewer.stored(state, group, id) is some(entry)
     and not viewer.chosen(state, group).blocked.has(entry.description.release)
 }
@@ -21,6 +21,6 @@ pub proof fn pinned_entry_is_stored_and_default(
   group: Text,
   id: Text,
 ) {
-  require viewer.is_sound(state, group), viewer.chosen(state, group).pinned == id
-  claim viewer.has(state, group, id) and viewer.is_default(state, group, id)
+  require is_sound(state, viewer, group), viewer.chosen(state, group).pinned == id
+  claim viewer.has(state, group, id) and is_default(state, viewer, group, id)
 }
