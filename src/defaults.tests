@@ -3,7 +3,6 @@ import server/private_rows { Private }
 import server/saved_state
 import ./entry_file
 import ./listing { Listed, uploaded }
-
 import ./state { Choices, Entry }
 
 // Stores the entries as a group, and returns the one that `default_id` finds there.

@@ -8,7 +8,6 @@ import server/http { Created, Reply, Request, Response, SignedIn }
 import server/private_rows { Private }
 import server/rules
 import server/saved_state { Tx }
-import server/slots
 import server/verbs { Verbs }
 import ./access { Viewer }
 import ./defaults
@@ -18,22 +17,10 @@ import ./keys
 import ./reserve
 import ./state { database, Entry, GroupName, max_file_bytes, State }
 
-// How many fetches may look for a default at once, in all and in one group, and how long others
-// wait.
-const max_lookups = 32
-const max_group_lookups = 4
-const max_lookup_wait = 30s
-
 pub fn add_routes(edit router: http.Router<Text>) {
   router.with(keys.accepted, routes => {
     routes.write("POST /entries", upload)
     routes.stream("GET /groups/:group/entries/:id/file", download)
-
-    // Finding the default of the costliest group takes about 250 ms, which is the usual limit.
-    // Unlike a list, a stream can't go on past its limit, and this one may have to look again.
-    routes.with(http.Options { cpu: 10s }, patient => {
-      patient.stream("GET /groups/:group/default/file", download_default)
-    })
   })
 
   router.write("DELETE /groups/:group/entries/:id", remove)
@@ -177,27 +164,8 @@ fn download(caller: SignedIn<Text>, edit out: http.Stream, request: Request, gro
   })
 }
 
-fn download_default(caller: SignedIn<Text>, edit out: http.Stream, request: Request, group: Str) {
-  viewer = access.viewer_for(caller)
-
-  // The library cancels long reads when too many run at once, so a fleet's lookups wait in line.
-  // One group gets just a few of the places, so that a slow one doesn't hold up the others.
-  send_file(edit out, request, () => {
-    in_turn("defaults/{caller.id}/{group}", max_group_lookups, () => {
-      in_turn("defaults", max_lookups, () => {
-        database.read(request, state => defaults.default_file(state, viewer, group))
-      })
-    })
-  })
-}
-
-fn in_turn<T>(line: Str, places: Int, work: fn() -> T fails error.Error) -> T {
-  slots.run_when_free(line, () => places, max_lookup_wait, () => work())
-    else fail error.with_retry_after(error.unavailable("too many fetches are waiting"), 1s)
-}
-
 // `find` returns an entry's id and its stored copy.
-fn send_file(
+pub fn send_file(
   edit out: http.Stream,
   request: Request,
   find: fn() -> (Text, File) fails error.Error,

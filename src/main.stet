@@ -13,6 +13,7 @@ import server/private_rows
 import server/saved_state
 import ./access
 import ./accounts
+import ./booting
 import ./choices
 import ./entries
 import ./groups
@@ -26,6 +27,7 @@ claim never uses private_rows.read_as except [access.viewer_for, access.writer_f
 
 fn add_routes(edit router: http.Router<Text>) {
   accounts.add_routes(edit router)
+  booting.add_routes(edit router)
   choices.add_routes(edit router)
   entries.add_routes(edit router)
   groups.add_routes(edit router)
