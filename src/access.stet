@@ -4,7 +4,6 @@ import error
 import server/http
 import server/private_rows { Private, Reader }
 import server/saved_state { Tx }
-import ./release { is_older }
 import ./state { Choices, Entry, EntryKey, GroupKey, State }
 
 // Who is asking. The field is private, so that handlers can't read a row themselves.
@@ -49,12 +48,6 @@ pub spec fn Viewer.stored(self, state: State, group: Text, id: Text) -> Entry? {
 pub spec fn Viewer.chosen(self, state: State, group: Text) -> Choices {
   row = state.choices.row((@reader.owner, group)) else return Choices {}
   row.read(@reader) else Choices {}
-}
-
-// A listing has the newest release first, and of one release, the highest id.
-pub spec fn Viewer.lists_before(self, state: State, group: Text, a: Text, b: Text) -> Bool {
-  is_older(@release_of(state, group, b), @release_of(state, group, a))
-    or (@release_of(state, group, a) == @release_of(state, group, b) and b < a)
 }
 
 pub spec fn Viewer.count(self, state: State, group: Text) -> Int {

@@ -4,6 +4,7 @@ part proofs/default_laws
 import error
 import server/attachments { File }
 import ./access { Viewer }
+import ./listing
 import ./release { compare, has_mark, is_older, older_is_transitive }
 import ./state { State }
 
@@ -72,7 +73,7 @@ pub fn default_id(state: State, viewer: Viewer, group: Str) -> Text {
       if allows(state, viewer, group, seen)
           and not _rest.rows_left().has((viewer.owner(), group, seen)) {
         newest is some((best, _))
-          and (best == seen or viewer.lists_before(state, group, best, seen))
+          and (best == seen or listing.lists_before(state, viewer, group, best, seen))
       }
     }
 

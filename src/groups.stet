@@ -108,7 +108,7 @@ fn list_entries(caller: SignedIn<Text>, request: Request, group: Str) -> Respons
 fn listing_of(state: State, viewer: Viewer, group: Str) -> Listing {
   claim succeeds == viewer.has_group(state, group)
   claim if succeeds {
-    result.group == group and lists_each_once(result.entries, state, viewer, group)
+    result.group == group and listing.lists_each_once(result.entries, state, viewer, group)
   }
 
   claim if succeeds {
@@ -128,7 +128,7 @@ fn listing_of(state: State, viewer: Viewer, group: Str) -> Listing {
   }
 
   access.refuse_if_no_group(state, viewer, group)
-  entries = entries_in(state, viewer, group)
+  entries = listing.entries_in(state, viewer, group)
   choices = access.choices(state, viewer, group)
   prove if defaults.is_sound(state, viewer, group) {
     any entry in entries { listing.is_allowed(entry, choices) }
@@ -137,95 +137,13 @@ fn listing_of(state: State, viewer: Viewer, group: Str) -> Listing {
   Listing { group, entries: listing.arrange(entries, choices) }
 }
 
-// Returns the group's ids in the listing's order. `guess` can't change the answer, but the nearer
-// it is to that, the fewer releases are compared.
-pub fn listed_ids(state: State, viewer: Viewer, group: Str, guess: [Text] = []) -> List<Text> {
-  claim result.size == viewer.count(state, group)
-  claim every id in result { viewer.stored(state, group, id) is not none }
-  claim every id: Text {
-    if viewer.stored(state, group, id) is not none { result.has(id) }
-  }
-
-  claim every i in 0..result.size {
-    every j in 0..i {
-      result[j] != result[i] and viewer.lists_before(state, group, result[j], result[i])
-    }
-  }
-
-  var places = Map<Text, Int>()
-  for place, id in guess { places[id] = place }
-
-  var entries = entries_in(state, viewer, group)
-  entries.sort_by_int(entry => places.get(entry.id) else guess.size)
-  in_order = arranged(entries, state, viewer, group)
-  ids = in_order.map(entry => entry.id)
-  prove every entry in in_order { ids.has(entry.id) }
-  prove every i in 0..ids.size {
-    ids[i] == in_order[i].id and in_order[i].release == viewer.release_of(state, group, ids[i])
-  }
-
-  ids
-}
-
-fn arranged(take entries: List<Listed>, state: State, viewer: Viewer, group: Str) -> List<Listed> {
-  proved require lists_each_once(entries, state, viewer, group)
-  claim result.size == (old entries).size and lists_each_once(result, state, viewer, group)
-  claim every i in 0..result.size {
-    every j in 0..i { listing.belongs_before(result[j], result[i]) }
-  }
-
-  listing.arrange(entries, access.choices(state, viewer, group))
-}
-
-fn entries_in(state: State, viewer: Viewer, group: Str) -> List<Listed> {
-  claim lists_each_once(result, state, viewer, group)
-  claim result.strictly_sorted((a, b) => a.id < b.id)
-    and every entry in result { not entry.is_default }
-  claim result.size == viewer.count(state, group)
-
-  rows = state.entries.all().under((viewer.owner(), group)).to_list()
-  prove every (key, _) in rows { key.0 == viewer.owner() and key.1 == group }
-  prove every i in 0..rows.size {
-    every j in 0..i { rows[j].0 < rows[i].0 }
-  }
-
-  prove every i in 0..rows.size {
-    every j in 0..i { rows[j].0.2 != rows[i].0.2 }
-  }
-
-  choices = access.choices(state, viewer, group)
-  rows.map((((_, _, id), stored)) => Listed(id, access.read_entry(viewer, stored), choices))
-}
-
 spec fn is_true_summary(group: Group, state: State, viewer: Viewer) -> Bool {
   choices = viewer.chosen(state, group.name)
   group.entry_count == viewer.count(state, group.name)
     and group.default_entry.is_default
-    and is_as_stored(group.default_entry, state, viewer, group.name)
+    and listing.is_as_stored(group.default_entry, state, viewer, group.name)
     and defaults.is_default(state, viewer, group.name, group.default_entry.id)
     and group.pinned == choices.pinned
     and group.blocked == choices.blocked.keys()
     and group.candidates == choices.allows_candidates
-}
-
-// The list has each of the viewer's entries in this group once, and nothing else.
-spec fn lists_each_once(entries: [Listed], state: State, viewer: Viewer, group: Text) -> Bool {
-  (every listed in entries { is_as_stored(listed, state, viewer, group) })
-    and (every id: Text {
-      if viewer.stored(state, group, id) is not none {
-        any listed in entries { listed.id == id }
-      }
-    })
-    and entries.all_distinct(listed => listed.id)
-}
-
-spec fn is_as_stored(listed: Listed, state: State, viewer: Viewer, group: Text) -> Bool {
-  viewer.stored(state, group, listed.id) is some(entry)
-    and listed.release == entry.description.release
-    and listed.title == entry.description.title
-    and listed.kernel == entry.description.kernel
-    and listed.options == entry.description.options
-    and listed.sha256 == entry.file.sha256
-    and listed.uploaded_at == entry.uploaded_at
-    and listed.is_blocked == viewer.chosen(state, group).blocked.has(listed.release)
 }

@@ -5,6 +5,7 @@ import server/verbs { Verbs }
 import ./access { Viewer }
 import ./defaults
 import ./groups { Group }
+import ./listing
 import ./release
 import ./state { database, EntryKey, max_group_entries, State }
 
@@ -24,7 +25,7 @@ fn prune(caller: SignedIn<Text>, request: Request, group: Str, body: Prune) -> R
   // Sorting the costliest group takes seconds, and other writers wait for a change. So it's sorted
   // first, and the change only has to check that order and fit in what was uploaded since.
   guess =
-    database.read(request, state => groups.listed_ids(state, access.viewer_for(caller), group))
+    database.read(request, state => listing.listed_ids(state, access.viewer_for(caller), group))
   database.write(request, caller, (state, tx) => {
     viewer = access.writer_for(tx)
     removed = keep_newest(edit state, viewer, group, body.keep, guess)
@@ -68,7 +69,7 @@ fn keep_newest(
     every id in result {
       every kept: Text {
         if viewer.stored(state, group, kept) is not none {
-          viewer.lists_before(old state, group, kept, id)
+          listing.lists_before(old state, viewer, group, kept, id)
             or (defaults.is_default(old state, viewer, group, kept)
               and viewer.count(state, group) > keep)
         }
@@ -81,7 +82,7 @@ fn keep_newest(
     any last: Text {
       defaults.is_default(old state, viewer, group, last) and every kept: Text {
         if kept != last and viewer.stored(state, group, kept) is not none {
-          viewer.lists_before(old state, group, kept, last)
+          listing.lists_before(old state, viewer, group, kept, last)
         }
       }
     }
@@ -89,7 +90,9 @@ fn keep_newest(
 
   claim if succeeds {
     every i in 0..result.size {
-      every j in 0..i { viewer.lists_before(old state, group, result[j], result[i]) }
+      every j in 0..i {
+        listing.lists_before(old state, viewer, group, result[j], result[i])
+      }
     }
   }
 
@@ -106,7 +109,7 @@ fn keep_newest(
   claim succeeds == (viewer.count(old state, group) > 0)
 
   access.refuse_if_no_group(state, viewer, group)
-  ids = groups.listed_ids(state, viewer, group, guess)
+  ids = listing.listed_ids(state, viewer, group, guess)
   if ids.size <= keep { return [] }
 
   default_id = defaults.default_id(state, viewer, group)

@@ -55,16 +55,17 @@ pub proof fn listed_ids_are_private(
   guess: [Text],
 ) {
   require have_same_catalog(a, b, viewer)
-  claim if listed_ids(a, viewer, group, guess) returns in_a
-      and listed_ids(b, viewer, group, guess) returns in_b {
+  claim if listing.listed_ids(a, viewer, group, guess) returns in_a
+      and listing.listed_ids(b, viewer, group, guess) returns in_b {
     identical(in_a, in_b)
   }
 
-  if listed_ids(a, viewer, group, guess) returns in_a
-      and listed_ids(b, viewer, group, guess) returns in_b {
+  if listing.listed_ids(a, viewer, group, guess) returns in_a
+      and listing.listed_ids(b, viewer, group, guess) returns in_b {
     prove every x: Text {
       every y: Text {
-        not (viewer.lists_before(a, group, x, y) and viewer.lists_before(a, group, y, x))
+        not (listing.lists_before(a, viewer, group, x, y)
+          and listing.lists_before(a, viewer, group, y, x))
       }
     } by {
       release.older_is_total(viewer.release_of(a, group, x), viewer.release_of(a, group, y))
@@ -74,7 +75,7 @@ pub proof fn listed_ids_are_private(
       viewer.release_of(a, group, id) == viewer.release_of(b, group, id)
     }
 
-    same_members_sorted(in_a, in_b, (x, y) => viewer.lists_before(a, group, x, y))
+    same_members_sorted(in_a, in_b, (x, y) => listing.lists_before(a, viewer, group, x, y))
   }
 }
 
@@ -104,11 +105,13 @@ fn default_outcome(state: State, viewer: Viewer, group: Str) -> Outcome<(Text, F
 
 proof fn entries_are_private(a: State, b: State, viewer: Viewer, group: Text) {
   require have_same_catalog(a, b, viewer)
-  claim if entries_in(a, viewer, group) returns in_a and entries_in(b, viewer, group) returns in_b {
+  claim if listing.entries_in(a, viewer, group) returns in_a
+      and listing.entries_in(b, viewer, group) returns in_b {
     identical(in_a, in_b)
   }
 
-  if entries_in(a, viewer, group) returns in_a and entries_in(b, viewer, group) returns in_b {
+  if listing.entries_in(a, viewer, group) returns in_a
+      and listing.entries_in(b, viewer, group) returns in_b {
     same_members_sorted(in_a, in_b, (x, y) => x.id < y.id)
   }
 }
