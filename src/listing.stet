@@ -102,15 +102,6 @@ pub fn arrange(take entries: List<Listed>, choices: Choices) -> List<Listed> {
     any entry in result { entry.is_default }
   }
 
-  // No machine is told to boot an older kernel than one that its owner allows.
-  claim every chosen in result {
-    every entry in old entries {
-      if chosen.is_default and is_allowed(entry, choices) {
-        not release.is_older(chosen.release, entry.release)
-      }
-    }
-  }
-
   var in_order = newest_first(entries)
   first = in_order.find_where(entry => is_allowed(entry, choices))
   for index, edit entry in in_order { entry.is_default = first == index }

@@ -15,6 +15,23 @@ pub proof fn default_is_not_blocked(state: State, viewer: Viewer, group: Text, i
     and not viewer.chosen(state, group).blocked.has(entry.description.release)
 }
 
+// No machine is told to boot an older kernel than one that its owner allows.
+pub proof fn default_is_newest_allowed(
+  state: State,
+  viewer: Viewer,
+  group: Text,
+  id: Text,
+  other: Text,
+) {
+  require is_default(state, viewer, group, id), allows(state, viewer, group, other)
+  claim not is_older(viewer.release_of(state, group, id), viewer.release_of(state, group, other))
+
+  release.older_is_total(
+    viewer.release_of(state, group, id),
+    viewer.release_of(state, group, other),
+  )
+}
+
 pub proof fn pinned_entry_is_stored_and_default(
   state: State,
   viewer: Viewer,

@@ -17,7 +17,9 @@ pub proof fn runs_compare_as_numbers(start: [u8], a: [u8], after_a: [u8], b: [u8
   shared_start_is_ignored(start, a + after_a, b + after_b)
 }
 
-// Any release is newer than itself followed by "-rc", a digit and anything else.
+// Any release is newer than itself followed by "-rc", a digit and anything else. This is SPEC.md's
+// own case of the next lemma. It uses none of that one's conditions, so it would fail if a slip in
+// them left the lemma true of too few releases.
 pub proof fn candidate_is_older_than_final(final: [u8], number: [u8]) {
   require starts_with_digit(number)
   claim is_older(final + ['-', 'r', 'c'] + number, final)
