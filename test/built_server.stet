@@ -10,6 +10,13 @@ import settings
 import tasks
 import web
 
+// These are README.md's limits. They aren't imported from src/, so that a change there is noticed.
+pub const max_group_size = 2_000
+pub const max_blocks = 1_000
+
+// This line brings a plain file near to the largest size.
+pub const long_options = "options {"x".repeat(8_000)}\n"
+
 data Token is Json { token: Text }
 data NewKey is Json { key: Text }
 
@@ -30,6 +37,15 @@ pub fn start(take variables: List<exec.EnvVar> = []) -> exec.Child {
 
 pub fn stop(take server: exec.Child) {
   if exec.stop(server, :term, 10s) is not :exited(0) { panic("the server didn't stop cleanly") }
+}
+
+// The server gets no chance to save anything more.
+pub fn kill_and_restart(
+  take server: exec.Child,
+  take variables: List<exec.EnvVar> = [],
+) -> exec.Child {
+  _ = exec.stop(server, :kill, 0s)
+  start(variables)
 }
 
 // Returns a client with the new member's session, and one with a key of theirs.
@@ -56,6 +72,20 @@ pub fn upload(api: web.Client, group: Str, file: Str) -> u16? {
   form = multipart.encode([:field("group", group), :file("file", "a.conf", "text/plain", file)])
   post = web.Request { method: "POST", body: :bytes(form.content_type, form.body) }
   api.send("/entries", post).status()
+}
+
+// Sends as many files as a group may have, several at a time, and returns their statuses.
+// `nth` gives each one's group and file.
+pub fn upload_batch(api: web.Client, nth: concurrent fn(Int) -> (Text, Text)) -> List<u16?> {
+  tasks.map_index(max_group_size, max_tasks: 16, i => {
+    (group, file) = nth(i)
+    upload(api, group, file)
+  })
+}
+
+pub fn fill_group(api: web.Client, group: Str, nth_file: concurrent fn(Int) -> Text) {
+  statuses = upload_batch(api, i => (copy group, nth_file(i)))
+  if statuses.any(status => status != 201) { panic("an upload was refused") }
 }
 
 // The library's own names in that folder start with a dash.

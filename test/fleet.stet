@@ -3,17 +3,16 @@ import exec
 import json { Json }
 import net
 import settings
-import tasks
 import web
-import ./built_server { new_key, sign_up, start, stop, timed, upload }
+import ./built_server {
+  fill_group, kill_and_restart, long_options, max_blocks, max_group_size, new_key, sign_up, start,
+  stop, timed,
+}
 
 data Entry is Json { id: Text }
 data Listing is Json { entries: List<Entry> }
 
 const fleet_size = 1_000
-const group_size = 2_000
-const max_blocks = 1_000
-const long_options = "options {"x".repeat(8_000)}\n"
 
 // With its number this has up to 100 bytes, and each dot is a part that has to be compared.
 const slowest_prefix = "6{".".repeat(95)}"
@@ -29,10 +28,7 @@ data Group {
 
 fn Group.file(self, number: Int) -> Text { "release {@prefix}{number}\nkernel /k\n{@options}" }
 
-fn Group.fill(self) {
-  statuses = tasks.map_index(group_size, max_tasks: 16, i => upload(@owner, @name, @file(i + 1)))
-  if statuses.any(status => status != 201) { panic("an upload was refused") }
-}
+fn Group.fill(self) { fill_group(@owner, @name, i => @file(i + 1)) }
 
 // Returns the whole reply, with its headers.
 fn read_reply(connection: net.Conn) -> List<u8> {
@@ -77,15 +73,15 @@ fn Group.set_blocked(self, number: Int, is_blocked: Bool) {
 
 fn Group.pin_oldest(self) {
   listing = @owner.request("/groups/{@name}/entries", web.Request { max_body: 32 << 20 })
-  oldest = listing.parse_json<Listing>().entries[group_size - 1]
+  oldest = listing.parse_json<Listing>().entries[max_group_size - 1]
   @choose("PUT", "pin", json.encode(oldest))
 }
 
 fn boot_with_each_choice(group: Group) {
-  boot([group], group_size)
-  group.set_blocked(group_size, true)
-  boot([group], group_size - 1)
-  group.set_blocked(group_size, false)
+  boot([group], max_group_size)
+  group.set_blocked(max_group_size, true)
+  boot([group], max_group_size - 1)
+  group.set_blocked(max_group_size, false)
   group.pin_oldest()
   boot([group], 1)
 }
@@ -103,8 +99,7 @@ fn check_ordinary_groups(url: Url) {
     timed(group.name, () => boot_with_each_choice(group))
   }
 
-  _ = exec.stop(server, :kill, 0s)
-  server = start()
+  server = kill_and_restart(server)
   for group in groups {
     boot([group], 1)
     group.choose("DELETE", "pin", `{}`)
@@ -128,13 +123,13 @@ fn check_costliest_groups(url: Url) {
   }
 
   for group in groups { group.fill() }
-  timed("many groups at once", () => boot(groups, group_size))
+  timed("many groups at once", () => boot(groups, max_group_size))
 
   groups[0].choose("PUT", "candidates", `{"allowed":false}`)
-  timed("no candidates", () => boot(groups[..1], group_size))
+  timed("no candidates", () => boot(groups[..1], max_group_size))
 
   for number in 1..=max_blocks { groups[0].set_blocked(number, true) }
-  timed("most blocks", () => boot(groups[..1], group_size))
+  timed("most blocks", () => boot(groups[..1], max_group_size))
   stop(server)
 }
 

@@ -1,13 +1,14 @@
 // Whatever the limits let a member store, they can read back and delete. For each costliest way to
 // fill a catalog, this fills one on the built server, kills the server, uses every read and
 // every choice, and prunes its groups.
-import exec
 import io
 import json { Json }
 import settings
-import tasks
 import web
-import ./built_server { sign_up, start, stop, stored_copies, timed, wait_for_copies }
+import ./built_server {
+  kill_and_restart, max_blocks, max_group_size, sign_up, start, stop, stored_copies, timed,
+  upload_batch, wait_for_copies,
+}
 
 data Entry is Json { id: Text, release: Text, is_default: Bool }
 data Listing is Json { entries: List<Entry> }
@@ -16,8 +17,6 @@ data Groups is Json { groups: List<Group> }
 data Pruned is Json { removed: List<Text>, group: Group }
 
 const catalog_size = 10_000
-const max_group_size = 2_000
-const max_blocks = 1_000
 const file_size = 8_192
 const max_name_size = 100
 
@@ -69,17 +68,17 @@ fn add_blocks(member: web.Client, shape: Shape) {
   }
 }
 
+// Unlike `fill_group`, this spreads a batch over small groups, expects the files that `add_blocks`
+// has sent, and sends a group's releases out of order, so that they're costly to sort.
 fn fill(api: web.Client, shape: Shape) {
   size = shape.group_size
   for first in 0..catalog_size by max_group_size {
-    // 773 is coprime to the group's size, so this sends each number once, out of order.
-    are_accepted = tasks.map_index(max_group_size, max_tasks: 16, i => {
-      (group, number) = ((first + i) / size, i * 773 % size)
-      was_sent = number == 0 and group < shape.blocked_groups
-      upload(api, group, file_of(number)) == if was_sent { 200 } else { 201 }
-    })
+    statuses = upload_batch(api, i => (group_name((first + i) / size), file_of(shuffled(i, size))))
+    for i, status in statuses {
+      was_sent = shuffled(i, size) == 0 and (first + i) / size < shape.blocked_groups
+      if status != (if was_sent { 200 } else { 201 }) { panic("an upload was refused") }
+    }
 
-    if are_accepted.has(false) { panic("an upload was refused") }
     if upload(api, first / size, file_of(0)) != 200 { panic("a retry was refused") }
     if size == max_group_size and upload(api, first / size, file_of(size)) != 409 {
       panic("a full group took another entry")
@@ -90,6 +89,9 @@ fn fill(api: web.Client, shape: Shape) {
     panic("a full catalog took another entry")
   }
 }
+
+// 773 is coprime to a group's size, so this gives each number once.
+fn shuffled(index: Int, size: Int) -> Int { index * 773 % size }
 
 fn get_large(api: web.Client, path: Url) -> web.Response {
   api.request(path, web.Request { max_body: 256 << 20, timeout: 30s })
@@ -210,8 +212,7 @@ pub fn check_shapes(shapes: [Shape]) {
     if stored_copies().size != catalog_size { panic("there isn't one file for each entry") }
     if shape is :fullest_groups { check_mending(script, shape) }
 
-    _ = exec.stop(server, :kill, 0s)
-    server = start()
+    server = kill_and_restart(server)
     timed("one listing", () => check_listing(script, shape))
     timed("all groups", () => check_groups(script, shape))
     if shape.group_size == max_group_size {

@@ -2,10 +2,10 @@
 import exec
 import json { Json }
 import settings
-import tasks
 import web
 import ./built_server {
-  log_in, new_key, sign_up, start, stop, stored_copies, upload, wait_for_copies,
+  fill_group, kill_and_restart, log_in, long_options, max_group_size, new_key, sign_up, start, stop,
+  stored_copies, upload, upload_batch, wait_for_copies,
 }
 
 data Entry is Json { id: Text }
@@ -14,13 +14,11 @@ data Key is Json { id: Text }
 data Keys is Json { keys: List<Key> }
 data Pruned is Json { removed: List<Text> }
 
-const group_size = 2_000
 const groups_per_account = 5
-const long_options = "options {"x".repeat(8_000)}\n"
 
 fn file_of(minor: Int) -> Text { "release 6.{minor}\nkernel /k\n{long_options}" }
 
-fn start_with_1g() -> exec.Child { start([exec.EnvVar { name: "STET_MEMORY", value: "1G" }]) }
+fn with_1g() -> List<exec.EnvVar> { [exec.EnvVar { name: "STET_MEMORY", value: "1G" }] }
 
 fn call(client: web.Client, method: Literal, path: Url, body: Str = `{}`) -> web.Response {
   client.request(path, web.Request { method, body: :json(body), max_body: 64 << 20, timeout: 30s })
@@ -41,8 +39,7 @@ fn fill_memory(url: Url) -> Upload {
     account = "filler{number}"
     (_, script) = sign_up(url, account)
     for group in 0..groups_per_account {
-      statuses =
-        tasks.map_index(group_size, max_tasks: 16, i => upload(script, "{group}", file_of(i + 1)))
+      statuses = upload_batch(script, i => ("{group}", file_of(i + 1)))
       if statuses.any(status => status != 201 and status != 507) { panic("an upload failed") }
       stored += statuses.count(status => status == 201)
       refused = statuses.find_where(status => status == 507) else continue
@@ -58,11 +55,11 @@ fn fill_memory(url: Url) -> Upload {
 }
 
 fn check_reads(member: web.Client) {
-  if member.get("/groups/0/default/file").text() != file_of(group_size) {
+  if member.get("/groups/0/default/file").text() != file_of(max_group_size) {
     panic("the default is wrong")
   }
 
-  if entries_of(member, "0").size != group_size { panic("an entry is lost") }
+  if entries_of(member, "0").size != max_group_size { panic("an entry is lost") }
 }
 
 fn revoke_a_key(member: web.Client) {
@@ -81,12 +78,6 @@ fn costliest_release(number: Int) -> Text { "{number.zero_pad(4)}{`"`.repeat(8_1
 
 fn costliest_file(number: Int) -> Text { "kernel /\nrelease {costliest_release(number)}" }
 
-fn fill_costliest(member: web.Client, group: Str) {
-  statuses =
-    tasks.map_index(group_size, max_tasks: 16, i => upload(member, group, costliest_file(i)))
-  if statuses.any(status => status != 201) { panic("an upload was refused") }
-}
-
 // Does all that README.md says still works, each on the group that needs the most memory for it.
 fn check_everything(url: Url, group: Str) {
   member = log_in(url, "bob")
@@ -94,7 +85,7 @@ fn check_everything(url: Url, group: Str) {
   revoke_a_key(member)
   _ = member.get("/groups")
 
-  newest = group_size - 1
+  newest = max_group_size - 1
   entries = entries_of(member, group)
   for reply in [
     member.get("/groups/{group}/default/file"),
@@ -118,7 +109,7 @@ fn check_everything(url: Url, group: Str) {
 
 fn main() {
   url = settings.url("URL") else panic("URL isn't set")
-  var server = start_with_1g()
+  var server = start(with_1g())
   (ann, _) = sign_up(url, "ann")
   for release in ["6.1", "6.2"] {
     if upload(ann, "web", "release {release}\nkernel /k\n") != 201 {
@@ -126,7 +117,7 @@ fn main() {
     }
   }
 
-  fill_costliest(sign_up(url, "bob").0, "costly")
+  fill_group(sign_up(url, "bob").0, "costly", i => costliest_file(i))
   refused = fill_memory(url)
   check_everything(url, "costly")
   filler = log_in(url, "filler0")
@@ -135,12 +126,11 @@ fn main() {
   _ = call(ann, "POST", "/groups/web/block", `{"release":"6.2"}`)
   revoke_a_key(log_in(url, "ann"))
 
-  _ = exec.stop(server, :kill, 0s)
-  server = start_with_1g()
+  server = kill_and_restart(server, with_1g())
   check_everything(url, "costly")
   check_reads(filler)
   for group in 0..groups_per_account {
-    if prune(filler, "{group}", 10) != group_size - 10 {
+    if prune(filler, "{group}", 10) != max_group_size - 10 {
       panic("a prune removed the wrong entries")
     }
   }
