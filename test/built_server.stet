@@ -1,4 +1,5 @@
-// What the scripts share to start the built server and call it.
+// What the scripts share to start the built server and call it. Each script has just what sets it
+// apart: its files, and what it checks.
 //
 // Each runs in an empty folder, with the program's path in PROGRAM, its port in PORT and its
 // address in URL.
@@ -19,6 +20,12 @@ pub const long_options = "options {"x".repeat(8_000)}\n"
 
 data Token is Json { token: Text }
 data NewKey is Json { key: Text }
+
+pub data Entry is Json { id: Text, release: Text, is_default: Bool }
+data Listing is Json { entries: List<Entry> }
+pub data Group is Json { entry_count: Int, default_entry: Entry, blocked: List<Text> }
+data Groups is Json { groups: List<Group> }
+pub data Pruned is Json { removed: List<Text>, group: Group }
 
 // Starts the server, and waits until it says that it's ready.
 pub fn start(take variables: List<exec.EnvVar> = []) -> exec.Child {
@@ -86,6 +93,57 @@ pub fn upload_batch(api: web.Client, nth: concurrent fn(Int) -> (Text, Text)) ->
 pub fn fill_group(api: web.Client, group: Str, nth_file: concurrent fn(Int) -> Text) {
   statuses = upload_batch(api, i => (copy group, nth_file(i)))
   if statuses.any(status => status != 201) { panic("an upload was refused") }
+}
+
+// The costliest catalogs give replies of up to 190 MB, which take longer than usual.
+const max_reply_size = 256 << 20
+const long_wait = 30s
+
+pub fn entries_of(api: web.Client, group: Str, timeout: Duration = long_wait) -> List<Entry> {
+  request = web.Request { max_body: max_reply_size, timeout }
+  api.request("/groups/{group}/entries", request).parse_json<Listing>().entries
+}
+
+pub fn groups_of(api: web.Client) -> List<Group> {
+  request = web.Request { max_body: max_reply_size, timeout: long_wait }
+  api.request("/groups", request).parse_json<Groups>().groups
+}
+
+pub type Choice = pin(Text) | unpin | block(Text) | unblock(Text) | allow_candidates(Bool)
+
+// The reply is a `Group`. It has every block, so it's left to the callers that need it to parse it.
+pub fn choose(
+  member: web.Client,
+  group: Str,
+  choice: Choice,
+  timeout: Duration = long_wait,
+) -> web.Response {
+  (method, route, body) = match choice {
+    :pin(id) => ("PUT", "pin", json.object().put("id", id).finish())
+    :unpin => ("DELETE", "pin", json.object().finish())
+    :block(release) => ("POST", "block", json.object().put("release", release).finish())
+    :unblock(release) => ("POST", "unblock", json.object().put("release", release).finish())
+    :allow_candidates(yes) => ("PUT", "candidates", json.object().put("allowed", yes).finish())
+  }
+
+  request = web.Request { method, body: :json(body), max_body: max_reply_size, timeout }
+  member.request("/groups/{group}/{route}", request)
+}
+
+pub fn prune(member: web.Client, group: Str, keep: Int) -> Pruned {
+  body = json.object().put("keep", keep).finish()
+  request = web.Request {
+    method: "POST",
+    body: :json(body),
+    max_body: max_reply_size,
+    timeout: long_wait,
+  }
+
+  member.request("/groups/{group}/prune", request).parse_json<Pruned>()
+}
+
+pub fn remove(member: web.Client, group: Str, id: Str) {
+  _ = member.request("/groups/{group}/entries/{id}", web.Request { method: "DELETE" })
 }
 
 // The library's own names in that folder start with a dash.

@@ -1,24 +1,23 @@
 // When a whole fleet boots at once, each machine gets its group's default at the first try.
 import exec
-import json { Json }
 import net
 import settings
 import web
 import ./built_server {
-  fill_group, kill_and_restart, long_options, max_blocks, max_group_size, new_key, sign_up, start,
-  stop, timed,
+  Choice, entries_of, fill_group, kill_and_restart, long_options, max_blocks, max_group_size,
+  new_key, sign_up, start, stop, timed,
 }
 
-data Entry is Json { id: Text }
-data Listing is Json { entries: List<Entry> }
-
 const fleet_size = 1_000
+
+// These releases are short, so a choice or a listing gets no more time than any other request.
+const usual_wait = 10s
 
 // With its number this has up to 100 bytes, and each dot is a part that has to be compared.
 const slowest_prefix = "6{".".repeat(95)}"
 
 // A full group, whose releases are `prefix` and then a number from 1 up.
-data Group {
+data FullGroup {
   owner: read web.Client,
   key: Text,
   name: Text,
@@ -26,9 +25,11 @@ data Group {
   options: Text = "",
 }
 
-fn Group.file(self, number: Int) -> Text { "release {@prefix}{number}\nkernel /k\n{@options}" }
+fn FullGroup.release(self, number: Int) -> Text { "{@prefix}{number}" }
 
-fn Group.fill(self) { fill_group(@owner, @name, i => @file(i + 1)) }
+fn FullGroup.file(self, number: Int) -> Text { "release {@release(number)}\nkernel /k\n{@options}" }
+
+fn FullGroup.fill(self) { fill_group(@owner, @name, i => @file(i + 1)) }
 
 // Returns the whole reply, with its headers.
 fn read_reply(connection: net.Conn) -> List<u8> {
@@ -39,7 +40,7 @@ fn read_reply(connection: net.Conn) -> List<u8> {
 
 // The machines are spread over the groups, and each has to get the file with this number. They all
 // connect before any of them asks, so that their requests come together.
-fn boot(groups: [Group], number: Int) {
+fn boot(groups: [FullGroup], number: Int) {
   port = settings.port("PORT") else panic("PORT isn't set")
   var machines = List<net.Conn>()
   for _ in 0..fleet_size { machines.push(net.connect("127.0.0.1", port)) }
@@ -62,26 +63,19 @@ fn boot(groups: [Group], number: Int) {
   if unbooted > 0 { panic("{unbooted} machines didn't get their default's file") }
 }
 
-fn Group.choose(self, method: Literal, choice: Str, body: Str) {
-  _ = @owner.request("/groups/{@name}/{choice}", web.Request { method, body: :json(body) })
+fn FullGroup.choose(self, choice: Choice) {
+  _ = built_server.choose(@owner, @name, choice, usual_wait)
 }
 
-fn Group.set_blocked(self, number: Int, is_blocked: Bool) {
-  body = json.object().put("release", "{@prefix}{number}").finish()
-  @choose("POST", if is_blocked { "block" } else { "unblock" }, body)
+fn FullGroup.pin_oldest(self) {
+  @choose(:pin(entries_of(@owner, @name, usual_wait)[max_group_size - 1].id))
 }
 
-fn Group.pin_oldest(self) {
-  listing = @owner.request("/groups/{@name}/entries", web.Request { max_body: 32 << 20 })
-  oldest = listing.parse_json<Listing>().entries[max_group_size - 1]
-  @choose("PUT", "pin", json.encode(oldest))
-}
-
-fn boot_with_each_choice(group: Group) {
+fn boot_with_each_choice(group: FullGroup) {
   boot([group], max_group_size)
-  group.set_blocked(max_group_size, true)
+  group.choose(:block(group.release(max_group_size)))
   boot([group], max_group_size - 1)
-  group.set_blocked(max_group_size, false)
+  group.choose(:unblock(group.release(max_group_size)))
   group.pin_oldest()
   boot([group], 1)
 }
@@ -91,8 +85,8 @@ fn check_ordinary_groups(url: Url) {
   (owner, _) = sign_up(url, "ann")
   key = new_key(owner)
   groups = [
-    Group { owner, key, name: "nightly" },
-    Group { owner, key, name: "wordy", options: long_options },
+    FullGroup { owner, key, name: "nightly" },
+    FullGroup { owner, key, name: "wordy", options: long_options },
   ]
   for group in groups {
     group.fill()
@@ -102,7 +96,7 @@ fn check_ordinary_groups(url: Url) {
   server = kill_and_restart(server)
   for group in groups {
     boot([group], 1)
-    group.choose("DELETE", "pin", `{}`)
+    group.choose(:unpin)
     timed("{group.name} after a restart", () => boot_with_each_choice(group))
   }
 
@@ -113,22 +107,22 @@ fn check_ordinary_groups(url: Url) {
 fn check_costliest_groups(url: Url) {
   server = start([exec.EnvVar { name: "STET_CORES", value: "1" }])
   owners = List.filled_by(4, index => sign_up(url, "owner{index}").0)
-  var groups = List<Group>()
+  var groups = List<FullGroup>()
   for owner in owners {
     key = new_key(owner)
     for index in 0..5 {
       options = if groups.is_empty() { long_options } else { "" }
-      groups.push(Group { owner, key, name: "{index}", prefix: slowest_prefix, options })
+      groups.push(FullGroup { owner, key, name: "{index}", prefix: slowest_prefix, options })
     }
   }
 
   for group in groups { group.fill() }
   timed("many groups at once", () => boot(groups, max_group_size))
 
-  groups[0].choose("PUT", "candidates", `{"allowed":false}`)
+  groups[0].choose(:allow_candidates(false))
   timed("no candidates", () => boot(groups[..1], max_group_size))
 
-  for number in 1..=max_blocks { groups[0].set_blocked(number, true) }
+  for number in 1..=max_blocks { groups[0].choose(:block(groups[0].release(number))) }
   timed("most blocks", () => boot(groups[..1], max_group_size))
   stop(server)
 }

@@ -2,19 +2,12 @@
 // fill a catalog, this fills one on the built server, kills the server, uses every read and
 // every choice, and prunes its groups.
 import io
-import json { Json }
 import settings
 import web
 import ./built_server {
-  kill_and_restart, max_blocks, max_group_size, sign_up, start, stop, stored_copies, timed,
-  upload_batch, wait_for_copies,
+  Choice, choose, entries_of, Group, groups_of, kill_and_restart, max_blocks, max_group_size, prune,
+  remove, sign_up, start, stop, stored_copies, timed, upload_batch, wait_for_copies,
 }
-
-data Entry is Json { id: Text, release: Text, is_default: Bool }
-data Listing is Json { entries: List<Entry> }
-data Group is Json { entry_count: Int, default_entry: Entry, blocked: List<Text> }
-data Groups is Json { groups: List<Group> }
-data Pruned is Json { removed: List<Text>, group: Group }
 
 const catalog_size = 10_000
 const file_size = 8_192
@@ -42,17 +35,6 @@ fn upload(api: web.Client, group: Int, file: Str) -> u16? {
   built_server.upload(api, group_name(group), file)
 }
 
-fn remove(member: web.Client, group: Int, id: Str) {
-  _ = member.request("/groups/{group_name(group)}/entries/{id}", web.Request { method: "DELETE" })
-}
-
-fn choose(member: web.Client, method: Literal, group: Int, choice: Str, body: Str) -> web.Response {
-  request = web.Request { method, body: :json(body), max_body: 32 << 20, timeout: 30s }
-  member.request("/groups/{group_name(group)}/{choice}", request)
-}
-
-fn naming(number: Int) -> Text { json.object().put("release", release_of(number)).finish() }
-
 // A block outlasts its entry, so these add to a full catalog. Each of their groups is begun
 // with its oldest file.
 fn add_blocks(member: web.Client, shape: Shape) {
@@ -63,8 +45,9 @@ fn add_blocks(member: web.Client, shape: Shape) {
     }
 
     if upload(member, group, file_of(number)) != 201 { panic("an upload was refused") }
-    _ = choose(member, "POST", group, "block", naming(number))
-    remove(member, group, entries_of(member, group)[0].id)
+    name = group_name(group)
+    _ = choose(member, name, :block(release_of(number)))
+    remove(member, name, entries_of(member, name)[0].id)
   }
 }
 
@@ -93,17 +76,9 @@ fn fill(api: web.Client, shape: Shape) {
 // 773 is coprime to a group's size, so this gives each number once.
 fn shuffled(index: Int, size: Int) -> Int { index * 773 % size }
 
-fn get_large(api: web.Client, path: Url) -> web.Response {
-  api.request(path, web.Request { max_body: 256 << 20, timeout: 30s })
-}
-
-fn entries_of(api: web.Client, group: Int) -> List<Entry> {
-  get_large(api, "/groups/{group_name(group)}/entries").parse_json<Listing>().entries
-}
-
 fn check_listing(api: web.Client, shape: Shape) {
   group = group_name(0)
-  entries = entries_of(api, 0)
+  entries = entries_of(api, group)
   newest = shape.group_size - 1
   if entries.size != shape.group_size { panic("an entry is lost") }
   for index, entry in entries {
@@ -117,7 +92,7 @@ fn check_listing(api: web.Client, shape: Shape) {
 }
 
 fn check_groups(api: web.Client, shape: Shape) {
-  groups = get_large(api, "/groups").parse_json<Groups>().groups
+  groups = groups_of(api)
   newest = release_of(shape.group_size - 1)
   if groups.size != shape.group_count() { panic("a group is lost") }
   if groups.sum(group => group.blocked.size) != shape.blocks { panic("a block is lost") }
@@ -130,20 +105,20 @@ fn check_groups(api: web.Client, shape: Shape) {
 // Each of these works out the default of a full group inside its change, where time is short.
 fn check_choices(member: web.Client) {
   newest = max_group_size - 1
-  _ = check_choice(member, "PUT", "candidates", `{"allowed":false}`, newest)
-  _ = check_choice(member, "POST", "unblock", naming(max_group_size + 1), newest)
-  id = check_choice(member, "POST", "block", naming(newest), newest - 1)
-  _ = check_choice(member, "PUT", "pin", json.object().put("id", id).finish(), newest - 1)
-  _ = check_choice(member, "DELETE", "pin", `{}`, newest - 1)
-  remove(member, 0, id)
+  _ = check_choice(member, :allow_candidates(false), newest)
+  _ = check_choice(member, :unblock(release_of(max_group_size + 1)), newest)
+  id = check_choice(member, :block(release_of(newest)), newest - 1)
+  _ = check_choice(member, :pin(id), newest - 1)
+  _ = check_choice(member, :unpin, newest - 1)
+  remove(member, group_name(0), id)
   if member.get("/groups/{group_name(0)}/default/file").text() != file_of(newest - 2) {
     panic("a removal gave the wrong default")
   }
 }
 
 // Returns the id of the default, whose release has to have this number.
-fn check_choice(member: web.Client, method: Literal, choice: Str, body: Str, number: Int) -> Text {
-  chosen = choose(member, method, 0, choice, body).parse_json<Group>().default_entry
+fn check_choice(member: web.Client, choice: Choice, number: Int) -> Text {
+  chosen = choose(member, group_name(0), choice).parse_json<Group>().default_entry
   if chosen.release != release_of(number) { panic("a choice gave the wrong default") }
   chosen.id
 }
@@ -155,7 +130,8 @@ fn check_pruning(member: web.Client, script: web.Client, shape: Shape) {
   if upload(script, 0, file_of(max_group_size)) != 201 { panic("a removal made no room") }
   if upload(script, new_group, file_of(0)) != 409 { panic("a full catalog took another entry") }
 
-  for (group, sizes) in [(1, [max_group_size - 1, 1]), (0, [max_group_size / 2, 2])] {
+  for (index, sizes) in [(1, [max_group_size - 1, 1]), (0, [max_group_size / 2, 2])] {
+    group = group_name(index)
     var entries = entries_of(member, group)
     for keep in sizes {
       removed = entries.split_off(keep).map(entry => entry.id)
@@ -166,14 +142,11 @@ fn check_pruning(member: web.Client, script: web.Client, shape: Shape) {
     if entries_of(member, group) != entries { panic("a prune kept the wrong entries") }
   }
 
-  wait_for_copies(
-    get_large(member, "/groups").parse_json<Groups>().groups.sum(it => it.entry_count)
-  )
+  wait_for_copies(groups_of(member).sum(it => it.entry_count))
 }
 
-fn check_prune(member: web.Client, group: Int, keep: Int, removed: [Text]) {
-  body = json.object().put("keep", keep).finish()
-  pruned = choose(member, "POST", group, "prune", body).parse_json<Pruned>()
+fn check_prune(member: web.Client, group: Str, keep: Int, removed: [Text]) {
+  pruned = prune(member, group, keep)
   if pruned.removed != removed or pruned.group.entry_count != keep {
     panic("a prune removed the wrong entries")
   }

@@ -4,30 +4,18 @@ import json { Json }
 import settings
 import web
 import ./built_server {
-  fill_group, kill_and_restart, log_in, long_options, max_group_size, new_key, sign_up, start, stop,
-  stored_copies, upload, upload_batch, wait_for_copies,
+  choose, entries_of, fill_group, kill_and_restart, log_in, long_options, max_group_size, new_key,
+  prune, remove, sign_up, start, stop, stored_copies, upload, upload_batch, wait_for_copies,
 }
 
-data Entry is Json { id: Text }
-data Listing is Json { entries: List<Entry> }
 data Key is Json { id: Text }
 data Keys is Json { keys: List<Key> }
-data Pruned is Json { removed: List<Text> }
 
 const groups_per_account = 5
 
 fn file_of(minor: Int) -> Text { "release 6.{minor}\nkernel /k\n{long_options}" }
 
 fn with_1g() -> List<exec.EnvVar> { [exec.EnvVar { name: "STET_MEMORY", value: "1G" }] }
-
-fn call(client: web.Client, method: Literal, path: Url, body: Str = `{}`) -> web.Response {
-  client.request(path, web.Request { method, body: :json(body), max_body: 64 << 20, timeout: 30s })
-}
-
-fn entries_of(client: web.Client, group: Str) -> List<Entry> {
-  request = web.Request { max_body: 64 << 20, timeout: 30s }
-  client.request("/groups/{group}/entries", request).parse_json<Listing>().entries
-}
 
 data Upload { account: Text, group: Text, file: Text }
 
@@ -63,13 +51,8 @@ fn check_reads(member: web.Client) {
 }
 
 fn revoke_a_key(member: web.Client) {
-  _ = call(member, "DELETE", "/keys/{member.get_json<Keys>("/keys").keys[0].id}")
-}
-
-// Returns how many entries were removed.
-fn prune(member: web.Client, group: Str, keep: Int) -> Int {
-  body = json.object().put("keep", keep).finish()
-  call(member, "POST", "/groups/{group}/prune", body).parse_json<Pruned>().removed.size
+  id = member.get_json<Keys>("/keys").keys[0].id
+  _ = member.request("/keys/{id}", web.Request { method: "DELETE" })
 }
 
 // A quote takes two bytes in JSON, so these releases give the longest listing that a group can
@@ -95,16 +78,17 @@ fn check_everything(url: Url, group: Str) {
   }
 
   if upload(member, group, costliest_file(newest)) != 200 { panic("a copy wasn't mended") }
-  release = json.object().put("release", costliest_release(newest)).finish()
-  _ = call(member, "POST", "/groups/{group}/block", release)
-  _ = call(member, "POST", "/groups/{group}/unblock", release)
-  _ = call(member, "PUT", "/groups/{group}/candidates", `{"allowed":false}`)
-  _ = call(member, "PUT", "/groups/{group}/pin", json.encode(entries[1]))
-  _ = call(member, "DELETE", "/groups/{group}/pin")
-  _ = call(member, "DELETE", "/groups/{group}/entries/{entries[1].id}")
+  _ = choose(member, group, :block(costliest_release(newest)))
+  _ = choose(member, group, :unblock(costliest_release(newest)))
+  _ = choose(member, group, :allow_candidates(false))
+  _ = choose(member, group, :pin(entries[1].id))
+  _ = choose(member, group, :unpin)
+  remove(member, group, entries[1].id)
 
   // This removes just one entry, so that the memory stays full for the other checks.
-  if prune(member, group, entries.size - 2) != 1 { panic("a prune removed the wrong entries") }
+  if prune(member, group, entries.size - 2).removed.size != 1 {
+    panic("a prune removed the wrong entries")
+  }
 }
 
 fn main() {
@@ -123,14 +107,14 @@ fn main() {
   filler = log_in(url, "filler0")
   check_reads(filler)
   if upload(filler, "0", file_of(0)) != 409 { panic("a full group didn't say so") }
-  _ = call(ann, "POST", "/groups/web/block", `{"release":"6.2"}`)
+  _ = choose(ann, "web", :block("6.2"))
   revoke_a_key(log_in(url, "ann"))
 
   server = kill_and_restart(server, with_1g())
   check_everything(url, "costly")
   check_reads(filler)
   for group in 0..groups_per_account {
-    if prune(filler, "{group}", 10) != max_group_size - 10 {
+    if prune(filler, "{group}", 10).removed.size != max_group_size - 10 {
       panic("a prune removed the wrong entries")
     }
   }
