@@ -324,115 +324,140 @@ or by an earlier version.
 
 ## What's proved and what's only tested
 
-Releases:
+What's proved holds for every input, and `stet prove` checks the proofs. What's only tested has been
+tried on examples, on random input and under simulated faults, by `stet test --scripts`.
 
-- The comparison of releases is antisymmetric and transitive, and only identical strings are equal.
-  It always ends, and never overflows or panics.
-- Where two releases first differ in a run of digits, of any length, the smaller number is older. Of
-  two equal numbers, the one with more leading zeros is older.
-- A release counts as a candidate exactly when it has the whole word `rc`, in either case. Its mark
-  is that word, with any `-`, `.`, `_` or `~` just before it.
-- A candidate is older than its final release, if the two are spelled the same up to the mark. So
-  6.1~RC3 is older than 6.1, and 6.1.0-rc3-amd64 than 6.1.0-amd64. But 6.1.0-rc3 and 6.1+rc3 are
-  newer than 6.1.
-- Candidates of one release that end in their numbers go by those, however the mark is spelled. So
-  6.1~rc9 is older than 6.1-rc10.
-- After a whole number or word, a suffix that doesn't start with a mark makes a release newer. So
-  6.1-generic and 6.1-beta1 are newer than 6.1.
+The proofs cover the order of releases, the reading of a file, and what each operation does to the
+catalog. Crashes, sign-in, limits and HTTP itself are only tested. The proofs about the catalog
+have three bounds:
 
-Files:
+- They trust the server library's store and sign-in.
+- They cover the calls that don't panic or run out of time or memory.
+- A rule that says "whichever route asks" holds for the whole server. The others are proved of the
+  functions that the routes call. It's only tested that each route passes on what the request says,
+  and sends the answer with the right status, JSON and wording. For that, random runs of uploads,
+  removals, choices, prunes, damage and restarts are compared with a plain model.
 
-- A file's text is accepted exactly when each line can be read, no key is repeated, the release
-  starts with a digit and is visible ASCII with no `#`, and the kernel has a value. The title,
-  release, kernel and options are then the values on the file's own lines.
-- The lines that a refusal names, counted in the file itself, have the problem that it names.
-  Reading a file never panics.
+### Comparing releases
 
-The catalog:
+**Proved.** Any two releases have one order, which never goes in a circle, and only identical ones
+tie. The comparison always ends, and never overflows or panics. It follows all five rules in
+[The order of releases](#the-order-of-releases).
 
-- Every stored entry has a release. Whichever route asks, a newly uploaded one has a kernel path and
-  a release that starts with a digit and is visible ASCII with no `#`, and its fields are what an
-  accepted file says. That this is the file that was stored is checked on every upload, by its
-  SHA-256.
-- Whichever route asks, an entry keeps its fields, its upload time and its file's SHA-256, and is
-  only read, added, mended or removed for the member who owns it. That doesn't stop a new route from
-  showing others' group names or ids, which is left to tests. The rules on changes are also checked
-  at run time, and so is the hash of a copy that mends an entry.
-- An accepted upload adds just its own entry, or none if the group has that file. Mending a stored
-  copy changes just that entry. A removal takes just the entry that was named, and a download finds
-  just that one.
-- A group's listing has each of its stored entries once, with the stored fields, and nothing else.
-  It's newest first, then by the higher id, whatever has been chosen, and says which are blocked.
-  It's refused exactly when the group has no entry.
-- `GET /groups` has each group that has an entry once, in order of name, with its true count and its
-  stored choices.
-- Other members' entries and choices make no difference to your lists, to which file you download,
-  or to whether those are refused. This says nothing of timing.
+**Only tested.** Tests check how other suffixes rank among themselves, as in 6.1-generic being older
+than 6.1.1.
 
-Choices:
+### Reading a file
 
-- Whichever route asks, a member changes only their own choices, and no change leaves a group with
-  choices but no default. So a pinned entry is always stored and never blocked, and no choices are
-  left after a group's last entry. That's also checked at run time.
+**Proved.**
+
+- A file's text is accepted exactly when it has none of the problems in [Entry files](#entry-files).
+  The title, release, kernel and options are then the values on the file's own lines.
+- The lines that a refusal names have the problem that it names.
+- Reading a file never panics.
+
+### Storing entries
+
+**Proved.**
+
+- Every stored entry has a release. Whichever route asks, a new entry's fields are what an accepted
+  file says, so it has a kernel path and a valid release.
+- Whichever route asks, an entry keeps its fields, its upload time and its file's SHA-256.
+- An accepted upload adds just its own entry, or none if the group has that file. Mending, removing
+  and downloading touch no entry but the one in question.
+
+**Checked as the server runs.** Every upload checks by SHA-256 that the stored file is the one that
+was read, and every mending that the new copy has the entry's hash. Every change is checked again
+for the proved rules on owners, entries and defaults.
+
+**Only tested.**
+
+- An accepted upload survives crashes, power cuts and a full disk, and its file comes back byte for
+  byte. Sending it again brings back a damaged or lost copy, and deletes the old one.
+- A later upload gets a higher id, even across a restart or with the clock set back.
+- A download gets the whole file during a repeated upload, and the whole file or 404 during a
+  removal.
+- No spare file is left by a removed entry or account, or by a refused or repeated upload. After a
+  fault, that holds once the server has restarted. The one known exception is a power cut during an
+  upload, as NOTES.md says.
+- Entries from an earlier version can still be listed, downloaded, pinned, blocked and removed.
+
+### Listing
+
+**Proved.**
+
+- A group's listing has each of its entries once, with the stored fields, and nothing else. It says
+  which are blocked, and is refused exactly when the group has no entry.
+- The listing is newest first whatever has been chosen, and of one release the higher id is first.
+- `GET /groups` has each group once, in order of name, with its true count and its stored choices.
+
+### Choosing a default
+
+**Proved.**
+
 - The listing, `GET /groups` and `default/file` all give the same single default. It's the pinned
-  entry, or else the newest that the choices allow, and its release is never blocked. `default/file`
-  finds an entry exactly when the group has one, though a bad stored copy still gets 503.
-- A choice that's accepted takes effect, and changes no other choice and no entry.
-- Storing an upload changes no choice, and nor does a removal that leaves the group an entry. A
-  removal is refused exactly when the entry isn't there, is pinned, or would leave others with no
+  entry, or else the newest that the choices allow, and its release is never blocked.
+- `default/file` finds an entry exactly when the group has one.
+- Whichever route asks, no change leaves a group with choices but no default. So a pinned entry is
+  always stored and never blocked, and no choices are left after a group's last entry.
+- An accepted choice takes effect, and changes no other choice and no entry. An upload changes no
+  choice, and nor does a removal that leaves the group an entry.
+- A removal is refused exactly when the entry isn't there, is pinned, or would leave others with no
   default.
 
-Pruning:
+**Only tested.**
 
-- A prune that's accepted leaves the group's first N entries and its default as they were, and
-  removes the rest. It names just those that it removed, in the listing's order.
-- It changes no entry of another group or member, and no choice. The default stays the same.
+- A choice is refused only for the reasons in [Choices](#choices), with the right code, and then
+  changes nothing. `blocked` is newest first.
+- Of two changes at once that would clash, such as a pin and a removal, just one succeeds.
+- Choices survive a restart, and a pin survives any crash or power cut. A group from before there
+  were choices starts with none, and a deleted account's choices are deleted.
+- `default/file` sends the whole of one default while that's being replaced, and answers 503 if the
+  default's stored copy is bad.
+
+### Pruning
+
+**Proved.**
+
+- An accepted prune leaves the group's first N entries and its default as they were, and removes the
+  rest. It names just those that it removed, in the listing's order.
+- It changes no other group, no choice and no default.
 - With a valid `keep`, it's refused exactly when the group has no entry, whatever has been chosen.
-- Other members' entries and choices make no difference to which entries it takes for the first N.
 
-The proofs of the catalog, of choices and of pruning trust the server library's store and sign-in,
-and cover the calls that don't panic or run out of time or memory. A rule that says "whichever route
-asks" holds for the whole server. The others are proved of the functions that the routes call, so
-reading the request and sending the answer are only tested.
+**Only tested.**
 
-### What's only tested
+- A prune is refused only for the reasons in [Prunes](#prunes), with the right code, and then
+  changes nothing.
+- It happens whole or not at all, through crashes, power cuts and other requests at the same time.
+- It deletes the removed entries' files, logs their ids and frees their room.
 
-- That each route passes those functions the request's caller, group, id, file, choice and `keep`,
-  and sends their answer, with its status, JSON and wording. Drawn runs of uploads, retries,
-  refusals, removals, prunes, choices, damage and restarts are compared with a plain model.
-- That a choice is refused only for the reasons above, that each refusal has the right code and
-  changes nothing, and that `blocked` is newest first.
-- That choices survive a restart, and a pin any crash or power cut. Groups stored before there were
-  choices start with none, and a deleted account's are deleted.
-- That `default/file` sends the whole of one default while that's being replaced, and 503 if the
-  default's copy is bad.
-- That 1,000 machines that ask at once all get their group's default.
-- That of two changes at once that would clash, such as a pin and a removal, just one succeeds.
-- That a prune is refused only for the reasons above, with the right code, and then changes nothing.
-- That a prune happens whole or not at all, through crashes, power cuts and other requests at the
-  same time, and that it deletes the removed entries' files, logs their ids and frees their room.
-- That a later upload gets a higher id, even across a restart or with the clock set back.
-- That an accepted upload and its file survive crashes, power cuts and a full disk, and that the
-  file comes back byte for byte.
-- That sending a file again brings back a damaged or lost copy, and that the old copy is deleted.
-- That a download that races the removal of its entry gets the whole file or 404, and one that races
-  a repeated upload gets the whole file.
-- That no spare file is left in the data folder for a removed entry or account, or for a refused or
-  repeated upload. After a fault, that's tested once the server has restarted. NOTES.md gives the
-  one known exception, which is a power cut during an upload.
-- That entries stored under the earlier rules for files can still be listed, downloaded, pinned,
-  blocked and removed.
-- What a key may do, and that a revoked one stops working, even after a restart or partway through
-  an upload.
-- That a change of password ends the old one and every earlier session and key, even after a crash,
-  and even one that's made or used during the change.
-- That no route deletes an account without its password.
-- That nobody can join while sign-up is closed.
-- That no reply to a write, or about keys, tells one account of another's entries or choices.
-- That no route logs a password, a session or a key.
-- How other suffixes rank among themselves, as in 6.1-generic before 6.1.1.
-- That with 1 GB of memory, uploads get 507 while the rest still works, and work again after prunes.
-- The limits on size and count. They're checked at run time, and a script checks that the
-  costliest accounts within them can still be listed, chosen for, pruned and deleted.
-  slow/most_blocks.stet, which `stet test` doesn't run, does so for a full group that has all 1,000
-  blocks.
+### Keeping accounts apart
+
+**Proved.**
+
+- Whichever route asks, an entry is only read, added, mended or removed for the member who owns it,
+  and a member changes only their own choices. That wouldn't stop a new route from showing other
+  members' group names or ids, which is left to tests.
+- Other members' entries and choices make no difference to your lists, to which file you download,
+  to whether those are refused, or to which entries a prune takes for the first N. This says nothing
+  of timing.
+
+**Only tested.**
+
+- No reply to a write, or about keys, tells one account of another's entries or choices.
+- A key can only upload and read. A revoked one stops working, even after a restart or partway
+  through an upload.
+- A change of password ends the old one and every earlier session and key, even after a crash. That
+  includes any that's made or used during the change.
+- No route deletes an account without its password, and nobody can join while sign-up is closed.
+- No route logs a password, a session or a key.
+
+### Load and limits
+
+**Only tested.**
+
+- When 1,000 machines ask at once, they all get their group's default.
+- With 1 GB of memory, uploads get 507 while the rest still works, and work again after prunes.
+- The limits on size and count are checked as the server runs. The costliest accounts within them
+  can still be listed, chosen for, pruned and deleted. slow/most_blocks.stet tries a full group that
+  has all 1,000 blocks, and has to be run by hand.
