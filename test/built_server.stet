@@ -152,6 +152,7 @@ pub fn stored_copies() -> List<Path> {
   names.map(name => "data/blobs/{name}")
 }
 
+// A copy that's no longer needed may be deleted just after the reply, so a count has to settle.
 pub fn wait_for_copies(count: Int) {
   for _ in 0..600 {
     if stored_copies().size == count { return }

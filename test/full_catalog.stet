@@ -161,7 +161,7 @@ fn check_mending(api: web.Client, shape: Shape) {
     if upload(api, group, file) != 200 { panic("a full group refused to mend a copy") }
   }
 
-  if stored_copies().size != catalog_size { panic("a lost copy wasn't replaced") }
+  wait_for_copies(catalog_size)
 }
 
 // The entries are removed in the background, after the reply.
@@ -182,7 +182,7 @@ pub fn check_shapes(shapes: [Shape]) {
     (member, script) = sign_up(url, shape.name)
     timed("blocks", () => add_blocks(member, shape))
     timed("uploads", () => fill(script, shape))
-    if stored_copies().size != catalog_size { panic("there isn't one file for each entry") }
+    wait_for_copies(catalog_size)
     if shape is :fullest_groups { check_mending(script, shape) }
 
     server = kill_and_restart(server)
